@@ -1,0 +1,39 @@
+fn candidate(pattern: Str) -> Format {
+  candidates.first_where(format => format.pattern == pattern) else panic("no {pattern}")
+}
+
+test "no format is listed twice" {
+  expect Set.of(candidates.map(format => format.pattern)).size == candidates.size
+}
+
+test "a numeric day-first format always has its month-first rival, and the other way round" {
+  for format in candidates {
+    if format.pattern.contains("%m") and format.order is not :year_month_day {
+      swapped = format.pattern.replace("%d", "%?").replace("%m", "%d").replace("%?", "%m")
+      expect candidate(swapped).family == format.family
+    }
+  }
+}
+
+test "each format is labeled with the order that its pattern has" {
+  for format in candidates {
+    var names = List<Str>()
+    for directive in format.pattern.split('%') {
+      if directive.starts_with("d") { names.push("day") }
+      if directive.starts_with("m") or directive.starts_with("b") { names.push("month") }
+      if directive.starts_with("y") or directive.starts_with("Y") { names.push("year") }
+      if directive.starts_with("s") { names.push("seconds since 1970") }
+    }
+
+    expect format.order.label == names.join(", ")
+  }
+}
+
+test "only packed formats count their digits" {
+  expect candidate("%d/%m/%Y %H:%M").digits is none
+  expect candidate("%y%m%d").digits == 6
+  expect candidate("%Y%m%d %H:%M").digits == 8
+  expect candidate("%Y%m%d%H%M").digits == 12
+  expect candidate("%y%m%d%H%M%S").digits == 12
+  expect candidate("%Y%m%d%H%M%S").digits == 14
+}
