@@ -34,6 +34,7 @@ const clocks: List<Text> = [
   "",
   " %H:%M",
   " %H:%M:%S",
+  " %H.%M.%S",
   " %I:%M %p",
   " %I:%M:%S %p",
   " %H:%M%z",

@@ -1,0 +1,166 @@
+// Finds the timestamps in a log. This goes only by the look of the words and knows no format, so
+// that a format can't decide for itself how much it has to read.
+import time
+
+pub type Nanos = Int where 0 <= it < 1_000_000_000
+
+// A line that has a timestamp.
+pub data Record {
+  number: Int,
+  line: Str,
+  stamp: Text,       // its words, with single spaces between them and no fraction of a second
+  nanos: Nanos = 0,  // that fraction, which strptime has no way to read
+}
+
+pub data Logbook {
+  records: List<Record>,
+  skipped: List<Int>,  // the numbers of the other lines, unless they're blank
+}
+
+const separators = ascii_set(" \t,;|\"[]")
+const date_marks = ascii_set("/-")
+const digits = ascii_set("0123456789")
+
+const weekday_names: [Str; 7] = [
+  "Monday", "Tuesday", "Wednesday", "Thursday", "Friday", "Saturday", "Sunday",
+]
+
+// The part of a line that's still to be read.
+type Words { rest: Str }
+
+// Returns the next word, which is empty at the end of the line.
+fn Words.peek(self) -> Str {
+  tail = @rest[@rest.skip(0, separators)..]
+  tail[..tail.find_in(separators) else tail.size]
+}
+
+fn Words.next(edit self) -> Str {
+  word = @peek()
+  @rest = @rest[@rest.skip(0, separators) + word.size..]
+  word
+}
+
+fn Words.peek_second(self) -> Str {
+  var ahead = Words { rest: @rest }
+  _ = ahead.next()
+  ahead.peek()
+}
+
+fn starts_with_digit(word: Str) -> Bool { word.skip(0, digits) > 0 }
+fn is_number(word: Str) -> Bool { word.size > 0 and word.skip(0, digits) == word.size }
+
+fn is_name(word: Str, names: [Str]) -> Bool {
+  names.any(name => word.equals_no_case_ascii(name) or word.equals_no_case_ascii(name[..3]))
+}
+
+fn is_month(word: Str) -> Bool { is_name(word, time.month_names) }
+
+fn has_three_parts(word: Str, mark: Str) -> Bool {
+  starts_with_digit(word) and word.count(mark) == 2
+}
+
+fn is_full_date(word: Str) -> Bool { ["/", "-", "."].any(mark => has_three_parts(word, mark)) }
+
+fn is_clock(word: Str) -> Bool {
+  (starts_with_digit(word) and word.has(':')) or has_three_parts(word, ".")
+}
+
+fn is_am_or_pm(word: Str) -> Bool {
+  ["am", "pm", "a.m.", "p.m."].any(name => word.equals_no_case_ascii(name))
+}
+
+// Whether this is written as an offset from UTC that's in use, such as -03:30 or +1200.
+fn is_offset(word: Str) -> Bool {
+  if not (word.starts_with("+") or word.starts_with("-")) { return false }
+  if word.has(':') { return starts_with_digit(word[1..]) }
+  word.size == 5
+    and word[1..].parse_digits(10) is some(hhmm)
+    and hhmm <= 1400
+    and hhmm % 100 is 0 | 30 | 45
+}
+
+// Moves the words of a date to `stamp`. Returns false if there's no date here.
+fn read_date(edit words: Words, edit stamp: List<Str>) -> Bool {
+  first = words.next()
+  stamp.push(first)
+  second = words.peek()
+  if (is_number(first) and is_month(second)) or (is_month(first) and is_number(second)) {
+    stamp.push(words.next())
+    if is_number(words.peek()) { stamp.push(words.next()) }
+    return true
+  }
+
+  starts_with_digit(first) or (first.find_in(date_marks) is some(at) and is_month(first[..at]))
+}
+
+// Takes the fraction out of a timestamp such as 2019-03-04T12:00:00.25Z.
+fn split_fraction(take stamp: Text) -> (Text, Nanos) {
+  (before, some(after)) = stamp.cut_last('.') else return (stamp, 0)
+  size = after.skip(0, digits)
+  if before.count(":") != 2 or not 1 <= size <= 9 { return (stamp, 0) }
+  number = after[..size].pad_end(9, '0').to_int() else panic("these are nine digits")
+  ("{before}{after[size..]}", Nanos(number))
+}
+
+// Returns the words of the timestamp that a line starts with.
+fn stamp_words(line: Str, skip: Size, has_offsets: Bool) -> List<Str>? {
+  var words = Words { rest: line }, stamp = List<Str>()
+  for _ in 0..skip {
+    if words.next().is_empty() { return none }
+  }
+
+  is_record_number = is_number(words.peek()) and is_full_date(words.peek_second())
+  if is_record_number { _ = words.next() }
+
+  has_weekday = is_name(words.peek(), weekday_names)
+  if has_weekday { stamp.push(words.next()) }
+  if not read_date(edit words, edit stamp) { return none }
+  is_year_last = has_weekday and stamp.size == 3  // as in Mon Mar 4 12:00:00 2019
+
+  if not stamp.any(word => word.has(':')) {
+    if not is_clock(words.peek()) { return stamp }
+    stamp.push(words.next())
+  }
+
+  if is_am_or_pm(words.peek()) { stamp.push(words.next()) }
+  if is_year_last and is_number(words.peek()) { stamp.push(words.next()) }
+  if has_offsets and is_offset(words.peek()) { stamp.push(words.next()) }
+  stamp
+}
+
+// Splits text at LF, CR LF or the lone CR that some old loggers write.
+fn split_lines(text: Str) -> List<Str> {
+  var lines = List<Str>()
+  for line in text.lines() {
+    var rest = line
+    while rest.strip_suffix("\r") is some(shorter) { rest = shorter }
+    for part in rest.split('\r') { lines.push(part) }
+  }
+
+  lines
+}
+
+fn scan(lines: [Str], skip: Size, has_offsets: Bool) -> Logbook {
+  var logbook = Logbook { records: [], skipped: [] }
+  for index, line in lines {
+    if stamp_words(line, skip, has_offsets) is some(words) {
+      (stamp, nanos) = split_fraction(words.join(" "))
+      logbook.records.push(Record { number: index + 1, line, stamp, nanos })
+    } else if not line.is_blank() {
+      logbook.skipped.push(index + 1)
+    }
+  }
+
+  logbook
+}
+
+// `skip` is the number of words that come before the timestamp on each line.
+pub fn parse(text: Str, skip: Size = 0) -> Logbook {
+  lines = split_lines(text)
+  logbook = scan(lines, skip, has_offsets: true)
+
+  // A measurement can happen to be -1200, so such words are only offsets if most lines have one.
+  offsets = logbook.records.count(record => is_offset(record.stamp.cut_last(' ').1 else ""))
+  if offsets == 0 or offsets * 2 > logbook.records.size { return logbook }
+  scan(lines, skip, has_offsets: false)
+}

@@ -1,0 +1,99 @@
+fn stamps(text: Str) -> List<Text> { parse(text).records.map(record => record.stamp) }
+
+test "a timestamp is a date and its clock, whatever separates them from the measurements" {
+  line = each(
+    "03/04/2019 12:00",
+    "03/04/2019 12:00,-23.5",
+    "03/04/2019,12:00,-23.5",
+    "  03/04/2019   12:00 -23.5 980",
+    "03/04/2019\t12:00\t7",
+    "03/04/2019;12:00;-23,5",
+    "\"03/04/2019 12:00\",1",
+    "[03/04/2019 12:00] door open",
+    "17,03/04/2019 12:00,-23.5",
+    "\u{feff}03/04/2019 12:00|OK",
+  )
+
+  expect stamps(line) == ["03/04/2019 12:00"]
+}
+
+test "all the words of a timestamp are kept, and no measurement" {
+  stamp = each(
+    "03/04",
+    "03/04/19",
+    "20190304",
+    "03.04.2019 12.00.00",
+    "03/04/2019 1:00:00 PM",
+    "03/04/2019 1:00 p.m.",
+    "4 Mar 2019 12:00",
+    "March 4 2019",
+    "Mar-04-2019",
+    "Mar 4 12:00:00",
+    "Mon Mar 4 12:00:00 2019",
+    "Mon 4 Mar 2019 12:00:00 +1300",
+    "2019-03-04T12:00:00Z",
+    "2019-03-04T12:00:00 -03:30",
+  )
+
+  expect stamps("{stamp} 12 3.5") == [stamp]
+}
+
+test "a damaged timestamp is kept whole, so that it can rule formats out" {
+  expect stamps("03/0?/2019 12:00xx,5") == ["03/0?/2019 12:00xx"]
+}
+
+test "a fraction of a second is set apart" {
+  records = parse("2019-03-04T12:00:00.25+01:00\n04.03.2019 12:00:00.000000001").records
+  expect records.map(record => record.stamp) == ["2019-03-04T12:00:00+01:00", "04.03.2019 12:00:00"]
+  expect records.map(record => Int(record.nanos)) == [250_000_000, 1]
+}
+
+test "anything else after a dot stays in the timestamp" {
+  stamp = each("03/04/19 12:00.5", "03/04/19 12:00:00.", "03/04/19 12:00:00.1234567890")
+  expect stamps(stamp) == [stamp]
+}
+
+test "a measurement that looks like an offset isn't taken for one" {
+  expect stamps("03/04 12:00 -1187\n03/04 13:00 -1200\n03/04 14:00 -1213")
+    == ["03/04 12:00", "03/04 13:00", "03/04 14:00"]
+}
+
+test "headers and comments are skipped, and lines keep their numbers" {
+  ending = each("\n", "\r\n", "\r", "\r\r\n")
+  text = ["Date,Temp", "03/04/19,1", "", "# 13/04/19", "May be iced", "04/04/19,2", ""].join(ending)
+  logbook = parse(text)
+  expect logbook.records.map(record => record.number) == [2, 6]
+  expect logbook.records[1].line == "04/04/19,2"
+  expect logbook.skipped == [1, 4, 5]
+}
+
+test "words before the timestamp can be passed over" {
+  expect parse("AWS-3,ok,03/04/19,5\nAWS-3", skip: 2).records.map(record => record.stamp)
+    == ["03/04/19"]
+}
+
+table Piece | text: Str {
+  date      | "03/04/19"
+  clock     | "12:00:00"
+  number    | "7"
+  month     | "Mar"
+  weekday   | "Mon"
+  offset    | "+1200"
+  dot       | "."
+  space     | " "
+  comma     | ","
+  accent    | "é"
+  zero      | "\0"
+  line_end  | "\n"
+}
+
+test "every line that isn't blank is a record or is listed as skipped" (pieces: List<Piece>) {
+  text = pieces.map(piece => piece.text).join("")
+  logbook = parse(text)
+  var expected = List<Int>()
+  for index, line in text.lines() {
+    if not line.is_blank() { expected.push(index + 1) }
+  }
+
+  expect (logbook.records.map(record => record.number) + logbook.skipped).sorted() == expected
+}
