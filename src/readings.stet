@@ -1,0 +1,115 @@
+// A timestamp's meaning under one format: a real date and time, and how two of them are ordered.
+import time
+import ./logs { Nanos }
+import ./strptime { Fields }
+
+// %Y takes one to four digits, so without a range it would read 03/04/19 as the year 19.
+const first_year = 1900
+const last_year = 2099
+
+// Stands in where a format has no year. It's a leap year, so that 29 February is real.
+const unknown_year = 2000
+
+const half_year_minutes = 183 * 24 * 60
+
+type Second = Int where 0 <= it <= 60  // 60 is a leap second
+
+pub data Reading {
+  date: time.Date,
+  has_year: Bool,
+  hour: time.Hour,
+  minute: time.MinuteOrSecond,
+  second: Second,
+  nanos: Nanos,
+  offset_minutes: i32,
+}
+
+// The Gregorian calendar, written out apart from the code and from std.
+pub spec fn is_real_date(year: Int, month: Int, day: Int) -> Bool {
+  is_leap = year % 400 == 0 or (year % 4 == 0 and year % 100 != 0)
+  day >= 1 and match month {
+    1 | 3 | 5 | 7 | 8 | 10 | 12 => day <= 31
+    4 | 6 | 9 | 11 => day <= 30
+    2 => day <= 28 or (day == 29 and is_leap)
+    else => false
+  }
+}
+
+// Returns none unless the fields make a real date and time of day.
+pub fn Reading.of(fields: Fields, has_year: Bool, nanos: Nanos) -> Reading? {
+  spec is_date = if has_year {
+    1900 <= fields.year <= 2099 and is_real_date(fields.year, fields.month, fields.day)
+  } else {
+    is_real_date(2020, fields.month, fields.day)
+  }
+
+  spec is_time = 0 <= fields.hour <= 23 and 0 <= fields.minute <= 59 and 0 <= fields.second <= 60
+  claim (result is not none) == (is_date and is_time)
+
+  // Nothing is rolled over, as mktime would turn 31 April into 1 May.
+  claim if result is some(reading) {
+    reading.has_year == has_year
+      and (not has_year or reading.date.year == fields.year)
+      and (reading.date.month == fields.month and reading.date.day == fields.day)
+      and (reading.hour == fields.hour and reading.minute == fields.minute)
+      and (reading.second == fields.second and reading.nanos == nanos)
+      and reading.offset_minutes == fields.offset_minutes
+  }
+
+  year = if has_year { fields.year } else { unknown_year }
+  if not first_year <= year <= last_year { return none }
+  Reading {
+    date: try time.Date.of(year, fields.month, fields.day),
+    has_year,
+    hour: try time.Hour.of(fields.hour),
+    minute: try time.MinuteOrSecond.of(fields.minute),
+    second: try Second.of(fields.second),
+    nanos,
+    offset_minutes: fields.offset_minutes,
+  }
+}
+
+// Seconds are left out, so that a leap second stays in its own minute.
+fn Reading.utc_minutes(self) -> Int {
+  (@date.day_number() * 24 + @hour) * 60 + @minute - @offset_minutes
+}
+
+spec fn Reading.as_written(self) -> (Int, Int, Int, Int, Int, Int, Int) {
+  (@date.year, @date.month, @date.day, @hour, @minute, @second, @nanos)
+}
+
+// Whether time runs backward if `next` comes after this. An equal time doesn't.
+pub fn Reading.is_later_than(self, next: Reading) -> Bool {
+  // In one zone, and with a year, it's the order that anyone would read off a calendar and a clock.
+  claim if @has_year and @offset_minutes == next.offset_minutes {
+    result == (@as_written() > next.as_written())
+  }
+
+  proof time.epoch_day_is_monotonic(@date, next.date)
+  proof time.epoch_day_is_monotonic(next.date, @date)
+  minutes_back = @utc_minutes() - next.utc_minutes()
+
+  // With no year, the nearer reading of December and then January is that a new year has begun.
+  if not @has_year and minutes_back > half_year_minutes { return false }
+  (minutes_back, @second, @nanos) > (0, next.second, next.nanos)
+}
+
+// The month is named, so that the report isn't as ambiguous as the log.
+Reading is Shown {
+  fn text(self) -> Text {
+    var text = "{@date.day} {time.month_names[@date.month - 1][..3]}"
+    if @has_year { text.add(" {@date.year}") }
+    text.add(" {@hour.zero_pad(2)}:{@minute.zero_pad(2)}:{@second.zero_pad(2)}")
+    if @nanos > 0 {
+      text.add("0.{@nanos.zero_pad(9)}".without_trailing_zeros()[1..])
+    }
+
+    if @offset_minutes != 0 {
+      minutes = Int(@offset_minutes).abs()
+      sign = if @offset_minutes < 0 { "-" } else { "+" }
+      text.add(" {sign}{(minutes / 60).zero_pad(2)}:{(minutes % 60).zero_pad(2)}")
+    }
+
+    text
+  }
+}
