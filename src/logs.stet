@@ -46,8 +46,9 @@ fn Words.peek_second(self) -> Str {
   ahead.peek()
 }
 
-fn starts_with_digit(word: Str) -> Bool { word.skip(0, digits) > 0 }
-fn is_number(word: Str) -> Bool { word.size > 0 and word.skip(0, digits) == word.size }
+pub fn leading_digits(text: Str) -> Int { text.skip(0, digits) }
+fn starts_with_digit(word: Str) -> Bool { leading_digits(word) > 0 }
+fn is_number(word: Str) -> Bool { word.size > 0 and leading_digits(word) == word.size }
 
 fn is_name(word: Str, names: [Str]) -> Bool {
   names.any(name => word.equals_no_case_ascii(name) or word.equals_no_case_ascii(name[..3]))
@@ -96,7 +97,7 @@ fn read_date(edit words: Words, edit stamp: List<Str>) -> Bool {
 // Takes the fraction out of a timestamp such as 2019-03-04T12:00:00.25Z.
 fn split_fraction(take stamp: Text) -> (Text, Nanos) {
   (before, some(after)) = stamp.cut_last('.') else return (stamp, 0)
-  size = after.skip(0, digits)
+  size = leading_digits(after)
   if before.count(":") != 2 or not 1 <= size <= 9 { return (stamp, 0) }
   number = after[..size].pad_end(9, '0').to_int() else panic("these are nine digits")
   ("{before}{after[size..]}", Nanos(number))

@@ -1,0 +1,98 @@
+// One format's progress through one log, and the lines that break it.
+import ./formats { Format }
+import ./logs { Record }
+import ./readings { Reading }
+import ./strptime { Fields }
+
+// A wrong format may break on every line, so later breaks are only counted.
+const max_kept_breaks = 10
+
+// `index` counts the log's records, and isn't a line number.
+pub data Sighting { index: Size, reading: Reading }
+pub data Break { index: Size, fault: Fault }
+
+pub type Fault = no_match | unread(from: Size) | unreal | backward(to: Reading, after: Sighting)
+
+pub type Trial {
+  pub readonly format: Format,
+  pub readonly tried: Size = 0,               // how many records it has seen
+  pub readonly readings: List<Reading> = [],  // one for each record, until it breaks
+  pub readonly breaks: List<Break> = [],
+  pub readonly break_count: Size = 0,
+  pub readonly unread_bytes: Size = 0,
+  latest: Sighting? = none,
+}
+  claim (@break_count == 0) == @breaks.is_empty()
+
+  // A format that still stands has a real date for every record, and time never runs backward.
+  claim if @break_count == 0 { @readings.size == @tried }
+  claim every i in 1..@readings.size { not @readings[i - 1].is_later_than(@readings[i]) }
+  claim if @break_count == 0 { @latest?.reading == @readings.last() }
+
+pub fn Trial.new(format: Format) -> Trial { Trial { format } }
+
+pub fn Trial.stands(self) -> Bool { @break_count == 0 }
+
+fn has_right_digits(format: Format, stamp: Str) -> Bool {
+  digits = format.digits else return true
+  logs.leading_digits(stamp) == digits
+}
+
+// The reading that a format has to give a record, if it's to stand.
+spec fn whole_reading(format: Format, record: Record, answer: Fields?) -> Reading? {
+  fields = try answer
+  if fields.bytes_read != record.stamp.size or not has_right_digits(format, record.stamp) {
+    return none
+  }
+
+  Reading.of(fields, format.order.has_year, record.nanos)
+}
+
+// Takes the log's next record, and what strptime made of it under this format.
+pub fn Trial.observe(edit self, record: Record, answer: Fields?) {
+  claim @format == old @format and @tried == old @tried + 1
+
+  // A format is ruled out exactly when it should be.
+  claim @stands()
+    == (old @stands()
+      and whole_reading(@format, record, answer) is some(next)
+      and not ((old @readings).last() is some(last) and last.is_later_than(next)))
+  claim if @stands() and whole_reading(@format, record, answer) is some(next) {
+    @readings == old @readings + [next]
+  }
+
+  // The record that's blamed is the first that broke it.
+  claim if old @stands() and not @stands() { @breaks[0].index == old @tried }
+  claim if not old @stands() { @breaks[0] == (old @breaks)[0] }
+
+  index = @tried
+  @tried += 1
+  size = record.stamp.size
+  var fault: Fault? = none
+  if answer is some(fields) and has_right_digits(@format, record.stamp) {
+    if fields.bytes_read != size {
+      fault = :unread(fields.bytes_read)
+      @unread_bytes += size - fields.bytes_read
+    } else if Reading.of(fields, @format.order.has_year, record.nanos) is some(reading) {
+      if @latest is some(latest) and latest.reading.is_later_than(reading) {
+        fault = :backward(reading, latest)
+      } else if @break_count == 0 {
+        @readings.push(reading)
+      }
+
+      // After a clock reset, time is measured from the new clock, so that it counts as one break.
+      @latest = Sighting { index, reading }
+    } else {
+      fault = :unreal
+    }
+  } else {
+    fault = :no_match
+    @unread_bytes += size
+  }
+
+  if fault is some(found) {
+    @break_count += 1
+    @readings = []
+    if @breaks.size < max_kept_breaks { @breaks.push(Break { index, fault: found }) }
+  }
+}
