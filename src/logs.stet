@@ -40,12 +40,6 @@ fn Words.next(edit self) -> Str {
   word
 }
 
-fn Words.peek_second(self) -> Str {
-  var ahead = Words { rest: @rest }
-  _ = ahead.next()
-  ahead.peek()
-}
-
 pub fn leading_digits(text: Str) -> Int { text.skip(0, digits) }
 fn starts_with_digit(word: Str) -> Bool { leading_digits(word) > 0 }
 fn is_number(word: Str) -> Bool { word.size > 0 and leading_digits(word) == word.size }
@@ -59,8 +53,6 @@ fn is_month(word: Str) -> Bool { is_name(word, time.month_names) }
 fn has_three_parts(word: Str, mark: Str) -> Bool {
   starts_with_digit(word) and word.count(mark) == 2
 }
-
-fn is_full_date(word: Str) -> Bool { ["/", "-", "."].any(mark => has_three_parts(word, mark)) }
 
 fn is_clock(word: Str) -> Bool {
   (starts_with_digit(word) and word.has(':')) or has_three_parts(word, ".")
@@ -78,6 +70,18 @@ fn is_offset(word: Str) -> Bool {
     and word[1..].parse_digits(10) is some(hhmm)
     and hhmm <= 1400
     and hhmm % 100 is 0 | 30 | 45
+}
+
+// Whether the first word is a plain number that's followed by a full date.
+fn starts_with_record_number(text: Str) -> Bool {
+  var words = Words { rest: text }
+  number = words.next()
+  if not is_number(number) { return false }
+  date = words.next()
+  if has_three_parts(date, "/") or has_three_parts(date, "-") { return true }
+
+  is_packed_date_and_clock = number.size is 6 | 8 and date.size <= 8 and not is_clock(words.peek())
+  has_three_parts(date, ".") and not is_packed_date_and_clock  // such as 190304 12.00.00
 }
 
 // Moves the words of a date to `stamp`. Returns false if there's no date here.
@@ -110,8 +114,7 @@ fn stamp_words(line: Str, skip: Size, has_offsets: Bool) -> List<Str>? {
     if words.next().is_empty() { return none }
   }
 
-  is_record_number = is_number(words.peek()) and is_full_date(words.peek_second())
-  if is_record_number { _ = words.next() }
+  if starts_with_record_number(words.rest) { _ = words.next() }
 
   has_weekday = is_name(words.peek(), weekday_names)
   if has_weekday { stamp.push(words.next()) }

@@ -38,6 +38,12 @@ test "all the words of a timestamp are kept, and no measurement" {
   expect stamps("{stamp} 12 3.5") == [stamp]
 }
 
+test "a record number isn't confused with a packed date" {
+  expect stamps("190304 12.00.00,5") == ["190304 12.00.00"]
+  expect stamps("190304,04.03.19,12.00.00,5") == ["04.03.19 12.00.00"]
+  expect stamps("190304,04.03.2019,5") == ["04.03.2019"]
+}
+
 test "a damaged timestamp is kept whole, so that it can rule formats out" {
   expect stamps("03/0?/2019 12:00xx,5") == ["03/0?/2019 12:00xx"]
 }

@@ -1,0 +1,101 @@
+import time
+
+fn find(text: Str, candidates: [Format] = formats.candidates) -> Finding {
+  investigate(candidates, logs.parse(text).records, batch: 2)
+}
+
+fn Finding.patterns(self) -> List<Text> { @leaders.map(trial => trial.format.pattern) }
+
+fn Finding.first_break(self, pattern: Str) -> trials.Break {
+  rival = @rivals.first_where(trial => trial.format.pattern == pattern) else panic("not a rival")
+  rival.breaks[0]
+}
+
+test "a day past the twelfth settles the order" {
+  finding = find("11/04/2019\n12/04/2019\n13/04/2019")
+  expect finding.verdict == :settled and finding.patterns() == ["%d/%m/%Y"]
+  expect finding.first_break("%m/%d/%Y") == trials.Break { index: 2, fault: :no_match }
+}
+
+test "time running backward settles the order" {
+  finding = find("03/04/2019\n03/05/2019\n04/01/2019")
+  expect finding.verdict == :settled and finding.patterns() == ["%m/%d/%Y"]
+  expect finding.first_break("%d/%m/%Y") is trials.Break { index: 2, fault: :backward(_, _) }
+}
+
+test "formats that give different dates are both named, however late they part" {
+  finding = find("03/03/2019\n03/03/2019\n03/03/2019\n03/04/2019")
+  expect finding.verdict == :ambiguous(3) and finding.patterns() == ["%d/%m/%Y", "%m/%d/%Y"]
+}
+
+test "formats that give the same dates settle it" {
+  finding = find("03/03/2019\n04/04/2019")
+  expect finding.verdict == :settled and finding.patterns() == ["%d/%m/%Y", "%m/%d/%Y"]
+}
+
+test "a two-digit year may be first, even if the other two orders agree" {
+  finding = find("03/03/19")
+  expect finding.verdict == :ambiguous(0)
+  expect finding.patterns() == ["%d/%m/%y", "%m/%d/%y", "%y/%m/%d"]
+}
+
+test "two-digit years cross 2000" { expect find("31/12/99\n01/01/00").patterns() == ["%d/%m/%y"] }
+
+test "New Year doesn't rule out a format that has no year" {
+  expect find("01/12 06:00\n02/01 06:00").verdict == :ambiguous(0)
+}
+
+test "nothing fits after a clock reset" { expect find("13/04/2019\n01/01/2000").verdict == :no_fit }
+
+// Writes a time as a logger would, without the C library.
+fn write(pattern: Str, moment: Moment) -> Text {
+  date = time.date(moment)
+  clock = time.time_of_day(moment)
+  var text = copy pattern
+  for (directive, value) in [
+    ("%Y", "{date.year}"),
+    ("%y", (date.year % 100).zero_pad(2)),
+    ("%m", date.month.zero_pad(2)),
+    ("%b", "{time.month_names[date.month - 1][..3]}"),
+    ("%d", date.day.zero_pad(2)),
+    ("%a", "{["Mon", "Tue", "Wed", "Thu", "Fri", "Sat", "Sun"][date.weekday() - 1]}"),
+    ("%H", clock.hour.zero_pad(2)),
+    ("%I", "{(clock.hour + 11) % 12 + 1}"),
+    ("%p", if clock.hour < 12 { "AM" } else { "PM" }),
+    ("%M", clock.minute.zero_pad(2)),
+    ("%S", clock.second.zero_pad(2)),
+    ("%z", "+0000"),
+    ("%s", "{moment.seconds()}"),
+  ] {
+    text = text.replace(directive, value)
+  }
+
+  text
+}
+
+// Whether a healthy logger's own format fits its log, with the dates that it meant.
+fn is_recognized(format: Format, moments: [Moment]) -> Bool {
+  text = moments.map(moment => "{write(format.pattern, moment)},-23.5\n").join("")
+  finding = find(text, formats.candidates.filter(other => other.family == format.family))
+  own = finding.leaders.first_where(trial => trial.format == format) else return false
+  own.stands()
+    and own.readings.map(reading => (reading.date.month, reading.date.day))
+      == moments.map(moment => (time.date(moment).month, time.date(moment).day))
+}
+
+const start = 1_577_750_400  // 31 December 2019
+
+test "every candidate is recognized" {
+  moments = [0, 45_296, 90_000, 5_184_000].map(seconds => Moment.from_seconds(start + seconds))
+  expect formats.candidates.filter(format => not is_recognized(format, moments)) == []
+}
+
+test "a healthy logger's own format is never ruled out" (pick: u16, day: u8, gaps: [u16; 5]) {
+  var seconds = start + Int(day) * 4 * 86_400, moments = List<Moment>()
+  for gap in gaps {
+    seconds += Int(gap) * 61
+    moments.push(Moment.from_seconds(seconds))
+  }
+
+  expect is_recognized(formats.candidates[Int(pick) % formats.candidates.size], moments)
+}
