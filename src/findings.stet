@@ -57,6 +57,13 @@ fn run_trials(candidates: [Format], records: [Record], batch: Size) -> List<Tria
 }
 
 fn compare(fits: [Trial], count: Size) -> Verdict {
+  proved require fits.size > 0 and every fit in fits { fit.readings.size == count }
+  claim match result {
+    :settled => every fit in fits { fit.readings == fits[0].readings }
+    :ambiguous(index) => any fit in fits { fit.readings.get(index) != fits[0].readings.get(index) }
+    :no_fit => false
+  }
+
   for index in 0..count {
     if fits.any(fit => fit.readings[index] != fits[0].readings[index]) { return :ambiguous(index) }
   }
@@ -74,9 +81,11 @@ pub fn investigate(candidates: [Format], records: [Record], batch: Size = batch_
     not leader.stands() or leader.readings.size == records.size
   }
 
-  all = run_trials(candidates, records, batch)
-  fits = all.filter(trial => trial.stands())
-  rivals = all.filter(trial => not trial.stands())
-  verdict = if fits.is_empty() { Verdict.no_fit } else { compare(fits, records.size) }
-  Finding { verdict, leaders: fits, rivals }
+  var leaders = List<Trial>(), rivals = List<Trial>()
+  for trial in take run_trials(candidates, records, batch) {
+    if trial.stands() { leaders.push(trial) } else { rivals.push(trial) }
+  }
+
+  verdict = if leaders.is_empty() { Verdict.no_fit } else { compare(leaders, records.size) }
+  Finding { verdict, leaders, rivals }
 }

@@ -4,8 +4,8 @@ import ./logs { Nanos }
 import ./strptime { Fields }
 
 // %Y takes one to four digits, so without a range it would read 03/04/19 as the year 19.
-const first_year = 1900
-const last_year = 2099
+pub const first_year = 1900
+pub const last_year = 2099
 
 // Stands in where a format has no year. It's a leap year, so that 29 February is real.
 const unknown_year = 2000

@@ -1,0 +1,108 @@
+// Puts a finding into words.
+import printf
+import ./findings { Finding }
+import ./logs { Logbook, Record }
+import ./trials { Fault, Trial }
+import ./readings
+
+const max_quoted_bytes = 120
+const max_listed_numbers = 10
+
+// Logs come from strangers, and may hold anything.
+fn quote(text: Str) -> Text {
+  shown = printf.replace_control_chars(text.first_bytes(max_quoted_bytes).replace("\t", " "))
+  if text.size > max_quoted_bytes { "{shown}..." } else { shown }
+}
+
+fn cite(record: Record) -> Text { "line {record.number}: {quote(record.line)}" }
+
+fn name(trial: Trial) -> Text { "{trial.format.pattern} ({trial.format.order.label})" }
+
+fn explain(fault: Fault, record: Record, records: [Record]) -> Text {
+  match fault {
+    :no_match => "doesn't match"
+    :unread(from) => "leaves \"{quote(record.stamp[from..])}\" unread"
+    :unreal => "isn't a real date and time from {readings.first_year} to {readings.last_year}"
+    :backward(to, after) =>
+      "time runs backward, to {to} from {after.reading} on line {records[after.index].number}"
+  }
+}
+
+pub fn headline(finding: Finding) -> Text {
+  count = finding.leaders.size
+  match finding.verdict {
+    :settled if count == 1 => "settled, 1 format fits"
+    :settled => "settled, {count} formats fit and give the same dates"
+    :ambiguous(_) => "AMBIGUOUS, {count} formats fit and give different dates, so none is chosen"
+    :no_fit => "NO FORMAT FITS"
+  }
+}
+
+fn add_counts(edit out: Text, logbook: Logbook) {
+  out.add("  {logbook.records.size.with_noun("timestamp", "timestamps")}")
+  skipped = logbook.skipped
+  if not skipped.is_empty() {
+    numbers = skipped.first_items(max_listed_numbers).map(number => "{number}").join(", ")
+    more = if skipped.size > max_listed_numbers { ", ..." } else { "" }
+    out.add(", and {skipped.size.with_noun("line", "lines")} with none (line {numbers}{more})")
+  }
+
+  out.add("\n")
+}
+
+fn add_fits(edit out: Text, fits: [Trial]) {
+  for fit in fits {
+    out.add("  fits {name(fit)}: {fit.readings[0]} to {fit.readings[fit.readings.size - 1]}\n")
+  }
+}
+
+fn add_disagreement(edit out: Text, fits: [Trial], records: [Record], index: Size) {
+  out.add("  they first differ on {cite(records[index])}\n")
+  for fit in fits {
+    out.add("    {fit.format.pattern} gives {fit.readings[index]}\n")
+  }
+}
+
+// Hundreds of candidates are nothing like any one log, and would bury the rivals that matter.
+fn is_far_fetched(rival: Trial, leaders: [Trial]) -> Bool {
+  rival.breaks[0].index == 0
+    and not leaders.any(leader => leader.format.family == rival.format.family)
+}
+
+// The rivals that lasted longest come first.
+fn add_rivals(edit out: Text, finding: Finding, records: [Record], lists_all: Bool) {
+  groups = finding.rivals.group_by(rival => rival.breaks[0].index)
+  for index in groups.keys().sorted().reversed() {
+    record = records[index]
+    out.add("  ruled out by {cite(record)}\n")
+    var unlisted = 0
+    for rival in groups[index] {
+      if lists_all or not is_far_fetched(rival, finding.leaders) {
+        out.add("    {rival.format.pattern}: {explain(rival.breaks[0].fault, record, records)}\n")
+      } else {
+        unlisted += 1
+      }
+    }
+
+    if unlisted > 0 {
+      out.add("    {unlisted} formats of other shapes (--all lists them)\n")
+    }
+  }
+}
+
+// The indented lines that go below the headline.
+pub fn evidence(finding: Finding, logbook: Logbook, lists_all: Bool) -> Text {
+  var out = ""
+  add_counts(edit out, logbook)
+  match finding.verdict {
+    :settled => add_fits(edit out, finding.leaders)
+    :ambiguous(index) => {
+      add_fits(edit out, finding.leaders)
+      add_disagreement(edit out, finding.leaders, logbook.records, index)
+    }
+    :no_fit => {}
+  }
+
+  add_rivals(edit out, finding, logbook.records, lists_all)
+  out
+}
