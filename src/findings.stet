@@ -14,7 +14,7 @@ pub type Verdict =
 
 pub type Finding {
   pub readonly verdict: Verdict,
-  pub readonly leaders: List<Trial>,  // the formats that fit
+  pub readonly leaders: List<Trial>,  // the formats that fit, or else those that come closest
   pub readonly rivals: List<Trial>,   // all the others
 }
   // No format that fits is left among the rivals, where its dates wouldn't be compared.
@@ -23,6 +23,11 @@ pub type Finding {
     every leader in @leaders { not leader.stands() }
   } else {
     @leaders.size > 0 and every leader in @leaders { leader.stands() }
+  }
+
+  // No rival breaks on fewer lines than the closest fit.
+  claim every leader in @leaders {
+    every rival in @rivals { leader.break_count <= rival.break_count }
   }
 
   // A log is settled only if it makes no difference which of the formats is used.
@@ -44,16 +49,33 @@ fn advance(edit trial: Trial, records: [Record], batch: Size) {
   for at, record in next { trial.observe(record, answers[at]) }
 }
 
-fn run_trials(candidates: [Format], records: [Record], batch: Size) -> List<Trial> {
-  claim result.size == candidates.size
-  claim every trial in result { not trial.stands() or trial.tried == records.size }
+fn fewest_breaks(all: [Trial]) -> Size {
+  require all.size > 0
+  claim every trial in all { result <= trial.break_count }
+  claim any trial in all { result == trial.break_count }
 
-  var all = candidates.map(format => Trial.new(format))
-  while all.find_where(trial => trial.stands() and trial.tried < records.size) is some(at) {
-    advance(edit all[at], records, batch)
+  best = all.min_by(trial => trial.break_count) else panic("there's a trial")
+  best.break_count
+}
+
+// Only a format that has the fewest breaks so far is taken further. So a wrong one is dropped at
+// once if any fits, and otherwise as soon as it can't be the closest.
+fn run_trials(candidates: [Format], records: [Record], batch: Size) -> List<Trial> {
+  require candidates.size > 0
+  claim result.size == candidates.size
+  claim every trial in result {
+    trial.tried == records.size or any other in result { other.break_count < trial.break_count }
   }
 
-  all
+  var all = candidates.map(format => Trial.new(format))
+  loop {
+    invariant all.size == candidates.size and every trial in all { trial.tried <= records.size }
+
+    fewest = fewest_breaks(all)
+    at = all.find_where(trial => trial.break_count == fewest and trial.tried < records.size)
+      else return all
+    advance(edit all[at], records, batch)
+  }
 }
 
 fn compare(fits: [Trial], count: Size) -> Verdict {
@@ -71,21 +93,48 @@ fn compare(fits: [Trial], count: Size) -> Verdict {
   :settled
 }
 
-// `batch` makes no difference to the verdict.
-pub fn investigate(candidates: [Format], records: [Record], batch: Size = batch_size) -> Finding {
-  require records.size > 0 and batch > 0
+// The closest formats break on the fewest lines, and of those leave the least text unread. None is
+// close if it can't read a single character.
+fn choose(take all: List<Trial>, records: [Record]) -> (List<Trial>, List<Trial>) {
+  require all.size > 0
+  claim result.0.size + result.1.size == old all.size
+  claim every leader in result.0 { (old all).has(leader) }
+  claim every leader in result.0 {
+    every trial in old all { leader.break_count <= trial.break_count }
+  }
 
-  // Every candidate is accounted for, and one that fits has been tried on the whole log.
-  claim result.leaders.size + result.rivals.size == candidates.size
-  claim every leader in result.leaders {
-    not leader.stands() or leader.readings.size == records.size
+  claim every rival in result.1 { (old all).has(rival) and not rival.stands() }
+
+  fewest = fewest_breaks(all)
+  all_bytes = records.sum(record => record.stamp.size)
+  var least_unread = all_bytes - 1
+  for trial in all {
+    if trial.break_count == fewest { least_unread = min(least_unread, trial.unread_bytes) }
   }
 
   var leaders = List<Trial>(), rivals = List<Trial>()
-  for trial in take run_trials(candidates, records, batch) {
-    if trial.stands() { leaders.push(trial) } else { rivals.push(trial) }
+  for trial in take all {
+    is_closest = trial.break_count == fewest and trial.unread_bytes == least_unread
+    if trial.stands() or (fewest > 0 and is_closest) {
+      leaders.push(trial)
+    } else {
+      rivals.push(trial)
+    }
   }
 
-  verdict = if leaders.is_empty() { Verdict.no_fit } else { compare(leaders, records.size) }
+  (leaders, rivals)
+}
+
+// `batch` makes no difference to the verdict or the leaders.
+pub fn investigate(candidates: [Format], records: [Record], batch: Size = batch_size) -> Finding {
+  require candidates.size > 0 and records.size > 0 and batch > 0
+
+  // Every candidate is accounted for, and each leader has been tried on the whole log.
+  claim result.leaders.size + result.rivals.size == candidates.size
+  claim every leader in result.leaders { leader.tried == records.size }
+
+  (leaders, rivals) = choose(run_trials(candidates, records, batch), records)
+  has_fit = leaders.any(leader => leader.stands())
+  verdict = if has_fit { compare(leaders, records.size) } else { Verdict.no_fit }
   Finding { verdict, leaders, rivals }
 }

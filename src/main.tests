@@ -50,6 +50,36 @@ test "an ambiguous log shows both readings, and chooses neither" with scenarios 
   })
 }
 
+test "after a clock reset, the closest fit is shown with where it broke" with scenarios {
+  expected = """
+    buoy: NO FORMAT FITS
+      4 timestamps
+      closest: %d.%m.%Y (day, month, year), which breaks on 1 line
+        line 3: 01.01.2000;-40
+          time runs backward, to 1 Jan 2000 00:00:00 from 13 Jul 2019 00:00:00 on line 2
+      ruled out by line 2: 13.07.2019;-48
+        %m.%d.%Y: doesn't match
+    """
+
+  with_logs(
+    [("logs/buoy", "12.07.2019;-41\n13.07.2019;-48\n01.01.2000;-40\n02.01.2000;-38")],
+    () => {
+      result = run_command("logs")
+      expect result.exit_code == 1 and result.stdout.starts_with(expected)
+    },
+  )
+}
+
+test "a long list of breaks or of skipped lines is cut short, and says so" {
+  section = examine("a", "13/04/2019x\nnote\n".repeat(12), skip: 0, lists_all: false)
+  expect section.evidence.contains(
+    "12 lines with none (line 2, 4, 6, 8, 10, 12, 14, 16, 18, 20, ...)"
+  )
+  expect section.evidence.contains(
+    "line 19: 13/04/2019x\n      leaves \"x\" unread\n    and 2 more\n"
+  )
+}
+
 test "--all names every candidate" with scenarios {
   with_logs([("logs/hut.csv", hut)], () => {
     stdout = run_command("--all logs").stdout

@@ -16,6 +16,8 @@ fn quote(text: Str) -> Text {
 
 fn cite(record: Record) -> Text { "line {record.number}: {quote(record.line)}" }
 
+fn count_lines(count: Int) -> Text { count.with_noun("line", "lines") }
+
 fn name(trial: Trial) -> Text { "{trial.format.pattern} ({trial.format.order.label})" }
 
 fn explain(fault: Fault, record: Record, records: [Record]) -> Text {
@@ -44,7 +46,7 @@ fn add_counts(edit out: Text, logbook: Logbook) {
   if not skipped.is_empty() {
     numbers = skipped.first_items(max_listed_numbers).map(number => "{number}").join(", ")
     more = if skipped.size > max_listed_numbers { ", ..." } else { "" }
-    out.add(", and {skipped.size.with_noun("line", "lines")} with none (line {numbers}{more})")
+    out.add(", and {count_lines(skipped.size)} with none (line {numbers}{more})")
   }
 
   out.add("\n")
@@ -60,6 +62,24 @@ fn add_disagreement(edit out: Text, fits: [Trial], records: [Record], index: Siz
   out.add("  they first differ on {cite(records[index])}\n")
   for fit in fits {
     out.add("    {fit.format.pattern} gives {fit.readings[index]}\n")
+  }
+}
+
+fn add_closest(edit out: Text, closest: [Trial], records: [Record]) {
+  if closest.is_empty() {
+    out.add("  no format comes close, since none matches any timestamp\n")
+  }
+
+  label = if closest.size > 1 { "tied for closest" } else { "closest" }
+  for trial in closest {
+    out.add("  {label}: {name(trial)}, which breaks on {count_lines(trial.break_count)}\n")
+    for broken in trial.breaks {
+      record = records[broken.index]
+      out.add("    {cite(record)}\n      {explain(broken.fault, record, records)}\n")
+    }
+
+    unlisted = trial.break_count - trial.breaks.size
+    if unlisted > 0 { out.add("    and {unlisted} more\n") }
   }
 }
 
@@ -100,7 +120,7 @@ pub fn evidence(finding: Finding, logbook: Logbook, lists_all: Bool) -> Text {
       add_fits(edit out, finding.leaders)
       add_disagreement(edit out, finding.leaders, logbook.records, index)
     }
-    :no_fit => {}
+    :no_fit => add_closest(edit out, finding.leaders, logbook.records)
   }
 
   add_rivals(edit out, finding, logbook.records, lists_all)
