@@ -4,8 +4,8 @@ import ./logs { Record }
 import ./strptime { Strptime }
 import ./trials { Trial }
 
-// How many timestamps go to the sandbox in one call.
-const batch_size = 256
+// The most timestamps that go to the sandbox in one call.
+const batch_size = 1024
 
 pub type Verdict =
   | settled
@@ -44,7 +44,8 @@ fn advance(edit trial: Trial, records: [Record], batch: Size) {
   require trial.tried <= records.size
   claim trial.tried <= records.size and trial.format == old trial.format
 
-  next = records[trial.tried..].first_items(batch)
+  // Most formats break on the first record, so the batches start small.
+  next = records[trial.tried..].first_items(min(batch, trial.tried + 1))
   answers = Strptime.parse(trial.format.pattern, next.map(record => record.stamp))
   for at, record in next { trial.observe(record, answers[at]) }
 }

@@ -1,0 +1,23 @@
+#!/bin/sh
+# Runs the built program on a million lines, with a clock reset near the end, and on many logs.
+set -eu
+
+mkdir long many
+awk 'BEGIN {
+  for (i = 0; i < 1000000; i++) {
+    t = i % 999000
+    printf "%02d/04/2019 %02d:%02d:%02d,-23.5\n", 3 + t / 86400, t / 3600 % 24, t / 60 % 60, t % 60
+  }
+}' > long/a
+
+code=0
+"$PROGRAM" long > out || code=$?
+[ "$code" = 1 ]
+grep -qF 'closest: %d/%m/%Y %H:%M:%S (day, month, year), which breaks on 1 line' out
+grep -qF 'line 999001: 03/04/2019 00:00:00,-23.5' out
+grep -qF 'ruled out by line 864001: 13/04/2019 00:00:00,-23.5' out
+
+sed -n '863501,864500p' long/a > sample
+for number in $(seq 200); do cp sample "many/$number"; done
+"$PROGRAM" many > out
+[ "$(grep -c ': settled, 1 format fits' out)" = 200 ]
