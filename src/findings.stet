@@ -94,8 +94,8 @@ fn compare(fits: [Trial], count: Size) -> Verdict {
   :settled
 }
 
-// The closest formats break on the fewest lines, and of those leave the least text unread. None is
-// close if it can't read a single character.
+// The closest formats break on the fewest lines, and of those have the least misfit. None is
+// close if it matches nothing, which makes its misfit the size of all the timestamps.
 fn choose(take all: List<Trial>, records: [Record]) -> (List<Trial>, List<Trial>) {
   require all.size > 0
   claim result.0.size + result.1.size == old all.size
@@ -108,14 +108,14 @@ fn choose(take all: List<Trial>, records: [Record]) -> (List<Trial>, List<Trial>
 
   fewest = fewest_breaks(all)
   all_bytes = records.sum(record => record.stamp.size)
-  var least_unread = all_bytes - 1
+  var least_misfit = all_bytes - 1
   for trial in all {
-    if trial.break_count == fewest { least_unread = min(least_unread, trial.unread_bytes) }
+    if trial.break_count == fewest { least_misfit = min(least_misfit, trial.misfit) }
   }
 
   var leaders = List<Trial>(), rivals = List<Trial>()
   for trial in take all {
-    is_closest = trial.break_count == fewest and trial.unread_bytes == least_unread
+    is_closest = trial.break_count == fewest and trial.misfit == least_misfit
     if trial.stands() or (fewest > 0 and is_closest) {
       leaders.push(trial)
     } else {

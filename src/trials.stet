@@ -19,7 +19,7 @@ pub type Trial {
   pub readonly readings: List<Reading> = [],  // one for each record, until it breaks
   pub readonly breaks: List<Break> = [],
   pub readonly break_count: Size = 0,
-  pub readonly unread_bytes: Size = 0,
+  pub readonly misfit: Size = 0,  // the bytes left unread, plus one for each date that isn't real
   latest: Sighting? = none,
 }
   claim (@break_count == 0) == @breaks.is_empty()
@@ -70,10 +70,12 @@ pub fn Trial.observe(edit self, record: Record, answer: Fields?) {
   size = record.stamp.size
   var fault: Fault? = none
   if answer is some(fields) and has_right_digits(@format, record.stamp) {
+    found = Reading.of(fields, @format.order.has_year, record.nanos)
+    if found is none { @misfit += 1 }
     if fields.bytes_read != size {
       fault = :unread(fields.bytes_read)
-      @unread_bytes += size - fields.bytes_read
-    } else if Reading.of(fields, @format.order.has_year, record.nanos) is some(reading) {
+      @misfit += size - fields.bytes_read
+    } else if found is some(reading) {
       if @latest is some(latest) and latest.reading.is_later_than(reading) {
         fault = :backward(reading, latest)
       } else if @break_count == 0 {
@@ -87,12 +89,12 @@ pub fn Trial.observe(edit self, record: Record, answer: Fields?) {
     }
   } else {
     fault = :no_match
-    @unread_bytes += size
+    @misfit += size
   }
 
-  if fault is some(found) {
+  if fault is some(reason) {
     @break_count += 1
     @readings = []
-    if @breaks.size < max_kept_breaks { @breaks.push(Break { index, fault: found }) }
+    if @breaks.size < max_kept_breaks { @breaks.push(Break { index, fault: reason }) }
   }
 }

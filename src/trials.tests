@@ -48,6 +48,6 @@ test "a clock reset is one break, which names the record before it" {
 
 test "breaks are all counted, and the first few are kept" {
   trial = try_format("%d/%m/%Y", "03/04/2019x\n".repeat(25))
-  expect trial.break_count == 25 and trial.unread_bytes == 25
+  expect trial.break_count == 25 and trial.misfit == 25
   expect trial.breaks.map(kept => Int(kept.index)) == [0, 1, 2, 3, 4, 5, 6, 7, 8, 9]
 }
