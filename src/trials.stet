@@ -33,7 +33,10 @@ pub fn Trial.new(format: Format) -> Trial { Trial { format } }
 
 pub fn Trial.stands(self) -> Bool { @break_count == 0 }
 
-fn has_right_digits(format: Format, stamp: Str) -> Bool {
+// strptime is lenient in two ways that could invent a date. A field may be short of digits, and a
+// space in the pattern may match nothing, so that "%b %d %y" would read Mar 2019 as 20 March.
+fn has_right_shape(format: Format, stamp: Str) -> Bool {
+  if stamp.count(" ") < format.pattern.count(" ") { return false }
   digits = format.digits else return true
   logs.leading_digits(stamp) == digits
 }
@@ -41,7 +44,7 @@ fn has_right_digits(format: Format, stamp: Str) -> Bool {
 // The reading that a format has to give a record, if it's to stand.
 spec fn whole_reading(format: Format, record: Record, answer: Fields?) -> Reading? {
   fields = try answer
-  if fields.bytes_read != record.stamp.size or not has_right_digits(format, record.stamp) {
+  if fields.bytes_read != record.stamp.size or not has_right_shape(format, record.stamp) {
     return none
   }
 
@@ -69,7 +72,7 @@ pub fn Trial.observe(edit self, record: Record, answer: Fields?) {
   @tried += 1
   size = record.stamp.size
   var fault: Fault? = none
-  if answer is some(fields) and has_right_digits(@format, record.stamp) {
+  if answer is some(fields) and has_right_shape(@format, record.stamp) {
     found = Reading.of(fields, @format.order.has_year, record.nanos)
     if found is none { @misfit += 1 }
     if fields.bytes_read != size {

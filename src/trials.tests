@@ -40,6 +40,11 @@ test "a packed date needs all of its digits" {
   expect try_format("%y%m%d", "190425").stands()
 }
 
+test "a space in the pattern has to be in the timestamp too" {
+  expect try_format("%b %d %y", "Mar 2019").breaks == [Break { index: 0, fault: :no_match }]
+  expect try_format("%b %d %y", "Mar 20, 19").stands()
+}
+
 test "a clock reset is one break, which names the record before it" {
   trial = try_format("%d/%m/%Y", "03/04/2019\n04/04/2019\n01/01/2000\n02/01/2000")
   [Break { index: 2, fault: :backward(to, after) }] = trial.breaks else panic("not one step back")
