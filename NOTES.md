@@ -12,3 +12,18 @@
 4. When nothing fits, I see the closest fit and where it broke, and it's never passed off as a fit.
 5. My logs are never altered.
 6. No log is passed over in silence, and one that can't be read doesn't stop the others.
+
+## Other rules
+- Subfolders are searched, in order of name. A name that starts with a dot is listed as hidden and isn't read. A link, a pipe or a device isn't read either, and makes the exit code 2.
+- A file with no timestamps, such as an empty one or one in UTF-16, counts as not settled.
+- Lines end with LF, CR LF or CR. Bytes that aren't UTF-8 do no harm outside a timestamp.
+- Any line that starts with a digit is taken to have a timestamp, so a damaged one breaks formats and isn't skipped.
+- A log has one format throughout. One that drops the clock at midnight, or writes 24:00, has no fit.
+- Equal times aren't backward. A leap second is a real time.
+- With no year, 29 February is real, and a step back of more than 183 days is taken for New Year.
+- Times with offsets are compared in UTC. A separate word such as -1200 is an offset only if most of the log's timestamps have one.
+- A separate zone name such as NZDT, or a clock that's a bare number such as 1305, counts as a measurement. A weekday is read, but isn't checked against the date.
+- A fraction of a second is a dot and one to nine digits after hh:mm:ss.
+- A clock reset is one break, since later lines are compared with the new clock.
+- Of the formats with the fewest breaks, the closest leaves the least text unread, where a date that isn't real counts as one more character. Ties are all shown. A format that matches no timestamp is never closest.
+- The report gives a closest fit's first ten breaks, the numbers of the first ten skipped lines, and the first 120 bytes of a line.
