@@ -85,8 +85,6 @@ pub fn Reading.is_later_than(self, next: Reading) -> Bool {
     result == (@as_written() > next.as_written())
   }
 
-  proof time.epoch_day_is_monotonic(@date, next.date)
-  proof time.epoch_day_is_monotonic(next.date, @date)
   minutes_back = @utc_minutes() - next.utc_minutes()
 
   // With no year, the nearer reading of December and then January is that a new year has begun.
