@@ -1,4 +1,5 @@
 import time
+import ./report
 
 fn find(text: Str, candidates: [Format] = formats.candidates) -> Finding {
   investigate(candidates, logs.parse(text).records, batch: 2)
@@ -98,4 +99,90 @@ test "a healthy logger's own format is never ruled out" (pick: u16, day: u8, gap
   }
 
   expect is_recognized(formats.candidates[Int(pick) % formats.candidates.size], moments)
+}
+
+// Other ways to write the same format, as changes to its pattern.
+type Spelling = usual | unpadded | full_names | west | fraction
+
+fn respell(pattern: Str, spelling: Spelling) -> Text {
+  match spelling {
+    :usual => pattern
+    :unpadded => pattern.replace("%d", "3").replace("%m", "4")
+    :full_names => pattern.replace("%b", "APRIL").replace("%a", "Wednesday")
+    :west => pattern.replace("%z", "-03:30")
+    :fraction => pattern.replace(":%S", ":%S.25")
+  }
+}
+
+// What comes between a record number and its timestamp.
+table Joint | text: Str | is_column_break: Bool {
+  comma     | ","       | true
+  semicolon | "; "      | true
+  tab       | "\t"      | true
+  bar       | " | "     | true
+  quoted    | ",\""     | true
+  space     | " "       | false
+  bracket   | " ["      | false
+}
+
+// README.md's two limits, which are worked out here from the format and not from the line.
+fn may_be_numbered(format: Format, number: Int, joint: Joint) -> Bool {
+  pattern = format.pattern
+  if pattern.starts_with("%b ") { return joint.is_column_break }
+  if number <= 99_999 or pattern.contains("%b") { return true }
+  looks_like_clock = pattern is "%d.%m.%y" | "%m.%d.%y" | "%y.%m.%d" and "{number}".size is 6 | 8
+  format.digits is none and format.order.has_year and not looks_like_clock
+}
+
+test "every candidate's timestamp is the same after a record number" {
+  number = each(1, 31, 2019, 99_999, 190_304, 1_000_000, 20_190_413, 1_551_700_800)
+  spelling = each(Spelling.all)
+  var lost = List<Text>()
+  for format in formats.candidates {
+    line = "{write(respell(format.pattern, spelling), Moment.from_seconds(start))},-23.5"
+    plain = logs.parse(line).records[0]
+    for joint in Joint.all.filter(joint => may_be_numbered(format, number, joint)) {
+      numbered = "{number}{joint.text}{line}"
+      record = logs.parse(numbered).records[0]
+      if (record.stamp, record.nanos) != (plain.stamp, plain.nanos) { lost.push(numbered) }
+    }
+  }
+
+  expect lost == []
+}
+
+fn whole_report(text: Str) -> Text {
+  logbook = logs.parse(text)
+  finding = investigate(formats.candidates, logbook.records)
+  "{report.headline(finding)}\n{report.evidence(finding, logbook, lists_all: true)}"
+}
+
+// A gap may be negative, so some of these logs have no fit.
+test "numbering a log changes nothing in its report but the lines that it quotes" (
+  pick: u16,
+  first_number: u32,
+  joint: Joint,
+  gaps: [i16; 3],
+) {
+  format = formats.candidates[Int(pick) % formats.candidates.size]
+  var seconds = start, plain = "Time,Temp\n", numbered = "No,Time,Temp\n"
+  var prefixes = List<Text>()
+  for index, gap in gaps {
+    seconds += Int(gap) * 61
+    number = Int(first_number) + index
+    prefix = if may_be_numbered(format, number, joint) { "{number}{joint.text}" } else { "" }
+    line = "{write(format.pattern, Moment.from_seconds(seconds))},-23.5\n"
+    plain.add(line)
+    numbered.add("{prefix}{line}")
+    prefixes.push(prefix.replace("\t", " "))
+  }
+
+  var expected = whole_report(plain)
+  for index, prefix in prefixes {
+    for lead in ["by line", "differ on line", "  line"] {
+      expected = expected.replace("{lead} {index + 2}: ", "{lead} {index + 2}: {prefix}")
+    }
+  }
+
+  expect whole_report(numbered) == expected
 }
