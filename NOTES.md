@@ -12,12 +12,13 @@
 4. When nothing fits, I see the closest fit and where it broke, and it's never passed off as a fit.
 5. My logs are never altered.
 6. No log is passed over in silence, and one that can't be read doesn't stop the others.
+7. Within README.md's two limits, numbering a log's records never changes its verdict, its formats or its dates.
 
 ## Other rules
 - Subfolders are searched, in order of name. A name that starts with a dot is listed as hidden and isn't read. A link, a pipe or a device isn't read either, and makes the exit code 2.
 - A file with no timestamps, such as an empty one or one in UTF-16, counts as not settled.
 - Lines end with LF, CR LF or CR. Bytes that aren't UTF-8 do no harm outside a timestamp.
-- Any line that starts with a digit is taken to have a timestamp, so a damaged one breaks formats and isn't skipped.
+- Any line that starts with a digit is taken to have a timestamp, so a damaged one breaks formats and isn't skipped. That includes a number with no date after it, such as `2,door open`.
 - A log has one format throughout. One that drops the clock at midnight, or writes 24:00, has no fit.
 - Equal times aren't backward. A leap second is a real time.
 - With no year, 29 February is real, and a step back of more than 183 days is taken for New Year.

@@ -31,6 +31,11 @@ It exits with 0 if every log is settled, 1 if one isn't, and 2 if something can'
 ## Timestamps
 A timestamp starts its line, after a record number if there is one. It's a date, and then any clock, AM or PM, and offset from UTC. Spaces, tabs, commas, semicolons, bars, quotes and square brackets all separate words, so the date and the clock may be in different columns. A line that starts with other text is skipped, and the report says so.
 
+Numbering a log's records changes nothing in its report but the lines that it quotes. There are two limits, where a line can't be settled by its looks. If your record numbers are outside them, use `--skip 1`, on a folder of just those logs.
+
+- **Before a month's name** that's a word by itself, a number may be a day or a year. It's a record number only if a comma, semicolon, tab or bar comes between it and the month, and spaces alone join the month to a day of one or two digits. So `1,Apr 13 2019` has a record number, while `13 Apr 99 2019` and `13,Apr,2019` begin with their dates.
+- **A number of six or more digits** may be a packed date. Before a date that's digits alone, or one like `03/04` that has neither a year nor a month's name, only a number of five digits or fewer is a record number. So `20190413,123456` begins with its date. So does a line like `190304 12.00.00` or `100000,13.04.19`, where six or eight digits are followed by what could be a clock, and by no other clock.
+
 | | Candidates |
 |-|-|
 | Order | day, month, year; month, day, year; year, month, day. Never year, day, month |

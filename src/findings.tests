@@ -104,9 +104,11 @@ test "a healthy logger's own format is never ruled out" (pick: u16, day: u8, gap
 // Other ways to write the same format, as changes to its pattern.
 type Spelling = usual | unpadded | full_names | west | fraction
 
-fn respell(pattern: Str, spelling: Spelling) -> Text {
+fn respell(format: Format, spelling: Spelling) -> Text {
+  pattern = format.pattern
   match spelling {
     :usual => pattern
+    :unpadded if format.digits is not none => pattern  // A packed date needs all of its digits.
     :unpadded => pattern.replace("%d", "3").replace("%m", "4")
     :full_names => pattern.replace("%b", "APRIL").replace("%a", "Wednesday")
     :west => pattern.replace("%z", "-03:30")
@@ -139,7 +141,7 @@ test "every candidate's timestamp is the same after a record number" {
   spelling = each(Spelling.all)
   var lost = List<Text>()
   for format in formats.candidates {
-    line = "{write(respell(format.pattern, spelling), Moment.from_seconds(start))},-23.5"
+    line = "{write(respell(format, spelling), Moment.from_seconds(start))},-23.5"
     plain = logs.parse(line).records[0]
     for joint in Joint.all.filter(joint => may_be_numbered(format, number, joint)) {
       numbered = "{number}{joint.text}{line}"

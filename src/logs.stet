@@ -18,8 +18,11 @@ pub data Logbook {
 }
 
 const separators = ascii_set(" \t,;|\"[]")
+const column_breaks = ascii_set("\t,;|")
 const date_marks = ascii_set("/-")
 const digits = ascii_set("0123456789")
+
+const min_packed_digits = 6  // as in 190304
 
 const weekday_names: [Str; 7] = [
   "Monday", "Tuesday", "Wednesday", "Thursday", "Friday", "Saturday", "Sunday",
@@ -34,6 +37,9 @@ fn Words.peek(self) -> Str {
   tail[..tail.find_in(separators) else tail.size]
 }
 
+// Returns the separators that come before the next word.
+fn Words.gap(self) -> Str { @rest[..@rest.skip(0, separators)] }
+
 fn Words.next(edit self) -> Str {
   word = @peek()
   @rest = @rest[@rest.skip(0, separators) + word.size..]
@@ -45,6 +51,7 @@ fn starts_with_digit(word: Str) -> Bool { leading_digits(word) > 0 }
 fn is_number(word: Str) -> Bool { word.size > 0 and leading_digits(word) == word.size }
 
 fn is_name(word: Str, names: [Str]) -> Bool {
+  if word.is_empty() or not word[0].is_letter() { return false }  // This is just for speed.
   names.any(name => word.equals_no_case_ascii(name) or word.equals_no_case_ascii(name[..3]))
 }
 
@@ -72,16 +79,57 @@ fn is_offset(word: Str) -> Bool {
     and hhmm % 100 is 0 | 30 | 45
 }
 
-// Whether the first word is a plain number that's followed by a full date.
+// Whether a date can start with this word, even a damaged one.
+fn may_start_date(word: Str) -> Bool {
+  starts_with_digit(word) or (word.find_in(date_marks) is some(at) and is_month(word[..at]))
+}
+
+// Whether these are a month's name and a day or a year, in either order.
+fn is_named_date(first: Str, second: Str) -> Bool {
+  (first.size is 1 | 2 | 4 and is_number(first) and is_month(second))
+    or (is_month(first) and is_number(second))
+}
+
+// Whether this word is a date with a year or a month's name, and so isn't a measurement.
+fn has_year_or_month_name(word: Str) -> Bool {
+  date = word.cut(':').0  // A clock may have a dash too, as in 2019-03-04T12:00-03:30.
+  if ["/", "-", "."].any(mark => has_three_parts(date, mark)) { return true }
+  at = date.find_in(date_marks) else return false
+  rest = date[at + 1..]
+  is_named_date(date[..at], rest[..rest.find_in(date_marks) else rest.size])
+}
+
+// Whether this could be the clock in 190304 12.00.00, as 1.4.2019 couldn't.
+fn may_be_dotted_clock(word: Str) -> Bool {
+  word.size <= 8 and has_three_parts(word, ".") and word.split('.').all(part => part.size < 4)
+}
+
+// A number just before a month's name may be a day or a year, unless it's set apart as in 1,Apr 13.
+// `words` starts where the number ends.
+fn is_set_apart_from_month(take words: Words) -> Bool {
+  if words.gap().find_in(column_breaks) is none { return false }
+  _ = words.next()
+  day = words.peek()
+  words.gap().bytes.all(byte => byte == ' ') and is_number(day) and day.size <= 2
+}
+
+// Whether the first word is a plain number that's followed by a date, and isn't part of one.
 fn starts_with_record_number(text: Str) -> Bool {
   var words = Words { rest: text }
   number = words.next()
   if not is_number(number) { return false }
-  date = words.next()
-  if has_three_parts(date, "/") or has_three_parts(date, "-") { return true }
+  if is_month(words.peek()) { return is_set_apart_from_month(words) }
 
-  is_packed_date_and_clock = number.size is 6 | 8 and date.size <= 8 and not is_clock(words.peek())
-  has_three_parts(date, ".") and not is_packed_date_and_clock  // such as 190304 12.00.00
+  has_weekday = is_name(words.peek(), weekday_names)
+  if has_weekday { _ = words.next() }
+  first = words.next()
+  second = words.peek()
+  if is_named_date(first, second) { return true }
+  if number.size < min_packed_digits { return may_start_date(first) }
+
+  // It may be a packed date, and what follows may be a weekday, a clock or a measurement.
+  if has_weekday or not has_year_or_month_name(first) { return false }
+  not (number.size is 6 | 8 and may_be_dotted_clock(first) and not is_clock(second))
 }
 
 // Moves the words of a date to `stamp`. Returns false if there's no date here.
@@ -95,7 +143,7 @@ fn read_date(edit words: Words, edit stamp: List<Str>) -> Bool {
     return true
   }
 
-  starts_with_digit(first) or (first.find_in(date_marks) is some(at) and is_month(first[..at]))
+  may_start_date(first)
 }
 
 // Takes the fraction out of a timestamp such as 2019-03-04T12:00:00.25Z.
