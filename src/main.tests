@@ -325,3 +325,64 @@ test "a day or a packed date isn't taken for a record number" with scenarios {
     expect run_command("logs") == CommandResult { stdout: "{expected}\n\n" }
   })
 }
+
+test "a packed date and hour isn't settled as Unix time" with scenarios {
+  expected = """
+    hourly.csv: AMBIGUOUS, 2 formats fit and give different dates, so none is chosen
+      2 timestamps
+      fits %Y%m%d%H (year, month, day): 3 Apr 2019 12:00:00 to 3 Apr 2019 13:00:00
+      fits %s (seconds since 1970): 24 Dec 2033 12:31:52 to 24 Dec 2033 12:31:53
+      they first differ on line 1: 2019040312,-23.5
+        %Y%m%d%H gives 3 Apr 2019 12:00:00
+        %s gives 24 Dec 2033 12:31:52
+      ruled out by line 1: 2019040312,-23.5
+        %d%m%Y%H: doesn't match
+        %m%d%Y%H: leaves "12" unread
+        455 formats of other shapes (--all lists them)
+
+    unix.log: settled, 1 format fits
+      2 timestamps
+      fits %s (seconds since 1970): 4 Mar 2019 12:00:00 to 4 Mar 2019 13:00:00
+      ruled out by line 1: 1551700800 7
+        458 formats of other shapes (--all lists them)
+    """
+
+  files: List<(Str, [u8])> = [
+    ("logs/hourly.csv", "2019040312,-23.5\n2019040313,-23.1\n"),
+    ("logs/unix.log", "1551700800 7\n1551704400 8\n"),
+  ]
+
+  with_logs(files, () => {
+    expect run_command("logs") == CommandResult { exit_code: 1, stdout: "{expected}\n\n" }
+  })
+}
+
+test "a packed date and hour may be day first" with scenarios {
+  expected = """
+    dayfirst.csv: AMBIGUOUS, 2 formats fit and give different dates, so none is chosen
+      3 timestamps
+      fits %d%m%Y%H (day, month, year): 30 Mar 2019 23:00:00 to 1 Apr 2019 00:00:00
+      fits %d%m%y%H%M (day, month, year): 30 Mar 2020 19:23:00 to 1 Apr 2020 19:00:00
+      they first differ on line 1: 3003201923,-23.5
+        %d%m%Y%H gives 30 Mar 2019 23:00:00
+        %d%m%y%H%M gives 30 Mar 2020 19:23:00
+      ruled out by line 3: 0104201900,-22.8
+        %y%m%d%H%M: time runs backward, to 20 Apr 2001 19:00:00 from 20 Mar 2031 19:00:00 on line 2
+        %s: time runs backward, to 21 Apr 1973 00:58:20 from 2 May 2068 16:31:40 on line 2
+      ruled out by line 1: 3003201923,-23.5
+        %d%m%Y%H%M: doesn't match
+        %m%d%Y%H%M: doesn't match
+        %m%d%Y%H: doesn't match
+        %Y%m%d%H%M: doesn't match
+        %Y%m%d%H: leaves "23" unread
+        %m%d%y%H%M: doesn't match
+        449 formats of other shapes (--all lists them)
+    """
+
+  with_logs(
+    [("logs/dayfirst.csv", "3003201923,-23.5\n3103201900,-23.1\n0104201900,-22.8\n")],
+    () => {
+      expect run_command("logs") == CommandResult { exit_code: 1, stdout: "{expected}\n\n" }
+    },
+  )
+}
