@@ -101,6 +101,28 @@ test "a healthy logger's own format is never ruled out" (pick: u16, day: u8, gap
   expect is_recognized(formats.candidates[Int(pick) % formats.candidates.size], moments)
 }
 
+// These patterns don't come from the candidates, since it's a missing one that does the harm: its
+// digits may fit another format, which then has no rival.
+test "a log of packed dates fits with its own times, whichever field it stops at" (
+  day: u16,
+  gaps: [u16; 3],
+) {
+  date = each("%d%m%Y", "%m%d%Y", "%Y%m%d")
+  (clock, step) = each(("", 86_400), ("%H", 3600), ("%H%M", 60), ("%H%M%S", 1))
+  var seconds = Int(day) % 47_000 * 86_400, text = "", meant = List<Text>()  // from 1970 on
+  for gap in gaps {
+    seconds += Int(gap) % 100 * step
+    moment = Moment.from_seconds(seconds)
+    text.add("{write("{date}{clock}", moment)},-23.5\n")
+    meant.push(write("%d %b %Y %H:%M:%S", moment).trim_prefix("0"))
+  }
+
+  finding = find(text)
+  shown = finding.leaders.map(trial => trial.readings.map(reading => "{reading}"))
+  expect shown.has(meant)
+  expect (finding.verdict is :settled) == shown.all(times => times == meant)
+}
+
 // Other ways to write the same format, as changes to its pattern.
 type Spelling = usual | unpadded | full_names | west | fraction
 
