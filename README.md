@@ -42,7 +42,9 @@ Numbering a log's records changes nothing in its report but the lines that it qu
 | Date | `03/04/2019`, `03-04-2019`, `03.04.2019`, `03042019`, or an English month with `/`, `-` or spaces |
 | Year | Four digits, from 1900 to 2099. Two digits, where **69 to 99 are 1969 to 1999, and 00 to 68 are 2000 to 2068**. Or none, as in `03/04` and `Mar 4` |
 | Clock | None, `13:05`, `13:05:09`, `13.05.09`, `1:05 PM` or `1:05:09 PM`. `13:05` and `13:05:09` may have an offset, such as `Z` or `+1200` |
-| Others | `2019-04-03T13:05:09`, `20190403130509`, `Wed Apr 3 13:05:09 2019`, `Wed, 3 Apr 2019 13:05:09`, and ten-digit Unix time |
+| Others | `2019-04-03T13:05:09`, `20190403130509`, `2019040313` (only with a four-digit year), `Wed Apr 3 13:05:09 2019`, `Wed, 3 Apr 2019 13:05:09`, and ten-digit Unix time |
+
+Ten digits such as `2019040313` may be a date and an hour, or Unix time. If both fit, the log is ambiguous. Only these candidates can be rivals, so a log in some other format may be settled on one that it happens to fit: `19040312` is read as 12 March 1904, and never as noon on 3 April 2019.
 
 `strptime` can't read a fraction of a second, so the program reads that itself. [NOTES.md](NOTES.md) has the finer rules.
 

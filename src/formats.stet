@@ -96,6 +96,9 @@ fn list_candidates() -> List<Format> {
       if date.digits is some(digits) {
         found.push(Format { ..date.with_clock("%H%M"), digits: digits + 4 })
         found.push(Format { ..date.with_clock("%H%M%S"), digits: digits + 6 })
+        if date.pattern.contains("%Y") {
+          found.push(Format { ..date.with_clock("%H"), digits: digits + 2 })
+        }
       }
     }
   }

@@ -37,3 +37,13 @@ test "only packed formats count their digits" {
   expect candidate("%y%m%d%H%M%S").digits == 12
   expect candidate("%Y%m%d%H%M%S").digits == 14
 }
+
+test "the three packed dates with an hour are a family, and each follows its date with seconds" {
+  hourly = candidates.filter(format => format.family == candidate("%Y%m%d%H").family)
+  expect hourly.map(format => format.pattern) == ["%d%m%Y%H", "%m%d%Y%H", "%Y%m%d%H"]
+  for format in hourly {
+    expect format.digits == 10
+    expect candidates.find(format)
+      == candidates.find(candidate("{format.pattern}%M%S")).map(at => at + 1)
+  }
+}
