@@ -1,9 +1,7 @@
 # Notes
 
 ## Open questions about the spec
-- **Where is a line's timestamp, and where does it end?** The spec doesn't say. It's taken to be at the start of the line, and its end is found from the look of the words, before any format is tried. README.md has the details.
-- **What is the "closest fit"?** Here it's the format that breaks on the fewest lines, and not the one that lasts longest, so that an early clock reset doesn't favor a wrong format.
-- **Can a clock fault leave only a wrong format standing?** Yes: if 01/04 is followed by 02/03, day-first runs backward and month-first doesn't. The spec says to eliminate the first, so the second is named. The report shows that line, so that she can judge it.
+- **Should a numbered line with no timestamp be skipped?** `door open` is skipped, but `2,door open` breaks every format, since it looks just like a damaged date such as `2 A?r 2019`. So rule 7 is taken to be about numbering the lines that have timestamps. `--skip 1` skips such a line.
 
 ## Rules that must always hold
 1. If two formats fit my log and give different dates, I'm told so, and neither is chosen.
@@ -18,7 +16,7 @@
 - Subfolders are searched, in order of name. A name that starts with a dot is listed as hidden and isn't read. A link, a pipe or a device isn't read either, and makes the exit code 2.
 - A file with no timestamps, such as an empty one or one in UTF-16, counts as not settled.
 - Lines end with LF, CR LF or CR. Bytes that aren't UTF-8 do no harm outside a timestamp.
-- Any line that starts with a digit is taken to have a timestamp, so a damaged one breaks formats and isn't skipped. That includes a number with no date after it, such as `2,door open`.
+- Any line that starts with a digit is taken to have a timestamp, so a damaged one breaks formats and isn't skipped.
 - A log has one format throughout. One that drops the clock at midnight, or writes 24:00, has no fit.
 - Equal times aren't backward. A leap second is a real time.
 - With no year, 29 February is real, and a step back of more than 183 days is taken for New Year.
@@ -26,5 +24,5 @@
 - A separate zone name such as NZDT, or a clock that's a bare number such as 1305, counts as a measurement. A weekday is read, but isn't checked against the date.
 - A fraction of a second is a dot and one to nine digits after hh:mm:ss.
 - A clock reset is one break, since later lines are compared with the new clock.
-- Of the formats with the fewest breaks, the closest leaves the least text unread, where a date that isn't real counts as one more character. Ties are all shown. A format that matches no timestamp is never closest.
+- The closest fit is the format that breaks on the fewest lines. Of those with equally few, it's the one that leaves the least text unread, where a date that isn't real counts as one more character. Ties are all shown. A format that matches no timestamp is never closest.
 - The report gives a closest fit's first ten breaks, the numbers of the first ten skipped lines, and the first 120 bytes of a line.

@@ -28,6 +28,8 @@ Part of what that prints:
 
 It exits with 0 if every log is settled, 1 if one isn't, and 2 if something can't be read or there are no logs.
 
+**A clock fault can leave only a wrong format standing.** A format that sends time backward is always ruled out. So if a day-first logger's clock jumps back from `01/04/2019` to `02/03/2019`, its log is settled as month-first. Where a report says that "time runs backward" under a rival, look at that line before you trust the dates.
+
 ## Timestamps
 A timestamp starts its line, after a record number if there is one. It's a date, and then any clock, AM or PM, and offset from UTC. Spaces, tabs, commas, semicolons, bars, quotes and square brackets all separate words, so the date and the clock may be in different columns. A line that starts with other text is skipped, and the report says so.
 
@@ -58,4 +60,4 @@ Each log is held in memory. A million lines take about a second and 200 MB. If e
 - The program only reads files. The runtime also keeps it to the folder that's named, and the C code is granted no folder.
 
 ## What's only tested
-Finding the timestamps, the list of candidates, strptime and the handing of timestamps to it, the check of a timestamp's shape, the order of times across offsets or with no year, the choice of the closest fit, going through the folder, and the words of the report. The size of each answer from the sandbox is checked on every call.
+Finding the timestamps and record numbers, the list of candidates, strptime and the handing of timestamps to it, the check of a timestamp's shape, the order of times across offsets or with no year, the choice of the closest fit, going through the folder, and the words of the report. The size of each answer from the sandbox is checked on every call.
