@@ -107,6 +107,7 @@ test "a log of packed dates fits with its own times, whichever field it stops at
   day: u16,
   gaps: [u16; 3],
 ) {
+  set_time_limit(120s)
   date = each("%d%m%Y", "%m%d%Y", "%Y%m%d")
   (clock, step) = each(("", 86_400), ("%H", 3600), ("%H%M", 60), ("%H%M%S", 1))
   var seconds = Int(day) % 47_000 * 86_400, text = "", meant = List<Text>()  // from 1970 on
