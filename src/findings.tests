@@ -101,6 +101,22 @@ test "a healthy logger's own format is never ruled out" (pick: u16, day: u8, gap
   expect is_recognized(formats.candidates[Int(pick) % formats.candidates.size], moments)
 }
 
+test "no candidate reads its own timestamp once a space is lost, wherever the offset is" {
+  offset = each("%z", " %z")
+  var misread = List<Text>()
+  for format in formats.candidates {
+    parts = format.pattern.split(' ').list()
+    for at in 1..parts.size {
+      pattern = "{parts[..at].join(" ")}{parts[at..].join(" ")}".replace("%z", offset)
+      stamp = write(pattern, Moment.from_seconds(start + 45_296))
+      record = Record { number: 1, line: stamp, stamp }
+      if investigate([format], [record]).verdict is not :no_fit { misread.push(stamp) }
+    }
+  }
+
+  expect misread == []
+}
+
 // These patterns don't come from the candidates, since it's a missing one that does the harm: its
 // digits may fit another format, which then has no rival.
 test "a log of packed dates fits with its own times, whichever field it stops at" (

@@ -33,10 +33,26 @@ pub fn Trial.new(format: Format) -> Trial { Trial { format } }
 
 pub fn Trial.stands(self) -> Bool { @break_count == 0 }
 
+fn is_letter_or_digit(byte: u8) -> Bool { byte.is_letter() or byte.is_digit() }
+
+// Only these spaces can part two fields. strptime passes over any other, as before an offset.
+fn count_spaces_between_fields(stamp: Str) -> Int {
+  var count = 0
+  for at in 2..stamp.size {
+    if stamp[at - 1] == ' '
+        and is_letter_or_digit(stamp[at - 2])
+        and is_letter_or_digit(stamp[at]) {
+      count += 1
+    }
+  }
+
+  count
+}
+
 // strptime is lenient in two ways that could invent a date. A field may be short of digits, and a
 // space in the pattern may match nothing, so that "%b %d %y" would read Mar 2019 as 20 March.
 fn has_right_shape(format: Format, stamp: Str) -> Bool {
-  if stamp.count(" ") < format.pattern.count(" ") { return false }
+  if count_spaces_between_fields(stamp) < format.pattern.count(" ") { return false }
   digits = format.digits else return true
   logs.leading_digits(stamp) == digits
 }

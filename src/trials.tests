@@ -45,6 +45,16 @@ test "a space in the pattern has to be in the timestamp too" {
   expect try_format("%b %d %y", "Mar 20, 19").stands()
 }
 
+test "a space that's somewhere else doesn't stand in for it" {
+  (pattern, stamp) = each(
+    ("%b %d %y %H:%M%z", "Mar 2019 12:00 +1200"),
+    ("%d/%b/%y %H:%M:%S%z", "13/Apr/2019:13:05 -03:30"),
+    ("%d/%m/%y %H:%M", "13/04/ 1912:00"),
+  )
+
+  expect try_format(pattern, stamp).breaks == [Break { index: 0, fault: :no_match }]
+}
+
 test "a clock reset is one break, which names the record before it" {
   trial = try_format("%d/%m/%Y", "03/04/2019\n04/04/2019\n01/01/2000\n02/01/2000")
   [Break { index: 2, fault: :backward(to, after) }] = trial.breaks else panic("not one step back")
