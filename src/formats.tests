@@ -38,6 +38,16 @@ test "only packed formats count their digits" {
   expect candidate("%Y%m%d%H%M%S").digits == 14
 }
 
+test "every candidate's digits and year are what its pattern says" {
+  for format in candidates {
+    var sample = format.pattern.replace("%Y", "0000").replace("%s", "0000000000")
+    for field in ["%d", "%m", "%y", "%H", "%M", "%S"] { sample = sample.replace(field, "00") }
+    width = sample.skip(0, "0")
+    expect format.digits == if width > 4 { some(Size(width)) } else { none }
+    expect format.order.has_year == ["%Y", "%y", "%s"].any(year => format.pattern.contains(year))
+  }
+}
+
 test "the three packed dates with an hour are a family, and each follows its date with seconds" {
   hourly = candidates.filter(format => format.family == candidate("%Y%m%d%H").family)
   expect hourly.map(format => format.pattern) == ["%d%m%Y%H", "%m%d%Y%H", "%Y%m%d%H"]

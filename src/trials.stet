@@ -33,17 +33,37 @@ pub fn Trial.new(format: Format) -> Trial { Trial { format } }
 
 pub fn Trial.stands(self) -> Bool { @break_count == 0 }
 
+// The shape that a timestamp has to have, written out apart from the code that checks it. It has a
+// space between two fields for each space in the pattern, and a packed one starts with exactly its
+// number of digits.
+spec fn is_shaped(format: Format, stamp: [u8]) -> Bool {
+  range_list(0, stamp.size).count(at => parts_two_fields(stamp, at))
+      >= format.pattern.bytes.count_of(' ')
+    and if format.digits is some(digits) {
+      digits <= stamp.size
+        and every at in 0..digits { stamp[at] is '0'..='9' }
+        and stamp.get(digits) is not some('0'..='9')
+    }
+}
+
+spec fn parts_two_fields(stamp: [u8], at: Int) -> Bool {
+  stamp.get(at) == ' '
+    and stamp.get(at - 1) is some('0'..='9' | 'A'..='Z' | 'a'..='z')
+    and stamp.get(at + 1) is some('0'..='9' | 'A'..='Z' | 'a'..='z')
+}
+
 fn is_letter_or_digit(byte: u8) -> Bool { byte.is_letter() or byte.is_digit() }
 
 // Only these spaces can part two fields. strptime passes over any other, as before an offset.
 fn count_spaces_between_fields(stamp: Str) -> Int {
+  claim result == range_list(0, stamp.size).count(at => parts_two_fields(stamp, at))
+
   var count = 0
-  for at in 2..stamp.size {
-    if stamp[at - 1] == ' '
-        and is_letter_or_digit(stamp[at - 2])
-        and is_letter_or_digit(stamp[at]) {
-      count += 1
-    }
+  for at, byte in stamp.bytes {
+    invariant count == range_list(0, at).count(each => parts_two_fields(stamp, each))
+
+    if byte != ' ' or at == 0 or at == stamp.size - 1 { continue }
+    if is_letter_or_digit(stamp[at - 1]) and is_letter_or_digit(stamp[at + 1]) { count += 1 }
   }
 
   count
@@ -52,7 +72,10 @@ fn count_spaces_between_fields(stamp: Str) -> Int {
 // strptime is lenient in two ways that could invent a date. A field may be short of digits, and a
 // space in the pattern may match nothing, so that "%b %d %y" would read Mar 2019 as 20 March.
 fn has_right_shape(format: Format, stamp: Str) -> Bool {
-  if count_spaces_between_fields(stamp) < format.pattern.count(" ") { return false }
+  claim result == is_shaped(format, stamp)
+
+  spaces = format.pattern.bytes.count(byte => byte == ' ')
+  if count_spaces_between_fields(stamp) < spaces { return false }
   digits = format.digits else return true
   logs.leading_digits(stamp) == digits
 }
@@ -60,9 +83,7 @@ fn has_right_shape(format: Format, stamp: Str) -> Bool {
 // The reading that a format has to give a record, if it's to stand.
 spec fn whole_reading(format: Format, record: Record, answer: Fields?) -> Reading? {
   fields = try answer
-  if fields.bytes_read != record.stamp.size or not has_right_shape(format, record.stamp) {
-    return none
-  }
+  if fields.bytes_read != record.stamp.size or not is_shaped(format, record.stamp) { return none }
 
   Reading.of(fields, format.order.has_year, record.nanos)
 }
