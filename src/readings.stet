@@ -22,7 +22,7 @@ pub data Reading {
   second: Second,
   nanos: Nanos,
   offset_minutes: i32,
-}
+} where has_year or date.year == unknown_year
 
 // The Gregorian calendar, written out apart from the code and from std.
 pub spec fn is_real_date(year: Int, month: Int, day: Int) -> Bool {
@@ -78,8 +78,40 @@ spec fn Reading.as_written(self) -> (Int, Int, Int, Int, Int, Int, Int) {
   (@date.year, @date.month, @date.day, @hour, @minute, @second, @nanos)
 }
 
+// With no year, the days are counted through a leap year.
+spec fn Reading.day_count(self) -> Int {
+  if @has_year { return time.epoch_day(@date) }
+  [0, 31, 60, 91, 121, 152, 182, 213, 244, 274, 305, 335][@date.month - 1] + @date.day
+}
+
+spec fn Reading.minute_count(self) -> Int {
+  @day_count() * 1440 + @hour * 60 + @minute - @offset_minutes
+}
+
+// A place on one line of time, in UTC. Every minute has room for a leap second.
+spec fn Reading.instant(self) -> Int { (@minute_count() * 61 + @second) * 1_000_000_000 + @nanos }
+
+// The order of two readings under one format, written out apart from the code.
+pub spec fn runs_backward(from: Reading, to: Reading) -> Bool {
+  is_new_year = not from.has_year and from.minute_count() - to.minute_count() > 183 * 1440
+  to.instant() < from.instant() and not is_new_year
+}
+
 // Whether time runs backward if `next` comes after this. An equal time doesn't.
 pub fn Reading.is_later_than(self, next: Reading) -> Bool {
+  claim if @has_year == next.has_year { result == runs_backward(self, next) }
+
+  // With no year, going from December to January never rules a format out, in any zones in use.
+  spec has_no_year = not @has_year and not next.has_year
+  claim if has_no_year and -26 * 60 <= @offset_minutes - next.offset_minutes <= 26 * 60 {
+    if @date.month == 12 and next.date.month == 1 { not result }
+  }
+
+  // But in one zone, a step back within a month always does.
+  claim if has_no_year and @offset_minutes == next.offset_minutes {
+    if @date.month == next.date.month { result == (@as_written() > next.as_written()) }
+  }
+
   // In one zone, and with a year, it's the order that anyone would read off a calendar and a clock.
   claim if @has_year and @offset_minutes == next.offset_minutes {
     result == (@as_written() > next.as_written())

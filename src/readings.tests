@@ -54,8 +54,28 @@ test "in one zone, times are ordered as their ISO texts are" (a: Step, b: Step) 
   expect at(a.stamp()).is_later_than(at(b.stamp())) == (a.stamp() > b.stamp())
 }
 
+// The offset is in quarters of an hour, from -12:00 to +14:00.
+type Zone = Int where -48 <= it <= 56
+
+fn local(seconds: Int, zone: Zone) -> Reading {
+  minutes = zone.abs() * 15
+  offset =
+    "{if zone < 0 { "-" } else { "+" }}{(minutes / 60).zero_pad(2)}{(minutes % 60).zero_pad(2)}"
+  moment = Moment.from_seconds(seconds + zone * 900)
+  at("{time.date(moment)} {time.time_of_day(moment)}{offset}")
+}
+
+test "the order of two moments doesn't depend on the zones that they're written in" (
+  step: i16,
+  zones: [Zone; 2],
+) {
+  midnight = each(1_577_836_800, 1_583_020_800)  // 1 January and 1 March 2020
+  expect local(midnight, zones[0]).is_later_than(local(midnight + step, zones[1])) == (step < 0)
+}
+
 test "a reading is shown with its month's name" {
   expect "{at("2019-03-04 05:06:07Z")}" == "4 Mar 2019 05:06:07"
+  expect "{at("2019-03-04 05:06:07+1245")}" == "4 Mar 2019 05:06:07 +12:45"
   expect "{at("2019-03-04 05:06:00-0330", nanos: 250_000_000, has_year: false)}"
     == "4 Mar 05:06:00.25 -03:30"
 }
