@@ -2,6 +2,7 @@
 import ./formats { Format }
 import ./logs { Record }
 import ./readings { Reading }
+import ./rules { Attempt }
 import ./strptime { Fields }
 
 // A wrong format may break on every line, so later breaks are only counted.
@@ -20,6 +21,7 @@ pub type Trial {
   pub readonly breaks: List<Break> = [],
   pub readonly break_count: Size = 0,
   pub readonly misfit: Size = 0,  // the bytes left unread, plus one for each date that isn't real
+  pub readonly seen: ProofOnly<List<Attempt>> = proof_only([]),
   latest: Sighting? = none,
 }
   claim (@break_count == 0) == @breaks.is_empty()
@@ -29,38 +31,33 @@ pub type Trial {
   claim every i in 1..@readings.size { not @readings[i - 1].is_later_than(@readings[i]) }
   claim if @break_count == 0 { @latest?.reading == @readings.last() }
 
+  // It stands exactly if it fits what it has seen, and each date is its own record's, in order.
+  claim @seen.size == @tried
+  claim (@break_count == 0) == rules.fits(@format, @seen)
+  claim if @break_count == 0 {
+    every i, attempt in @seen { rules.whole_reading(@format, attempt) == @readings[i] }
+  }
+
+  // It fits all the records before the one that's blamed, and stops fitting there.
+  claim if @breaks.first() is some(first) {
+    first.index < @tried
+      and rules.fits(@format, @seen[..first.index])
+      and not rules.fits(@format, @seen[..first.index + 1])
+  }
+
 pub fn Trial.new(format: Format) -> Trial { Trial { format } }
 
 pub fn Trial.stands(self) -> Bool { @break_count == 0 }
-
-// The shape that a timestamp has to have, written out apart from the code that checks it. It has a
-// space between two fields for each space in the pattern, and a packed one starts with exactly its
-// number of digits.
-spec fn is_shaped(format: Format, stamp: [u8]) -> Bool {
-  range_list(0, stamp.size).count(at => parts_two_fields(stamp, at))
-      >= format.pattern.bytes.count_of(' ')
-    and if format.digits is some(digits) {
-      digits <= stamp.size
-        and every at in 0..digits { stamp[at] is '0'..='9' }
-        and stamp.get(digits) is not some('0'..='9')
-    }
-}
-
-spec fn parts_two_fields(stamp: [u8], at: Int) -> Bool {
-  stamp.get(at) == ' '
-    and stamp.get(at - 1) is some('0'..='9' | 'A'..='Z' | 'a'..='z')
-    and stamp.get(at + 1) is some('0'..='9' | 'A'..='Z' | 'a'..='z')
-}
 
 fn is_letter_or_digit(byte: u8) -> Bool { byte.is_letter() or byte.is_digit() }
 
 // Only these spaces can part two fields. strptime passes over any other, as before an offset.
 fn count_spaces_between_fields(stamp: Str) -> Int {
-  claim result == range_list(0, stamp.size).count(at => parts_two_fields(stamp, at))
+  claim result == range_list(0, stamp.size).count(at => rules.parts_two_fields(stamp, at))
 
   var count = 0
   for at, byte in stamp.bytes {
-    invariant count == range_list(0, at).count(each => parts_two_fields(stamp, each))
+    invariant count == range_list(0, at).count(each => rules.parts_two_fields(stamp, each))
 
     if byte != ' ' or at == 0 or at == stamp.size - 1 { continue }
     if is_letter_or_digit(stamp[at - 1]) and is_letter_or_digit(stamp[at + 1]) { count += 1 }
@@ -72,7 +69,7 @@ fn count_spaces_between_fields(stamp: Str) -> Int {
 // strptime is lenient in two ways that could invent a date. A field may be short of digits, and a
 // space in the pattern may match nothing, so that "%b %d %y" would read Mar 2019 as 20 March.
 fn has_right_shape(format: Format, stamp: Str) -> Bool {
-  claim result == is_shaped(format, stamp)
+  claim result == rules.is_shaped(format, stamp)
 
   spaces = format.pattern.bytes.count(byte => byte == ' ')
   if count_spaces_between_fields(stamp) < spaces { return false }
@@ -80,24 +77,17 @@ fn has_right_shape(format: Format, stamp: Str) -> Bool {
   logs.leading_digits(stamp) == digits
 }
 
-// The reading that a format has to give a record, if it's to stand.
-spec fn whole_reading(format: Format, record: Record, answer: Fields?) -> Reading? {
-  fields = try answer
-  if fields.bytes_read != record.stamp.size or not is_shaped(format, record.stamp) { return none }
-
-  Reading.of(fields, format.order.has_year, record.nanos)
-}
-
 // Takes the log's next record, and what strptime made of it under this format.
 pub fn Trial.observe(edit self, record: Record, answer: Fields?) {
   claim @format == old @format and @tried == old @tried + 1
+  claim @seen == old @seen + [Attempt { record, answer }]
 
   // A format is ruled out exactly when it should be.
   claim @stands()
     == (old @stands()
-      and whole_reading(@format, record, answer) is some(next)
+      and rules.whole_reading(@format, Attempt { record, answer }) is some(next)
       and not ((old @readings).last() is some(last) and last.is_later_than(next)))
-  claim if @stands() and whole_reading(@format, record, answer) is some(next) {
+  claim if @stands() and rules.whole_reading(@format, Attempt { record, answer }) is some(next) {
     @readings == old @readings + [next]
   }
 
@@ -107,6 +97,7 @@ pub fn Trial.observe(edit self, record: Record, answer: Fields?) {
 
   index = @tried
   @tried += 1
+  @seen = proof_only(@seen + [Attempt { record, answer }])
   size = record.stamp.size
   var fault: Fault? = none
   if answer is some(fields) and has_right_shape(@format, record.stamp) {

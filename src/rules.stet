@@ -1,0 +1,57 @@
+// What a format makes of a log, given strptime's answers. Only claims use these rules, and they're
+// written apart from the code in trials.stet, so that a slip there can't change both.
+import ./formats { Format }
+import ./logs { Record }
+import ./readings { Reading, runs_backward }
+import ./strptime { Fields }
+
+// A record, and what strptime made of its timestamp.
+pub spec data Attempt { record: Record, answer: Fields? }
+
+// The shape that a timestamp has to have, written out apart from the code that checks it. It has a
+// space between two fields for each space in the pattern, and a packed one starts with exactly its
+// number of digits.
+pub spec fn is_shaped(format: Format, stamp: [u8]) -> Bool {
+  range_list(0, stamp.size).count(at => parts_two_fields(stamp, at))
+      >= format.pattern.bytes.count_of(' ')
+    and if format.digits is some(digits) {
+      digits <= stamp.size
+        and every at in 0..digits { stamp[at] is '0'..='9' }
+        and stamp.get(digits) is not some('0'..='9')
+    }
+}
+
+pub spec fn parts_two_fields(stamp: [u8], at: Int) -> Bool {
+  stamp.get(at) == ' '
+    and stamp.get(at - 1) is some('0'..='9' | 'A'..='Z' | 'a'..='z')
+    and stamp.get(at + 1) is some('0'..='9' | 'A'..='Z' | 'a'..='z')
+}
+
+spec fn matched(format: Format, attempt: Attempt) -> Fields? {
+  if is_shaped(format, attempt.record.stamp) { attempt.answer } else { none }
+}
+
+// The reading that a format has to give a record, if it's to stand.
+pub spec fn whole_reading(format: Format, attempt: Attempt) -> Reading? {
+  fields = try matched(format, attempt)
+  if fields.bytes_read != attempt.record.stamp.size { return none }
+  Reading.of(fields, format.order.has_year, attempt.record.nanos)
+}
+
+// The spec's rule: every timestamp is read whole, as a real date, and time never runs backward.
+pub spec fn fits(format: Format, log: [Attempt]) -> Bool {
+  claim result == every i, attempt in log {
+    whole_reading(format, attempt) is some(reading)
+      and not (i > 0
+        and whole_reading(format, log[i - 1]) is some(last)
+        and runs_backward(last, reading))
+  }
+
+  attempt = log.last() else return true
+  earlier = log[..log.size - 1]
+  reading = whole_reading(format, attempt) else return false
+  fits(format, earlier)
+    and not (earlier.last() is some(previous)
+      and whole_reading(format, previous) is some(last)
+      and runs_backward(last, reading))
+}
