@@ -1,7 +1,8 @@
 // Tries every candidate on a log, and decides what can be said of it.
 import ./formats { Format }
 import ./logs { Record }
-import ./strptime { Strptime }
+import ./rules { Attempt }
+import ./strptime { Fields, Strptime }
 import ./trials { Trial }
 
 // The most timestamps that go to the sandbox in one call.
@@ -40,14 +41,43 @@ pub type Finding {
     }
   }
 
+// Whether strptime has been asked about this timestamp under this pattern, and gave it this answer.
+spec fn was_answered(pattern: Str, stamp: Str, answer: Fields?) -> Bool {
+  any Strptime.parse(asked, stamps) returned answers {
+    asked == pattern
+      and any at in 0..stamps.size { stamps[at] == stamp and answers.get(at) == some(answer) }
+  }
+}
+
+// Whether a trial has seen this log's records from the first on, each with its own answer.
+spec fn follows(trial: Trial, records: [Record]) -> Bool {
+  trial.tried <= records.size and every i, attempt in trial.seen {
+    attempt.record == records[i]
+      and was_answered(trial.format.pattern, attempt.record.stamp, attempt.answer)
+  }
+}
+
 fn advance(edit trial: Trial, records: [Record], batch: Size) {
-  require trial.tried <= records.size
-  claim trial.tried <= records.size and trial.format == old trial.format
+  require trial.tried < records.size and batch > 0
+  claim old trial.tried < trial.tried <= records.size and trial.format == old trial.format
+  claim trial.seen[..old trial.tried] == old trial.seen
+  claim every i in old trial.tried..trial.tried {
+    trial.seen[i].record == records[i]
+      and was_answered(trial.format.pattern, records[i].stamp, trial.seen[i].answer)
+  }
 
   // Most formats break on the first record, so the batches start small.
   next = records[trial.tried..].first_items(min(batch, trial.tried + 1))
   answers = Strptime.parse(trial.format.pattern, next.map(record => record.stamp))
-  for at, record in next { trial.observe(record, answers[at]) }
+  for at, record in next {
+    invariant trial.format == old trial.format and trial.tried == old trial.tried + at
+    invariant trial.seen[..old trial.tried] == old trial.seen
+    invariant every i in old trial.tried..trial.tried {
+      trial.seen[i].record == records[i] and trial.seen[i].answer == answers[i - old trial.tried]
+    }
+
+    trial.observe(record, answers[at])
+  }
 }
 
 fn fewest_breaks(all: [Trial]) -> Size {
@@ -62,15 +92,16 @@ fn fewest_breaks(all: [Trial]) -> Size {
 // Only a format that has the fewest breaks so far is taken further. So a wrong one is dropped at
 // once if any fits, and otherwise as soon as it can't be the closest.
 fn run_trials(candidates: [Format], records: [Record], batch: Size) -> List<Trial> {
-  require candidates.size > 0
+  require candidates.size > 0 and batch > 0
   claim result.size == candidates.size
+  claim every trial in result { follows(trial, records) }
   claim every trial in result {
     trial.tried == records.size or any other in result { other.break_count < trial.break_count }
   }
 
   var all = candidates.map(format => Trial.new(format))
   loop {
-    invariant all.size == candidates.size and every trial in all { trial.tried <= records.size }
+    invariant all.size == candidates.size and every trial in all { follows(trial, records) }
 
     fewest = fewest_breaks(all)
     at = all.find_where(trial => trial.break_count == fewest and trial.tried < records.size)
@@ -133,6 +164,21 @@ pub fn investigate(candidates: [Format], records: [Record], batch: Size = batch_
   // Every candidate is accounted for, and each leader has been tried on the whole log.
   claim result.leaders.size + result.rivals.size == candidates.size
   claim every leader in result.leaders { leader.tried == records.size }
+
+  // All that Trial claims about the records that it has seen is about this log.
+  claim every leader in result.leaders { follows(leader, records) }
+  claim every rival in result.rivals { follows(rival, records) }
+
+  // So a fit's nth date is what strptime made of the log's nth timestamp.
+  claim if result.verdict is not :no_fit {
+    every fit in result.leaders {
+      fit.readings.size == records.size and every i, record in records {
+        was_answered(fit.format.pattern, record.stamp, fit.seen[i].answer)
+          and rules.whole_reading(fit.format, Attempt { record, answer: fit.seen[i].answer })
+            == fit.readings[i]
+      }
+    }
+  }
 
   (leaders, rivals) = choose(run_trials(candidates, records, batch), records)
   has_fit = leaders.any(leader => leader.stands())
