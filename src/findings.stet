@@ -93,7 +93,7 @@ fn fewest_breaks(all: [Trial]) -> Size {
 // once if any fits, and otherwise as soon as it can't be the closest.
 fn run_trials(candidates: [Format], records: [Record], batch: Size) -> List<Trial> {
   require candidates.size > 0 and batch > 0
-  claim result.size == candidates.size
+  claim result.map(trial => trial.format) == candidates
   claim every trial in result { follows(trial, records) }
   claim every trial in result {
     trial.tried == records.size or any other in result { other.break_count < trial.break_count }
@@ -101,7 +101,8 @@ fn run_trials(candidates: [Format], records: [Record], batch: Size) -> List<Tria
 
   var all = candidates.map(format => Trial.new(format))
   loop {
-    invariant all.size == candidates.size and every trial in all { follows(trial, records) }
+    invariant all.map(trial => trial.format) == candidates
+    invariant every trial in all { follows(trial, records) }
 
     fewest = fewest_breaks(all)
     at = all.find_where(trial => trial.break_count == fewest and trial.tried < records.size)
@@ -125,11 +126,19 @@ fn compare(fits: [Trial], count: Size) -> Verdict {
   :settled
 }
 
+spec fn count_trials(all: [Trial], format: Format) -> Int {
+  all.count(trial => trial.format == format)
+}
+
 // The closest formats break on the fewest lines, and of those have the least misfit. None is
 // close if it matches nothing, which makes its misfit the size of all the timestamps.
 fn choose(take all: List<Trial>, records: [Record]) -> (List<Trial>, List<Trial>) {
   require all.size > 0
   claim result.0.size + result.1.size == old all.size
+  claim every format: Format {
+    count_trials(result.0, format) + count_trials(result.1, format) == count_trials(old all, format)
+  }
+
   claim every leader in result.0 { (old all).has(leader) }
   claim every leader in result.0 {
     every trial in old all { leader.break_count <= trial.break_count }
@@ -161,8 +170,14 @@ fn choose(take all: List<Trial>, records: [Record]) -> (List<Trial>, List<Trial>
 pub fn investigate(candidates: [Format], records: [Record], batch: Size = batch_size) -> Finding {
   require candidates.size > 0 and records.size > 0 and batch > 0
 
-  // Every candidate is accounted for, and each leader has been tried on the whole log.
+  // Every candidate is a leader or a rival, as often as it's listed, and no other format is.
   claim result.leaders.size + result.rivals.size == candidates.size
+  claim every format: Format {
+    count_trials(result.leaders, format) + count_trials(result.rivals, format)
+      == candidates.count(candidate => candidate == format)
+  }
+
+  // Each leader has been tried on the whole log.
   claim every leader in result.leaders { leader.tried == records.size }
 
   // All that Trial claims about the records that it has seen is about this log.
