@@ -41,6 +41,16 @@ pub type Finding {
     }
   }
 
+  // The record that's named is in the log, and the formats agree on all those before it.
+  claim if @verdict is :ambiguous(index) { agree_before(@leaders, index) }
+
+spec fn agree_before(fits: [Trial], index: Int) -> Bool {
+  every fit in fits {
+    index < fit.readings.size
+      and every i in 0..index { fit.readings.get(i) == fits[0].readings.get(i) }
+  }
+}
+
 // Whether strptime has been asked about this timestamp under this pattern, and gave it this answer.
 spec fn was_answered(pattern: Str, stamp: Str, answer: Fields?) -> Bool {
   any Strptime.parse(asked, stamps) returned answers {
@@ -118,6 +128,8 @@ fn compare(fits: [Trial], count: Size) -> Verdict {
     :ambiguous(index) => any fit in fits { fit.readings.get(index) != fits[0].readings.get(index) }
     :no_fit => false
   }
+
+  claim if result is :ambiguous(index) { agree_before(fits, index) }
 
   for index in 0..count {
     if fits.any(fit => fit.readings[index] != fits[0].readings[index]) { return :ambiguous(index) }
