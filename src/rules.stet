@@ -4,6 +4,7 @@ import ./formats { Format }
 import ./logs { Record }
 import ./readings { Reading, runs_backward }
 import ./strptime { Fields }
+import ./trials { Fault }
 
 // A record, and what strptime made of its timestamp.
 pub spec data Attempt { record: Record, answer: Fields? }
@@ -54,4 +55,49 @@ pub spec fn fits(format: Format, log: [Attempt]) -> Bool {
     and not (earlier.last() is some(previous)
       and whole_reading(format, previous) is some(last)
       and runs_backward(last, reading))
+}
+
+// Where the last record is that was read whole, as a real date.
+pub spec fn last_read(format: Format, log: [Attempt]) -> Int? {
+  claim if result is some(at) {
+    0 <= at < log.size and whole_reading(format, log[at]) is not none
+  }
+
+  claim every i in ((result else -1) + 1)..log.size { whole_reading(format, log[i]) is none }
+
+  attempt = log.last() else return none
+  if whole_reading(format, attempt) is not none { return log.size - 1 }
+  last_read(format, log[..log.size - 1])
+}
+
+// A record is compared with the last one that was read, so a clock reset is one break.
+pub spec fn is_break(format: Format, earlier: [Attempt], attempt: Attempt) -> Bool {
+  reading = whole_reading(format, attempt) else return true
+  last_read(format, earlier) is some(at)
+    and whole_reading(format, earlier[at]) is some(last)
+    and runs_backward(last, reading)
+}
+
+// The indexes of all the records that break a format, in order.
+pub spec fn all_breaks(format: Format, log: [Attempt]) -> [Int] {
+  claim result.size <= log.size
+
+  attempt = log.last() else return []
+  earlier = log[..log.size - 1]
+  all_breaks(format, earlier) + if is_break(format, earlier, attempt) { [earlier.size] } else { [] }
+}
+
+// Whether this is what's wrong with a record.
+pub spec fn is_fault(fault: Fault, format: Format, earlier: [Attempt], attempt: Attempt) -> Bool {
+  fields = matched(format, attempt) else return fault is :no_match
+  if fields.bytes_read != attempt.record.stamp.size {
+    return fault is :unread(from) and from == fields.bytes_read
+  }
+
+  reading = whole_reading(format, attempt) else return fault is :unreal
+  fault is :backward(to, after)
+    and to == reading
+    and last_read(format, earlier) == after.index
+    and whole_reading(format, earlier[after.index]) == after.reading
+    and runs_backward(after.reading, to)
 }

@@ -45,6 +45,21 @@ pub type Trial {
       and not rules.fits(@format, @seen[..first.index + 1])
   }
 
+  // Every break is counted. The first ten are kept, each with what's really wrong with its record.
+  claim @break_count == rules.all_breaks(@format, @seen).size
+  claim @breaks.size == min(@break_count, 10)
+  claim every i, kept in @breaks {
+    kept.index == rules.all_breaks(@format, @seen)[i]
+      and kept.index < @tried
+      and rules.is_fault(kept.fault, @format, @seen[..kept.index], @seen[kept.index])
+  }
+  claim if @latest is some(latest) {
+    rules.last_read(@format, @seen) == latest.index
+      and rules.whole_reading(@format, @seen[latest.index]) == latest.reading
+  } else {
+    rules.last_read(@format, @seen) is none
+  }
+
 pub fn Trial.new(format: Format) -> Trial { Trial { format } }
 
 pub fn Trial.stands(self) -> Bool { @break_count == 0 }
