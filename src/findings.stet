@@ -44,6 +44,27 @@ pub type Finding {
   // The record that's named is in the log, and the formats agree on all those before it.
   claim if @verdict is :ambiguous(index) { agree_before(@leaders, index) }
 
+  // The closest fits are tied with each other, and each is closer than every rival.
+  claim if @verdict is :no_fit { are_closest(@leaders, @rivals) }
+
+  // None is shown only if no format matches any timestamp.
+  claim if @leaders.is_empty() {
+    every rival in @rivals { not rival.has_matched }
+  }
+
+spec fn is_closer(one: Trial, other: Trial) -> Bool {
+  one.has_matched
+    and (not other.has_matched or (one.break_count, one.misfit) < (other.break_count, other.misfit))
+}
+
+spec fn are_closest(leaders: [Trial], rivals: [Trial]) -> Bool {
+  every leader in leaders {
+    leader.has_matched
+      and every other in leaders { not is_closer(other, leader) }
+      and every rival in rivals { is_closer(leader, rival) }
+  }
+}
+
 spec fn agree_before(fits: [Trial], index: Int) -> Bool {
   every fit in fits {
     index < fit.readings.size
@@ -142,9 +163,13 @@ spec fn count_trials(all: [Trial], format: Format) -> Int {
   all.count(trial => trial.format == format)
 }
 
+fn is_contender(trial: Trial, fewest: Size) -> Bool {
+  trial.has_matched and trial.break_count == fewest
+}
+
 // The closest formats break on the fewest lines, and of those have the least misfit. None is
-// close if it matches nothing, which makes its misfit the size of all the timestamps.
-fn choose(take all: List<Trial>, records: [Record]) -> (List<Trial>, List<Trial>) {
+// close if it matches nothing.
+fn choose(take all: List<Trial>) -> (List<Trial>, List<Trial>) {
   require all.size > 0
   claim result.0.size + result.1.size == old all.size
   claim every format: Format {
@@ -157,17 +182,38 @@ fn choose(take all: List<Trial>, records: [Record]) -> (List<Trial>, List<Trial>
   }
 
   claim every rival in result.1 { (old all).has(rival) and not rival.stands() }
+  claim if every trial in old all { not trial.stands() } { are_closest(result.0, result.1) }
+  claim if result.0.is_empty() {
+    every trial in old all { not is_contender(trial, fewest_breaks(old all)) }
+  }
 
   fewest = fewest_breaks(all)
-  all_bytes = records.sum(record => record.stamp.size)
-  var least_misfit = all_bytes - 1
-  for trial in all {
-    if trial.break_count == fewest { least_misfit = min(least_misfit, trial.misfit) }
+  var least_misfit = Int.max_value()
+  for at, trial in all {
+    invariant every other in all[..at] {
+      if is_contender(other, fewest) { least_misfit <= other.misfit }
+    }
+
+    invariant least_misfit == Int.max_value()
+      or any other in all { is_contender(other, fewest) and least_misfit == other.misfit }
+
+    if is_contender(trial, fewest) { least_misfit = min(least_misfit, trial.misfit) }
   }
 
   var leaders = List<Trial>(), rivals = List<Trial>()
-  for trial in take all {
-    is_closest = trial.break_count == fewest and trial.misfit == least_misfit
+  for at, trial in take all {
+    invariant if fewest > 0 {
+      every leader in leaders {
+        is_contender(leader, fewest) and leader.misfit == least_misfit
+      }
+        and every rival in rivals {
+          not is_contender(rival, fewest) or rival.misfit > least_misfit
+        }
+    }
+
+    invariant if leaders.is_empty() { rivals == (old all)[..at] }
+
+    is_closest = is_contender(trial, fewest) and trial.misfit == least_misfit
     if trial.stands() or (fewest > 0 and is_closest) {
       leaders.push(trial)
     } else {
@@ -192,6 +238,12 @@ pub fn investigate(candidates: [Format], records: [Record], batch: Size = batch_
   // Each leader has been tried on the whole log.
   claim every leader in result.leaders { leader.tried == records.size }
 
+  // A rival is dropped early only once it has more breaks than the leaders have in the whole log.
+  claim every rival in result.rivals {
+    rival.tried == records.size
+      or any leader in result.leaders { leader.break_count < rival.break_count }
+  }
+
   // All that Trial claims about the records that it has seen is about this log.
   claim every leader in result.leaders { follows(leader, records) }
   claim every rival in result.rivals { follows(rival, records) }
@@ -207,7 +259,17 @@ pub fn investigate(candidates: [Format], records: [Record], batch: Size = batch_
     }
   }
 
-  (leaders, rivals) = choose(run_trials(candidates, records, batch), records)
+  all = run_trials(candidates, records, batch)
+  spec fewest = fewest_breaks(all)
+  spec tried = all
+  (leaders, rivals) = choose(all)
+  prove any trial in tried { trial.break_count == fewest and trial.tried == records.size }
+  prove if leaders.is_empty() { fewest == records.size }
+  prove if leaders.is_empty() {
+    every trial in tried { trial.break_count == fewest and trial.tried == records.size }
+  }
+
+  prove if leaders.size > 0 { leaders[0].break_count == fewest }
   has_fit = leaders.any(leader => leader.stands())
   verdict = if has_fit { compare(leaders, records.size) } else { Verdict.no_fit }
   Finding { verdict, leaders, rivals }

@@ -101,3 +101,15 @@ pub spec fn is_fault(fault: Fault, format: Format, earlier: [Attempt], attempt: 
     and whole_reading(format, earlier[after.index]) == after.reading
     and runs_backward(after.reading, to)
 }
+
+pub spec fn matches_any(format: Format, log: [Attempt]) -> Bool {
+  log.any(attempt => matched(format, attempt) is not none)
+}
+
+// The bytes that are left unread, plus one if what was read isn't a real date and time.
+pub spec fn misfit(format: Format, attempt: Attempt) -> Int {
+  record = attempt.record
+  fields = matched(format, attempt) else return record.stamp.size
+  is_unreal = Reading.of(fields, format.order.has_year, record.nanos) is none
+  record.stamp.size - fields.bytes_read + Int(is_unreal)
+}

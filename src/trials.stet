@@ -21,6 +21,7 @@ pub type Trial {
   pub readonly breaks: List<Break> = [],
   pub readonly break_count: Size = 0,
   pub readonly misfit: Size = 0,  // the bytes left unread, plus one for each date that isn't real
+  pub readonly has_matched: Bool = false,  // any timestamp, or the start of one
   pub readonly seen: ProofOnly<List<Attempt>> = proof_only([]),
   latest: Sighting? = none,
 }
@@ -59,6 +60,11 @@ pub type Trial {
   } else {
     rules.last_read(@format, @seen) is none
   }
+
+  // What decides between formats that break equally often.
+  claim @misfit == @seen.sum(attempt => rules.misfit(@format, attempt))
+  claim @has_matched == rules.matches_any(@format, @seen)
+  claim @has_matched or @break_count == @tried
 
 pub fn Trial.new(format: Format) -> Trial { Trial { format } }
 
@@ -116,6 +122,7 @@ pub fn Trial.observe(edit self, record: Record, answer: Fields?) {
   size = record.stamp.size
   var fault: Fault? = none
   if answer is some(fields) and has_right_shape(@format, record.stamp) {
+    @has_matched = true
     found = Reading.of(fields, @format.order.has_year, record.nanos)
     if found is none { @misfit += 1 }
     if fields.bytes_read != size {
