@@ -37,6 +37,22 @@ fn unreadable(name: Str, reason: Str) -> Section {
 }
 
 fn examine(name: Str, text: Str, skip: Size, lists_all: Bool) -> Section {
+  // The status and the words both come from trying all the candidates on this log.
+  claim result.name == name and result.status is :settled | :unsettled
+  claim if logs.parse(text, skip) returns found {
+    if found.records.is_empty() {
+      result.status is :unsettled and result.headline.starts_with("NO TIMESTAMPS")
+    } else {
+      any findings.investigate(candidates, records, _) returned finding {
+        candidates == formats.candidates
+          and records == found.records
+          and (result.status is :settled) == (finding.verdict is :settled)
+          and result.headline == report.headline(finding)
+          and result.evidence == report.evidence(finding, found, lists_all)
+      }
+    }
+  }
+
   logbook = logs.parse(text, skip)
   if logbook.records.is_empty() {
     return Section { name, status: :unsettled, headline: "NO TIMESTAMPS, no line starts with one" }
@@ -63,6 +79,21 @@ fn add_names(edit pending: Pending, folder: io.Folder, path: Str) {
 
 // Returns none for a subfolder, whose names are added to `pending`.
 fn visit(folder: io.Folder, path: Str, edit pending: Pending, options: Options) -> Section? {
+  claim if succeeds and result is some(section) {
+    section.name == path and (section.status is :settled) == section.headline.starts_with("settled")
+  }
+
+  // A file's section comes from all of that file's bytes, with the options that were given.
+  claim if succeeds and result is some(section) and section.status is :settled | :unsettled {
+    any io.Folder.read(_, read_path, _) returned contents {
+      read_path == path and any examine(_, text, skip, all) returned examined {
+        text == contents.utf8_lossy()
+          and (skip, all) == (options.skip, options.all)
+          and examined == section
+      }
+    }
+  }
+
   if path.starts_with(".") or path.contains("/.") {
     return Section { name: path, status: :hidden, headline: "hidden, so passed over" }
   }
@@ -78,11 +109,32 @@ fn visit(folder: io.Folder, path: Str, edit pending: Pending, options: Options) 
   }
 }
 
+spec fn has_read(status: Status) -> Bool {
+  any visit(_, _, _, _) returned found { found is some(section) and section.status == status }
+}
+
+spec fn has_unread() -> Bool { visit failed _ or has_read(:unreadable) }
+
 fn run(options: Options) -> u8 {
+  // It's 0 only if there's a log, and every log was read and settled.
+  claim if succeeds {
+    result
+      == if has_unread() or not (has_read(:settled) or has_read(:unsettled)) {
+        2
+      } else if has_read(:unsettled) {
+        1
+      } else {
+        0
+      }
+  }
+
   folder = io.Folder.open_to_read(options.folder.path())
   var pending = Pending(), exit_code: u8 = 0, has_logs = false
   add_names(edit pending, folder, "")
   while pending.pop() is some(path) {
+    invariant exit_code == if has_unread() { 2 } else if has_read(:unsettled) { 1 } else { 0 }
+    invariant has_logs == (has_unread() or has_read(:settled) or has_read(:unsettled))
+
     found = visit(folder, path, edit pending, options) catch e { unreadable(path, e.unquoted()) }
     section = found else continue
     headline = printf.replace_control_chars("{section.name}: {section.headline}")
@@ -99,6 +151,9 @@ fn run(options: Options) -> u8 {
 }
 
 fn main() -> u8 {
+  claim every run(_) returned exit_code { result == exit_code }
+  claim if run failed _ { result == 2 }
+
   options = cli.read<Options>("date-detective") catch e { return cli.report(e) }
   run(options) catch e { io.report(2, "date-detective: {e}") }
 }

@@ -8,13 +8,25 @@ import ./readings
 const max_quoted_bytes = 120
 const max_listed_numbers = 10
 
+spec fn is_plain(text: [u8]) -> Bool {
+  text.size <= 120 and every byte in text { ' ' <= byte <= '~' }
+}
+
 // Logs come from strangers, and may hold anything.
 fn quote(text: Str) -> Text {
+  claim every byte in result.bytes { byte >= ' ' and byte != 127 }
+  claim if is_plain(text) { result == text }
+
   shown = printf.replace_control_chars(text.first_bytes(max_quoted_bytes).replace("\t", " "))
   if text.size > max_quoted_bytes { "{shown}..." } else { shown }
 }
 
-fn cite(record: Record) -> Text { "line {record.number}: {quote(record.line)}" }
+fn cite(record: Record) -> Text {
+  claim result.starts_with("line {record.number}: ")
+  claim if is_plain(record.line) { result == "line {record.number}: {record.line}" }
+
+  "line {record.number}: {quote(record.line)}"
+}
 
 fn count_lines(count: Int) -> Text { count.with_noun("line", "lines") }
 
@@ -31,6 +43,10 @@ fn explain(fault: Fault, record: Record, records: [Record]) -> Text {
 }
 
 pub fn headline(finding: Finding) -> Text {
+  claim result.starts_with("settled") == (finding.verdict is :settled)
+  claim result.starts_with("AMBIGUOUS") == (finding.verdict is :ambiguous(_))
+  claim (result == "NO FORMAT FITS") == (finding.verdict is :no_fit)
+
   count = finding.leaders.size
   match finding.verdict {
     :settled if count == 1 => "settled, 1 format fits"
