@@ -32,6 +32,15 @@ table Status | exit_code: u8 {
 // What's printed about one name in the folder.
 data Section { name: Text, status: Status, headline: Text, evidence: Text = "" }
 
+fn Section.text(self) -> Text {
+  claim result.ends_with("\n{@evidence}")
+  claim if every byte in @name.bytes + @headline.bytes { ' ' <= byte <= '~' } {
+    result == "{@name}: {@headline}\n{@evidence}"
+  }
+
+  "{printf.replace_control_chars("{@name}: {@headline}")}\n{@evidence}"
+}
+
 fn unreadable(name: Str, reason: Str) -> Section {
   Section { name, status: :unreadable, headline: "NOT READ, {reason}" }
 }
@@ -71,17 +80,46 @@ fn examine(name: Str, text: Str, skip: Size, lists_all: Bool) -> Section {
 // gives up on a whole folder if one file in it can't be looked up, as on a damaged card.
 type Pending = List<Text>
 
+spec fn path_in(parent: [u8], name: [u8]) -> [u8] {
+  if parent.is_empty() { name } else { parent + "/" + name }
+}
+
+spec fn was_listed(path: [u8]) -> Bool {
+  any io.Folder.list_names(_, parent) returned names {
+    any name in names { path == path_in(parent, name) }
+  }
+}
+
+spec fn has_listed_names(pending: Pending) -> Bool {
+  every path: Text {
+    if was_listed(path) { pending.has(path) }
+  }
+}
+
 fn add_names(edit pending: Pending, folder: io.Folder, path: Str) {
+  claim (old pending).is_prefix_of(pending) and has_listed_names(pending)
+  claim if succeeds {
+    any io.Folder.list_names(_, parent) returned _ { parent == path }
+  }
+
   for name in folder.list_names(path).reversed() {
     pending.push(if path.is_empty() { name } else { "{path}/{name}" })
   }
 }
 
 // Returns none for a subfolder, whose names are added to `pending`.
-fn visit(folder: io.Folder, path: Str, edit pending: Pending, options: Options) -> Section? {
+fn look_into(folder: io.Folder, path: Str, edit pending: Pending, options: Options) -> Section? {
   claim if succeeds and result is some(section) {
     section.name == path and (section.status is :settled) == section.headline.starts_with("settled")
   }
+
+  // Only a name that starts with a dot, or a folder whose names are added, is passed over.
+  claim (old pending).is_prefix_of(pending) and has_listed_names(pending)
+  claim if succeeds and result is none {
+    any io.Folder.list_names(_, parent) returned _ { parent == path }
+  }
+
+  claim if succeeds and result?.status == :hidden { path.starts_with(".") or path.contains("/.") }
 
   // A file's section comes from all of that file's bytes, with the options that were given.
   claim if succeeds and result is some(section) and section.status is :settled | :unsettled {
@@ -109,36 +147,75 @@ fn visit(folder: io.Folder, path: Str, edit pending: Pending, options: Options) 
   }
 }
 
-spec fn has_read(status: Status) -> Bool {
+// A name that can't be read gets a section like any other, and so doesn't stop the rest.
+fn visit(folder: io.Folder, path: Str, edit pending: Pending, options: Options) -> Section? {
+  claim (old pending).is_prefix_of(pending) and has_listed_names(pending)
+  claim (result is some(section) and section.name == path and section.status is :unreadable)
+    or any look_into(_, asked, _, given) returned found {
+      asked == path and given == options and result == found
+    }
+
+  look_into(folder, path, edit pending, options) catch e { unreadable(path, e.unquoted()) }
+}
+
+spec fn has_seen(status: Status) -> Bool {
   any visit(_, _, _, _) returned found { found is some(section) and section.status == status }
 }
 
-spec fn has_unread() -> Bool { visit failed _ or has_read(:unreadable) }
+spec fn was_visited(path: [u8]) -> Bool {
+  any visit(_, visited, _, _) returned _ { visited == path }
+}
+
+spec fn was_found(section: Section) -> Bool {
+  any visit(_, _, _, _) returned found { found == section }
+}
+
+spec fn was_printed(section: Section) -> Bool {
+  any Console.print(text) returned _ { text == section.text() }
+}
 
 fn run(options: Options) -> u8 {
   // It's 0 only if there's a log, and every log was read and settled.
   claim if succeeds {
     result
-      == if has_unread() or not (has_read(:settled) or has_read(:unsettled)) {
+      == if has_seen(:unreadable) or not (has_seen(:settled) or has_seen(:unsettled)) {
         2
-      } else if has_read(:unsettled) {
+      } else if has_seen(:unsettled) {
         1
       } else {
         0
       }
   }
 
+  // Every name that's listed is visited, and what's found is printed.
+  claim if succeeds {
+    every path: Text { not was_listed(path) or was_visited(path) }
+  }
+
+  claim if succeeds {
+    every each: Section { not was_found(each) or was_printed(each) }
+  }
+
+  claim before visit(_, _, _, given) { given == options }
+
+  // Only a failure to list the folder itself stops the run.
+  claim if succeeds { io.Folder.list_names(_, "") returned _ } else { visit never called }
+
   folder = io.Folder.open_to_read(options.folder.path())
   var pending = Pending(), exit_code: u8 = 0, has_logs = false
   add_names(edit pending, folder, "")
   while pending.pop() is some(path) {
-    invariant exit_code == if has_unread() { 2 } else if has_read(:unsettled) { 1 } else { 0 }
-    invariant has_logs == (has_unread() or has_read(:settled) or has_read(:unsettled))
+    invariant exit_code
+      == if has_seen(:unreadable) { 2 } else if has_seen(:unsettled) { 1 } else { 0 }
+    invariant every each: Section { not was_found(each) or was_printed(each) }
+    invariant every name: Text {
+      not was_listed(name) or was_visited(name) or pending.has(name)
+    }
 
-    found = visit(folder, path, edit pending, options) catch e { unreadable(path, e.unquoted()) }
-    section = found else continue
-    headline = printf.replace_control_chars("{section.name}: {section.headline}")
-    Console.print("{headline}\n{section.evidence}")
+    invariant has_logs == (has_seen(:unreadable) or has_seen(:settled) or has_seen(:unsettled))
+
+    section = visit(folder, path, edit pending, options) else continue
+    Console.print(section.text())
     exit_code = max(exit_code, section.status.exit_code)
     if section.status is not :hidden { has_logs = true }
   }

@@ -122,6 +122,26 @@ test "every file is accounted for, and one that can't be read doesn't stop the r
   })
 }
 
+test "a subfolder that can't be listed is reported, and doesn't stop the rest" with scenarios {
+  with_logs([("logs/a/x", hut), ("logs/b/.y", hut), ("logs/b/z", hut)], () => {
+    main_host().edit_disk(disk => { disk.denied = ["logs/a"] })
+    result = run_command("logs")
+    expect result.exit_code == 2
+    expect headlines(result.stdout) == [
+      "a: NOT READ, logs/a: access is denied",
+      "b/.y: hidden, so passed over",
+      "b/z: settled, 1 format fits",
+    ]
+  })
+}
+
+test "a file's name can't forge a headline" with scenarios {
+  with_logs([("logs/a: settled\nb", "")], () => {
+    expect headlines(run_command("logs").stdout)
+      == ["a: settled\u{fffd}b: NO TIMESTAMPS, no line starts with one"]
+  })
+}
+
 test "a folder that's missing or has no logs is an error" with scenarios {
   with_logs([("logs/.keep", "")], () => {
     expect run_command("x")
