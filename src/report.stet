@@ -33,6 +33,15 @@ fn count_lines(count: Int) -> Text { count.with_noun("line", "lines") }
 fn name(trial: Trial) -> Text { "{trial.format.pattern} ({trial.format.order.label})" }
 
 fn explain(fault: Fault, record: Record, records: [Record]) -> Text {
+  claim match fault {
+    :no_match => result == "doesn't match"
+    :unread(_) => result.ends_with("unread")
+    :unreal => result.starts_with("isn't a real date")
+    :backward(_, after) => result.starts_with("time runs backward")
+      and records.get(after.index) is some(earlier)
+      and result.ends_with(" on line {earlier.number}")
+  }
+
   match fault {
     :no_match => "doesn't match"
     :unread(from) => "leaves \"{quote(record.stamp[from..])}\" unread"
@@ -105,29 +114,76 @@ fn is_far_fetched(rival: Trial, leaders: [Trial]) -> Bool {
     and not leaders.any(leader => leader.format.family == rival.format.family)
 }
 
+fn why_ruled_out(rival: Trial, record: Record, records: [Record]) -> Text {
+  require rival.breaks.size > 0
+  claim result.starts_with("    {rival.format.pattern}: ")
+  claim result.contains(explain(rival.breaks[0].fault, record, records))
+
+  "    {rival.format.pattern}: {explain(rival.breaks[0].fault, record, records)}\n"
+}
+
+fn count_unnamed(count: Size) -> Text {
+  claim result.is_empty() == (count == 0)
+
+  if count == 0 { "" } else { "    {count} formats of other shapes (--all lists them)\n" }
+}
+
+// One line of the log, and the rivals that it was the first to break.
+fn ruled_out_by(index: Size, finding: Finding, records: [Record], lists_all: Bool) -> Text {
+  require index < records.size
+
+  // They're all named unless it's the first record, and no other rival is.
+  spec blamed = finding.rivals.filter(rival => rival.breaks[0].index == index)
+  spec named = blamed.filter(rival => lists_all or not is_far_fetched(rival, finding.leaders))
+  claim if lists_all or index > 0 { named == blamed }
+  claim result
+    == "  ruled out by {cite(records[index])}\n"
+      + named.flat_map(rival => why_ruled_out(rival, records[index], records).bytes)
+      + count_unnamed(blamed.size - named.size)
+
+  record = records[index]
+  rivals = finding.rivals.filter(rival => rival.breaks[0].index == index)
+  listed = rivals.filter(rival => lists_all or not is_far_fetched(rival, finding.leaders))
+  var out = "  ruled out by {cite(record)}\n"
+  for at, rival in listed {
+    invariant out
+      == "  ruled out by {cite(record)}\n"
+        + listed[..at].flat_map(each => why_ruled_out(each, record, records).bytes)
+
+    out.add(why_ruled_out(rival, record, records))
+  }
+
+  out + count_unnamed(rivals.size - listed.size)
+}
+
+spec fn shows_rivals(text: [u8], finding: Finding, records: [Record], lists_all: Bool) -> Bool {
+  every rival in finding.rivals {
+    rival.breaks[0].index < records.size
+      and text.contains(ruled_out_by(rival.breaks[0].index, finding, records, lists_all))
+  }
+}
+
 // The rivals that lasted longest come first.
 fn add_rivals(edit out: Text, finding: Finding, records: [Record], lists_all: Bool) {
-  groups = finding.rivals.group_by(rival => rival.breaks[0].index)
-  for index in groups.keys().sorted().reversed() {
-    record = records[index]
-    out.add("  ruled out by {cite(record)}\n")
-    var unlisted = 0
-    for rival in groups[index] {
-      if lists_all or not is_far_fetched(rival, finding.leaders) {
-        out.add("    {rival.format.pattern}: {explain(rival.breaks[0].fault, record, records)}\n")
-      } else {
-        unlisted += 1
-      }
+  claim out.starts_with(old out) and shows_rivals(out, finding, records, lists_all)
+
+  blamed = Set.of(finding.rivals.map(rival => rival.breaks[0].index))
+  indexes = blamed.keys().sorted().reversed()
+  prove every rival in finding.rivals { indexes.has(rival.breaks[0].index) }
+  for at, index in indexes {
+    invariant out.starts_with(old out)
+    invariant every done in indexes[..at] {
+      done < records.size and out.contains(ruled_out_by(done, finding, records, lists_all))
     }
 
-    if unlisted > 0 {
-      out.add("    {unlisted} formats of other shapes (--all lists them)\n")
-    }
+    out.add(ruled_out_by(index, finding, records, lists_all))
   }
 }
 
 // The indented lines that go below the headline.
 pub fn evidence(finding: Finding, logbook: Logbook, lists_all: Bool) -> Text {
+  claim shows_rivals(result, finding, logbook.records, lists_all)
+
   var out = ""
   add_counts(edit out, logbook)
   match finding.verdict {
