@@ -80,6 +80,47 @@ test "a long list of breaks or of skipped lines is cut short, and says so" {
   )
 }
 
+test "a long line is quoted in part, and never cut inside a character" {
+  line = "13/04/2019\t{"é".repeat(60)}"
+  expect examine("a", line, skip: 0, lists_all: false).evidence
+    .contains("ruled out by line 1: 13/04/2019 {"é".repeat(54)}...\n")
+}
+
+test "formats that agree are all named, and the log is settled" with scenarios {
+  expected = """
+    a: settled, 2 formats fit and give the same dates
+      2 timestamps
+      fits %d/%m/%Y (day, month, year): 3 Mar 2019 00:00:00 to 4 Apr 2019 00:00:00
+      fits %m/%d/%Y (month, day, year): 3 Mar 2019 00:00:00 to 4 Apr 2019 00:00:00
+      ruled out by line 1: 03/03/2019
+    """
+
+  with_logs([("logs/a", "03/03/2019\n04/04/2019\n")], () => {
+    result = run_command("logs")
+    expect result.exit_code == 0 and result.stdout.starts_with(expected)
+  })
+}
+
+test "formats that are equally close are all shown, each with its own breaks" {
+  expected = """
+      3 timestamps
+      tied for closest: %d/%m/%Y (day, month, year), which breaks on 1 line
+        line 3: 04/14/2019
+          doesn't match
+      tied for closest: %m/%d/%Y (month, day, year), which breaks on 1 line
+        line 2: 13/04/2019
+          doesn't match
+    """
+
+  section = examine("a", "03/04/2019\n13/04/2019\n04/14/2019", skip: 0, lists_all: false)
+  expect section.headline == "NO FORMAT FITS" and section.evidence.starts_with(expected)
+}
+
+test "a month and a year aren't settled as a day" {
+  section = examine("a", "Mar 2019 12:00 +1200\nApr 2019 12:00 +1200", skip: 0, lists_all: false)
+  expect section.headline == "NO FORMAT FITS"
+}
+
 test "--all names every candidate" with scenarios {
   with_logs([("logs/hut.csv", hut)], () => {
     stdout = run_command("--all logs").stdout

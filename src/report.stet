@@ -2,8 +2,8 @@
 import printf
 import ./findings { Finding }
 import ./logs { Logbook, Record }
-import ./trials { Fault, Trial }
-import ./readings
+import ./trials { Break, Fault, Trial }
+import ./readings { Reading }
 
 const max_quoted_bytes = 120
 const max_listed_numbers = 10
@@ -77,34 +77,80 @@ fn add_counts(edit out: Text, logbook: Logbook) {
   out.add("\n")
 }
 
+spec fn shows_fits(text: [u8], fits: [Trial]) -> Bool {
+  every fit in fits {
+    fit.readings.first() is some(first)
+      and fit.readings.last() is some(last)
+      and text.contains(
+        "  fits {fit.format.pattern} ({fit.format.order.label}): {first} to {last}\n"
+      )
+  }
+}
+
 fn add_fits(edit out: Text, fits: [Trial]) {
+  claim out.starts_with(old out) and shows_fits(out, fits)
+
   for fit in fits {
     out.add("  fits {name(fit)}: {fit.readings[0]} to {fit.readings[fit.readings.size - 1]}\n")
   }
 }
 
-fn add_disagreement(edit out: Text, fits: [Trial], records: [Record], index: Size) {
-  out.add("  they first differ on {cite(records[index])}\n")
+fn disagreement(fits: [Trial], records: [Record], index: Size) -> Text {
+  require index < records.size
+  claim result.starts_with("  they first differ on {cite(records[index])}\n")
+  claim every fit in fits {
+    fit.readings.get(index) is some(reading)
+      and result.contains("    {fit.format.pattern} gives {reading}\n")
+  }
+
+  var out = "  they first differ on {cite(records[index])}\n"
   for fit in fits {
     out.add("    {fit.format.pattern} gives {fit.readings[index]}\n")
   }
+
+  out
+}
+
+fn show_break(broken: Break, records: [Record]) -> Text {
+  claim records.get(broken.index) is some(record)
+    and result == "    {cite(record)}\n      {explain(broken.fault, record, records)}\n"
+
+  record = records[broken.index]
+  "    {cite(record)}\n      {explain(broken.fault, record, records)}\n"
+}
+
+// A format that comes close, and the lines that break it.
+fn near_miss(trial: Trial, is_tied: Bool, records: [Record]) -> Text {
+  spec lead = if is_tied { "  tied for closest: " } else { "  closest: " }
+  claim result.starts_with(lead + trial.format.pattern + " (")
+  claim every broken in trial.breaks { result.contains(show_break(broken, records)) }
+
+  label = if is_tied { "tied for closest" } else { "closest" }
+  var out = "  {label}: {name(trial)}, which breaks on {count_lines(trial.break_count)}\n"
+  for broken in trial.breaks { out.add(show_break(broken, records)) }
+  unlisted = trial.break_count - trial.breaks.size
+  if unlisted > 0 { out.add("    and {unlisted} more\n") }
+  out
+}
+
+spec fn shows_closest(text: [u8], closest: [Trial], records: [Record]) -> Bool {
+  every trial in closest { text.contains(near_miss(trial, closest.size > 1, records)) }
 }
 
 fn add_closest(edit out: Text, closest: [Trial], records: [Record]) {
+  claim out.starts_with(old out) and shows_closest(out, closest, records)
+
   if closest.is_empty() {
     out.add("  no format comes close, since none matches any timestamp\n")
   }
 
-  label = if closest.size > 1 { "tied for closest" } else { "closest" }
-  for trial in closest {
-    out.add("  {label}: {name(trial)}, which breaks on {count_lines(trial.break_count)}\n")
-    for broken in trial.breaks {
-      record = records[broken.index]
-      out.add("    {cite(record)}\n      {explain(broken.fault, record, records)}\n")
+  for at, trial in closest {
+    invariant out.starts_with(old out)
+    invariant every done in closest[..at] {
+      out.contains(near_miss(done, closest.size > 1, records))
     }
 
-    unlisted = trial.break_count - trial.breaks.size
-    if unlisted > 0 { out.add("    and {unlisted} more\n") }
+    out.add(near_miss(trial, closest.size > 1, records))
   }
 }
 
@@ -183,6 +229,19 @@ fn add_rivals(edit out: Text, finding: Finding, records: [Record], lists_all: Bo
 // The indented lines that go below the headline.
 pub fn evidence(finding: Finding, logbook: Logbook, lists_all: Bool) -> Text {
   claim shows_rivals(result, finding, logbook.records, lists_all)
+  claim if finding.verdict is :no_fit {
+    shows_closest(result, finding.leaders, logbook.records)
+  } else {
+    shows_fits(result, finding.leaders)
+  }
+
+  claim if finding.verdict is :ambiguous(index) {
+    index < logbook.records.size
+      and result.contains(disagreement(finding.leaders, logbook.records, index))
+  }
+
+  // A closest fit is never passed off as a fit.
+  claim if finding.verdict is :no_fit { add_fits never called }
 
   var out = ""
   add_counts(edit out, logbook)
@@ -190,7 +249,9 @@ pub fn evidence(finding: Finding, logbook: Logbook, lists_all: Bool) -> Text {
     :settled => add_fits(edit out, finding.leaders)
     :ambiguous(index) => {
       add_fits(edit out, finding.leaders)
-      add_disagreement(edit out, finding.leaders, logbook.records, index)
+      differences = disagreement(finding.leaders, logbook.records, index)
+      out.add(differences)
+      prove appears_at(out, differences, out.size - differences.size)
     }
     :no_fit => add_closest(edit out, finding.leaders, logbook.records)
   }
