@@ -192,9 +192,26 @@ fn split_lines(text: Str) -> List<Str> {
   lines
 }
 
+// The records are these lines, in order, under their own numbers. Any other line that isn't blank
+// is listed as skipped.
+spec fn accounts_for(logbook: Logbook, lines: [Str]) -> Bool {
+  records = logbook.records
+  every record in records { lines.get(record.number - 1) == record.line }
+    and every i in 1..records.size { records[i - 1].number < records[i].number }
+    and every index, line in lines {
+      line.is_blank()
+        or logbook.skipped.has(index + 1)
+        or any record in records { record.number == index + 1 }
+    }
+}
+
 fn scan(lines: [Str], skip: Size, has_offsets: Bool) -> Logbook {
+  claim accounts_for(result, lines)
+
   var logbook = Logbook { records: [], skipped: [] }
   for index, line in lines {
+    invariant accounts_for(logbook, lines[..index])
+
     if stamp_words(line, skip, has_offsets) is some(words) {
       (stamp, nanos) = split_fraction(words.join(" "))
       logbook.records.push(Record { number: index + 1, line, stamp, nanos })
@@ -208,6 +225,8 @@ fn scan(lines: [Str], skip: Size, has_offsets: Bool) -> Logbook {
 
 // `skip` is the number of words that come before the timestamp on each line.
 pub fn parse(text: Str, skip: Size = 0) -> Logbook {
+  claim accounts_for(result, split_lines(text))
+
   lines = split_lines(text)
   logbook = scan(lines, skip, has_offsets: true)
 
