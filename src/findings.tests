@@ -1,4 +1,5 @@
 import time
+import ./readings
 import ./report
 
 fn find(text: Str, candidates: [Format] = formats.candidates) -> Finding {
@@ -66,7 +67,7 @@ fn write(pattern: Str, moment: Moment) -> Text {
     ("%M", clock.minute.zero_pad(2)),
     ("%S", clock.second.zero_pad(2)),
     ("%z", "+0000"),
-    ("%s", "{moment.seconds()}"),
+    ("%s", moment.seconds().zero_pad(10)),
   ] {
     text = text.replace(directive, value)
   }
@@ -74,31 +75,57 @@ fn write(pattern: Str, moment: Moment) -> Text {
   text
 }
 
-// Whether a healthy logger's own format fits its log, with the dates that it meant.
-fn is_recognized(format: Format, moments: [Moment]) -> Bool {
-  text = moments.map(moment => "{write(format.pattern, moment)},-23.5\n").join("")
-  finding = find(text, formats.candidates.filter(other => other.family == format.family))
-  own = finding.leaders.first_where(trial => trial.format == format) else return false
-  own.stands()
-    and own.readings.map(reading => (reading.date.month, reading.date.day))
-      == moments.map(moment => (time.date(moment).month, time.date(moment).day))
+fn write_log(format: Format, moments: [Moment]) -> Text {
+  moments.map(moment => "{write(format.pattern, moment)},-23.5\n").join("")
+}
+
+fn moment_of(reading: readings.Reading) -> Moment {
+  minutes = (reading.date.day_number() * 24 + reading.hour) * 60 + reading.minute
+  Moment.from_seconds((minutes - reading.offset_minutes) * 60 + reading.second)
+}
+
+// Tries every candidate on a healthy logger's log, and returns the formats that fit. Its own has to
+// be one, with the dates that it meant, and any other has to be able to write the very same log.
+fn check_healthy_log(format: Format, moments: [Moment]) -> List<Format> {
+  text = write_log(format, moments)
+  finding = investigate(formats.candidates, logs.parse(text).records)
+  own = finding.leaders.first_where(trial => trial.format == format)
+    else panic("{format.pattern} is ruled out by {text}")
+  expect own.stands()
+  expect own.readings.map(reading => (reading.date.month, reading.date.day))
+    == moments.map(moment => (time.date(moment).month, time.date(moment).day))
+  for fit in finding.leaders {
+    expect write_log(fit.format, fit.readings.map(reading => moment_of(reading))) == text
+  }
+
+  finding.leaders.map(fit => fit.format)
 }
 
 const start = 1_577_750_400  // 31 December 2019
 
-test "every candidate is recognized" {
+test "every candidate is recognized among all the others, and few fit another family's log" {
+  set_time_limit(120s)
   moments = [0, 45_296, 90_000, 5_184_000].map(seconds => Moment.from_seconds(start + seconds))
-  expect formats.candidates.filter(format => not is_recognized(format, moments)) == []
+  var strangers = List<Text>()
+  for format in formats.candidates {
+    for fit in check_healthy_log(format, moments) {
+      if fit.family != format.family { strangers.push("{fit.pattern} fits {format.pattern}") }
+    }
+  }
+
+  // Ten digits may be Unix time, as README.md says.
+  expect strangers == ["%s fits %Y%m%d%H", "%s fits %y%m%d%H%M"]
 }
 
 test "a healthy logger's own format is never ruled out" (pick: u16, day: u8, gaps: [u16; 5]) {
+  set_time_limit(120s)
   var seconds = start + Int(day) * 4 * 86_400, moments = List<Moment>()
   for gap in gaps {
     seconds += Int(gap) * 61
     moments.push(Moment.from_seconds(seconds))
   }
 
-  expect is_recognized(formats.candidates[Int(pick) % formats.candidates.size], moments)
+  _ = check_healthy_log(formats.candidates[Int(pick) % formats.candidates.size], moments)
 }
 
 test "no candidate reads its own timestamp once a space is lost, wherever the offset is" {
