@@ -8,6 +8,14 @@ test "each timestamp gets its own answer" {
     == [some(Fields { bytes_read: 10, year: 2019, month: 4, day: 3 }), none, none]
 }
 
+// The proofs take each answer to be its own timestamp's, whatever else was in the batch.
+test "an answer doesn't depend on the timestamps around it" (picks: List<u8>) {
+  samples = ["2019-03-04 01:06 PM+1200", "2020-12-31 12:59 AM-03:30x", "2019-13", "", "2019\0", "é"]
+  pattern = "%Y-%m-%d %I:%M %p%z"
+  stamps = picks.map(pick => "{samples[pick % 6]}")
+  expect Strptime.parse(pattern, stamps) == stamps.map(stamp => parse_one(pattern, stamp))
+}
+
 test "the clock and the offset come back" {
   expect parse_one("%Y-%m-%dT%H:%M:%S%z", "2019-03-04T05:06:07-03:30") == Fields {
     bytes_read: 25,
