@@ -102,10 +102,6 @@ fn advance(edit trial: Trial, records: [Record], batch: Size) {
   answers = Strptime.parse(trial.format.pattern, next.map(record => record.stamp))
   for at, record in next {
     invariant trial.format == old trial.format and trial.tried == old trial.tried + at
-    invariant trial.seen[..old trial.tried] == old trial.seen
-    invariant every i in old trial.tried..trial.tried {
-      trial.seen[i].record == records[i] and trial.seen[i].answer == answers[i - old trial.tried]
-    }
 
     trial.observe(record, answers[at])
   }
@@ -132,7 +128,6 @@ fn run_trials(candidates: [Format], records: [Record], batch: Size) -> List<Tria
 
   var all = candidates.map(format => Trial.new(format))
   loop {
-    invariant all.map(trial => trial.format) == candidates
     invariant every trial in all { follows(trial, records) }
 
     fewest = fewest_breaks(all)

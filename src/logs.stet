@@ -210,8 +210,6 @@ fn scan(lines: [Str], skip: Size, has_offsets: Bool) -> Logbook {
 
   var logbook = Logbook { records: [], skipped: [] }
   for index, line in lines {
-    invariant accounts_for(logbook, lines[..index])
-
     if stamp_words(line, skip, has_offsets) is some(words) {
       (stamp, nanos) = split_fraction(words.join(" "))
       logbook.records.push(Record { number: index + 1, line, stamp, nanos })

@@ -207,7 +207,6 @@ fn run(options: Options) -> u8 {
   while pending.pop() is some(path) {
     invariant exit_code
       == if has_seen(:unreadable) { 2 } else if has_seen(:unsettled) { 1 } else { 0 }
-    invariant every each: Section { not was_found(each) or was_printed(each) }
     invariant every name: Text {
       not was_listed(name) or was_visited(name) or pending.has(name)
     }

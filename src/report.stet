@@ -217,7 +217,10 @@ fn add_rivals(edit out: Text, finding: Finding, records: [Record], lists_all: Bo
   indexes = blamed.keys().sorted().reversed()
   prove every rival in finding.rivals { indexes.has(rival.breaks[0].index) }
   for at, index in indexes {
+    // What's been written is kept.
     invariant out.starts_with(old out)
+
+    // It has a part for each line that's been dealt with.
     invariant every done in indexes[..at] {
       done < records.size and out.contains(ruled_out_by(done, finding, records, lists_all))
     }

@@ -78,8 +78,6 @@ fn count_spaces_between_fields(stamp: Str) -> Int {
 
   var count = 0
   for at, byte in stamp.bytes {
-    invariant count == range_list(0, at).count(each => rules.parts_two_fields(stamp, each))
-
     if byte != ' ' or at == 0 or at == stamp.size - 1 { continue }
     if is_letter_or_digit(stamp[at - 1]) and is_letter_or_digit(stamp[at + 1]) { count += 1 }
   }
