@@ -68,7 +68,12 @@ pub type Trial {
 
 pub fn Trial.new(format: Format) -> Trial { Trial { format } }
 
-pub fn Trial.stands(self) -> Bool { @break_count == 0 }
+pub fn Trial.stands(self) -> Bool {
+  // Most of the claims about a finding use this, so it has one of its own.
+  claim result == rules.fits(@format, @seen)
+
+  @break_count == 0
+}
 
 fn is_letter_or_digit(byte: u8) -> Bool { byte.is_letter() or byte.is_digit() }
 
