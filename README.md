@@ -53,11 +53,29 @@ Ten digits such as `2019040313` may be a date and an hour, or Unix time. If both
 Each log is held in memory. A million lines take about a second and 200 MB. If every one of them breaks every format, the search for the closest takes two or three minutes.
 
 ## What's proved
-- A log is settled only if all the formats left standing give the same date and time for every timestamp. It's called ambiguous only if two of them differ, and "no format fits" only if none is left.
-- Every format that's said to fit, or to be closest, was tried on all of the timestamps that were found.
-- Given strptime's answer for a timestamp, a format is ruled out exactly when that answer is missing, has the wrong shape, leaves text unread, isn't a real date and time, or is earlier than the one before. The timestamp that's blamed is the first such one.
-- "Real" is the Gregorian calendar's rule. For dates that have a year and the same offset, "earlier" is the order on a calendar and a clock.
+The proofs start from the timestamps that were found and from strptime's answers, and end at what's printed. They don't say that a run finishes, or never crashes. [src/rules.stet](src/rules.stet) has the rules for a log, written apart from the code.
+
+**The verdict**
+- Every candidate is tried, and ends up once as a fit, a closest fit or a rival. Each is tried on the log's own timestamps, in order, with the answer that strptime gave for that timestamp under that format.
+- A format fits exactly when every timestamp has the right shape, is read whole as a real date and time, and isn't earlier than the one before. Its dates are those answers, one for each timestamp.
+- A log is settled only if all the formats that fit give the same date and time for every timestamp. It's ambiguous only if two of them differ, and the line that's named is the first where they do. It has no fit only if every candidate is ruled out.
+- A rival is blamed on the first timestamp that breaks it, for the true reason.
+- The closest fits are those that match some timestamp and break on the fewest lines, and then leave the least unread, where a date that isn't real counts as one more character. No tie is left out. None is shown only if no format matches any timestamp.
+- "The right shape" is a space between letters or digits for each space in the format, and all of a packed date's digits. "Real" is the Gregorian calendar's rule, from 1900 to 2099. "Earlier" is in UTC, and with no year, a step back of more than 183 days is New Year.
+
+**The report**
+- The headline's verdict is the log's. The report has each fit with its first and last date, the line where fits differ with the date that each gives it, each closest fit with its first ten breaks, and each rival under the line that it's blamed on. Only a rival that the first timestamp ruled out may be just counted, and not with `--all`.
+- A quoted line has its own number, and no ASCII control character. If it's printable ASCII of up to 120 bytes, it's quoted exactly.
+- Once a log is split into lines, each one that isn't blank is either tried or recorded as skipped.
+- Every name in the folder and its subfolders gets a section, even if another can't be read. A subfolder is searched instead, unless it's hidden or can't be listed.
+- The exit code is 2 if something wasn't read or there are no logs, 1 if a log isn't settled, and otherwise 0.
 - The program only reads files. The runtime also keeps it to the folder that's named, and the C code is granted no folder.
 
 ## What's only tested
-Finding the timestamps and record numbers, the list of candidates, strptime and the handing of timestamps to it, the check of a timestamp's shape, the order of times across offsets or with no year, the choice of the closest fit, going through the folder, and the words of the report. The size of each answer from the sandbox is checked on every call.
+- Splitting a log into lines, and finding the timestamps and record numbers. So it's only tested that numbering a log changes nothing.
+- The list of candidates. A log is written in each one and tried on all of them, and any format that fits has to be able to write that same log.
+- strptime and the C code that calls it, and that the shape check is enough to stop it from splitting one number into two fields.
+- The rest of the report: how a date is written, the counts, the dates and text that a reason quotes, the order of its parts, and that it says nothing more.
+- Reading the command line.
+
+The whole command is also compared with a plain model, on short logs of dates like `03/04/2019`. The size of each answer from the sandbox is checked on every call.
