@@ -76,6 +76,6 @@ The proofs start from the timestamps that were found and from strptime's answers
 - The list of candidates. A log is written in each one and tried on all of them, and any format that fits has to be able to write that same log.
 - strptime and the C code that calls it, and that the shape check is enough to stop it from splitting one number into two fields.
 - The rest of the report: how a date is written, the counts, the dates and text that a reason quotes, the order of its parts, and that it says nothing more.
-- Reading the command line.
+- Reading the command line, and that a file which can be read is never reported as NOT READ.
 
 The whole command is also compared with a plain model, on short logs of dates like `03/04/2019`. The size of each answer from the sandbox is checked on every call.

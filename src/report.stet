@@ -23,6 +23,7 @@ fn quote(text: Str) -> Text {
 
 fn cite(record: Record) -> Text {
   claim result.starts_with("line {record.number}: ")
+  claim every byte in result.bytes { byte >= ' ' and byte != 127 }
   claim if is_plain(record.line) { result == "line {record.number}: {record.line}" }
 
   "line {record.number}: {quote(record.line)}"
