@@ -121,6 +121,22 @@ test "a month and a year aren't settled as a day" {
   expect section.headline == "NO FORMAT FITS"
 }
 
+test "a measurement in the next column isn't taken for part of the timestamp" {
+  (log, fit) = each(
+    ("13 Apr,21\n14 Apr,18\n15 Apr,25", "%d %b (day, month): 13 Apr 00:00:00 to 15 Apr 00:00:00"),
+    ("Apr 13,5\nApr 14,6", "%b %d (month, day): 13 Apr 00:00:00 to 14 Apr 00:00:00"),
+    ("Apr 13,980\nApr 14,1013", "%b %d (month, day): 13 Apr 00:00:00 to 14 Apr 00:00:00"),
+    (
+      "2019-04-13T12:00Z,-1000\n2019-04-13T13:00Z,-1000",
+      "%Y-%m-%dT%H:%M%z (year, month, day): 13 Apr 2019 12:00:00 to 13 Apr 2019 13:00:00",
+    ),
+  )
+
+  section = examine("a", log, skip: 0, lists_all: false)
+  expect section.headline == "settled, 1 format fits"
+  expect section.evidence.contains("\n  fits {fit}\n")
+}
+
 test "--all names every candidate" with scenarios {
   with_logs([("logs/hut.csv", hut)], () => {
     stdout = run_command("--all logs").stdout
