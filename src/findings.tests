@@ -219,6 +219,34 @@ test "every candidate's timestamp is the same after a record number" {
   expect lost == []
 }
 
+// README.md's limits on a measurement, which are worked out here from the format and not the line.
+fn may_be_measured(format: Format, gap: Str, value: Int) -> Bool {
+  pattern = format.pattern
+  if pattern == "%b %d" and gap == ", " and "{value}".size is 2 | 4 and value > 0 { return false }
+  if pattern is "%d %b" | "%b %d" { return not 1900 <= value <= 2099 }
+  looks_like_offset = 1000 <= -value <= 1400 and -value % 100 is 0 | 30 | 45
+  has_clock = pattern.contains(":") or pattern.ends_with("%H.%M.%S")
+  not (looks_like_offset and has_clock and not pattern.ends_with("%z"))
+}
+
+test "every candidate's timestamp is the same whatever is measured in the next column" (
+  drawn: i16,
+) {
+  var changed = List<Text>()
+  for format in formats.candidates {
+    stamp = write(format.pattern, Moment.from_seconds(start))
+    for gap in [",", ", ", ";", "\t", " | ", "\",\"", "] "] {
+      for value in [Int(drawn), drawn % 100, drawn % 15 * 100] {
+        if not may_be_measured(format, gap, value) { continue }
+        line = "{stamp}{gap}{value}{gap}7"
+        if logs.parse(line).records[0].stamp != stamp { changed.push(line) }
+      }
+    }
+  }
+
+  expect changed == []
+}
+
 fn whole_report(text: Str) -> Text {
   logbook = logs.parse(text)
   finding = investigate(formats.candidates, logbook.records)
