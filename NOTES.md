@@ -2,7 +2,7 @@
 
 ## Open questions about the spec
 - **Should a numbered line with no timestamp be skipped?** `door open` is skipped, but `2,door open` breaks every format, since it looks just like a damaged date such as `2 A?r 2019`. So rule 7 is taken to be about numbering the lines that have timestamps. `--skip 1` skips such a line.
-- **Is the number in `Apr 13,5` a year or a measurement?** A whole number just after a day and a month's name is taken for the year, even with one digit, so this is settled as 13 April 2005. It's kept, since a logger that doesn't pad its years writes just that. A clock after the day avoids it.
+- **Is the 21 in `13 Apr 21`, `13,Apr,21` or `Apr 13, 21` part of the date or a measurement?** It's taken for part of the date, since a logger with two-digit years writes just that. So if it's a measurement, the log may be settled on dates that are years out: `13 Apr 21` and then `14 Apr 18` are 21 April 2013 and 18 April 2014. The alternative is to call every such log ambiguous. A clock after the day avoids it.
 
 ## Rules that must always hold
 1. If two formats fit my log and give different dates, I'm told so, and neither is chosen.
@@ -22,7 +22,7 @@
 - Equal times aren't backward. A leap second is a real time.
 - Where a format has a space, the timestamp has to have one too, so `1:05PM` and `13/Apr/2019:13:05` have no fit. A space before an offset doesn't make up for one that's missing.
 - With no year, dates are ordered as in a leap year, so 29 February is real. A step back of more than 183 days is taken for New Year, and a step from January to December is always forward.
-- Times with offsets are compared in UTC. A separate word such as -1200 is an offset only if most of the log's timestamps have one.
+- Times with offsets are compared in UTC. A separate word such as -1200 is an offset only if most of the log's timestamps have one, and never after a clock that has its own.
 - A separate zone name such as NZDT, or a clock that's a bare number such as 1305, counts as a measurement. A weekday is read, but isn't checked against the date.
 - A fraction of a second is a dot and one to nine digits after hh:mm:ss.
 - A clock reset is one break, since later lines are compared with the new clock.

@@ -38,6 +38,8 @@ Numbering a log's records changes nothing in its report but the lines that it qu
 - **Before a month's name** that's a word by itself, a number may be a day or a year. It's a record number only if a comma, semicolon, tab or bar comes between it and the month, and spaces alone join the month to a day of one or two digits. So `1,Apr 13 2019` has a record number, while `13 Apr 99 2019` and `13,Apr,2019` begin with their dates.
 - **A number of six or more digits** may be a packed date. Before a date that's digits alone, or one like `03/04` that has neither a year nor a month's name, only a number of five digits or fewer is a record number. So `20190413,123456` begins with its date. So does a line like `190304 12.00.00` or `100000,13.04.19`, where six or eight digits are followed by what could be a clock, and by no other clock.
 
+A whole number that's set apart from `13 Apr` or `Apr 13` by more than spaces is a measurement, as in `13 Apr,21`. It's the year only if it's from 1900 to 2099, if a clock follows it, or if it's written as in `Apr 13, 19`, with a comma, a space, and two or four digits. After spaces alone it's always part of the date, and so it is in `13,Apr,21`.
+
 | | Candidates |
 |-|-|
 | Order | day, month, year; month, day, year; year, month, day. Never year, day, month |

@@ -20,6 +20,7 @@ pub data Logbook {
 const separators = ascii_set(" \t,;|\"[]")
 const column_breaks = ascii_set("\t,;|")
 const date_marks = ascii_set("/-")
+const offset_marks = ascii_set("Z+-")
 const digits = ascii_set("0123456789")
 
 const min_packed_digits = 6  // as in 190304
@@ -39,6 +40,8 @@ fn Words.peek(self) -> Str {
 
 // Returns the separators that come before the next word.
 fn Words.gap(self) -> Str { @rest[..@rest.skip(0, separators)] }
+
+fn Words.is_gap_spaces(self) -> Bool { @gap().bytes.all(byte => byte == ' ') }
 
 fn Words.next(edit self) -> Str {
   word = @peek()
@@ -79,6 +82,11 @@ fn is_offset(word: Str) -> Bool {
     and hhmm % 100 is 0 | 30 | 45
 }
 
+// Whether this clock ends with its own offset, as 12:00Z and 2019-03-04T12:00-03:30 do.
+fn has_offset(clock: Str) -> Bool {
+  clock.cut(':').1 is some(rest) and rest.find_in(offset_marks) is not none
+}
+
 // Whether a date can start with this word, even a damaged one.
 fn may_start_date(word: Str) -> Bool {
   starts_with_digit(word) or (word.find_in(date_marks) is some(at) and is_month(word[..at]))
@@ -110,7 +118,7 @@ fn is_set_apart_from_month(take words: Words) -> Bool {
   if words.gap().find_in(column_breaks) is none { return false }
   _ = words.next()
   day = words.peek()
-  words.gap().bytes.all(byte => byte == ' ') and is_number(day) and day.size <= 2
+  words.is_gap_spaces() and is_number(day) and day.size <= 2
 }
 
 // Whether the first word is a plain number that's followed by a date, and isn't part of one.
@@ -132,13 +140,26 @@ fn starts_with_record_number(text: Str) -> Bool {
   not (number.size is 6 | 8 and may_be_dotted_clock(first) and not is_clock(second))
 }
 
+// Whether the number after 13 Apr or Apr 13 is a measurement, as in 13 Apr,21, and not a year.
+// `words` starts where the day and the month end.
+fn is_measurement(take words: Words, is_month_first: Bool) -> Bool {
+  if words.is_gap_spaces() { return false }
+  is_prose = is_month_first and words.gap() == ", "  // as in Apr 13, 19
+  number = words.next()
+  if is_prose and number.size is 2 | 4 { return false }
+  if number.size == 4 and number[..2] is "19" | "20" { return false }
+  not is_clock(words.peek())
+}
+
 // Moves the words of a date to `stamp`. Returns false if there's no date here.
 fn read_date(edit words: Words, edit stamp: List<Str>) -> Bool {
   first = words.next()
   stamp.push(first)
   second = words.peek()
   if (is_number(first) and is_month(second)) or (is_month(first) and is_number(second)) {
+    is_one_column = words.is_gap_spaces()  // In 13,Apr,19 each field has a column of its own.
     stamp.push(words.next())
+    if is_one_column and is_measurement(words, is_month(first)) { return true }
     if is_number(words.peek()) { stamp.push(words.next()) }
     return true
   }
@@ -176,7 +197,10 @@ fn stamp_words(line: Str, skip: Size, has_offsets: Bool) -> List<Str>? {
 
   if is_am_or_pm(words.peek()) { stamp.push(words.next()) }
   if is_year_last and is_number(words.peek()) { stamp.push(words.next()) }
-  if has_offsets and is_offset(words.peek()) { stamp.push(words.next()) }
+  if has_offsets and is_offset(words.peek()) and not stamp.any(word => has_offset(word)) {
+    stamp.push(words.next())
+  }
+
   stamp
 }
 

@@ -60,6 +60,15 @@ test "a number before a month is a record number only if it's set apart, and the
   expect stamps("13,Apr 2019") == ["13 Apr 2019"]
 }
 
+test "a year in the next column is kept if it looks like one, or if a clock follows it" {
+  expect stamps(each("Apr 13,2019,5", "\"Apr 13\"\t2019")) == ["Apr 13 2019"]
+  expect stamps("13 Apr, 1999") == ["13 Apr 1999"]
+  expect stamps("Apr 13, 19,5") == ["Apr 13 19"]
+  expect stamps("Apr 13, 2562") == ["Apr 13 2562"]
+  expect stamps("13 Apr,19,12:00,5") == ["13 Apr 19 12:00"]
+  expect stamps("13 Apr,12:00,5") == ["13 Apr 12:00"]
+}
+
 test "a number with no date after it is a damaged timestamp, and isn't skipped" {
   expect stamps(each("13", "13 A?r 2019", "13,,-23.5", "13,Mon,door open")) == ["13"]
 }
