@@ -137,6 +137,13 @@ test "a measurement in the next column isn't taken for part of the timestamp" {
   expect section.evidence.contains("\n  fits {fit}\n")
 }
 
+test "a decimal that runs into the clock isn't settled as an offset and a fraction" {
+  log = "13/04/2019 12:00:00-11.5\n13/04/2019 13:00:00-12.4"
+  section = examine("a", log, skip: 0, lists_all: false)
+  expect section.headline == "NO FORMAT FITS"
+  expect section.evidence.contains("leaves \".5\" unread")
+}
+
 test "--all names every candidate" with scenarios {
   with_logs([("logs/hut.csv", hut)], () => {
     stdout = run_command("--all logs").stdout
