@@ -144,6 +144,24 @@ test "no candidate reads its own timestamp once a space is lost, wherever the of
   expect misread == []
 }
 
+test "a candidate reads a fraction just after its seconds, and after no other field" {
+  offset = each("Z", "-11", "+01:00", " +01:00")
+  var misjudged = List<Text>()
+  for format in formats.candidates {
+    pattern = format.pattern
+    for at in 2..=pattern.size {
+      if pattern[at - 2] != '%' { continue }
+      dotted = "{pattern[..at]}.5{pattern[at..]}".replace("%z", offset)
+      line = write(dotted, Moment.from_seconds(start + 45_296))
+      records = logs.parse(line).records
+      fits = records.size > 0 and investigate([format], records).verdict is :settled
+      if fits != pattern[..at].ends_with(":%S") { misjudged.push(line) }
+    }
+  }
+
+  expect misjudged == []
+}
+
 // These patterns don't come from the candidates, since it's a missing one that does the harm: its
 // digits may fit another format, which then has no rival.
 test "a log of packed dates fits with its own times, whichever field it stops at" (
