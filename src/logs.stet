@@ -169,11 +169,13 @@ fn read_date(edit words: Words, edit stamp: List<Str>) -> Bool {
 
 // Takes the fraction out of a timestamp such as 2019-03-04T12:00:00.25Z.
 fn split_fraction(take stamp: Text) -> (Text, Nanos) {
-  (before, some(after)) = stamp.cut_last('.') else return (stamp, 0)
+  (through_hour, some(from_minute)) = stamp.cut(':') else return (stamp, 0)
+  (minute, some(from_second)) = from_minute.cut(':') else return (stamp, 0)
+  (second, some(after)) = from_second.cut('.') else return (stamp, 0)
   size = leading_digits(after)
-  if before.count(":") != 2 or not 1 <= size <= 9 { return (stamp, 0) }
+  if not (is_number(minute) and is_number(second) and 1 <= size <= 9) { return (stamp, 0) }
   number = after[..size].pad_end(9, '0').to_int() else panic("these are nine digits")
-  ("{before}{after[size..]}", Nanos(number))
+  ("{through_hour}:{minute}:{second}{after[size..]}", Nanos(number))
 }
 
 // Returns the words of the timestamp that a line starts with.
