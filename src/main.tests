@@ -144,6 +144,15 @@ test "a decimal that runs into the clock isn't settled as an offset and a fracti
   expect section.evidence.contains("leaves \".5\" unread")
 }
 
+test "an offset that no zone has breaks the format" {
+  log = "2019-04-13T12:00-0300\n2019-04-13T13:00-9300"
+  section = examine("a", log, skip: 0, lists_all: false)
+  expect section.headline == "NO FORMAT FITS"
+  expect section.evidence.contains(
+    "line 2: 2019-04-13T13:00-9300\n      isn't a real date and time"
+  )
+}
+
 test "--all names every candidate" with scenarios {
   with_logs([("logs/hut.csv", hut)], () => {
     stdout = run_command("--all logs").stdout
