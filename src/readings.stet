@@ -44,7 +44,8 @@ pub fn Reading.of(fields: Fields, has_year: Bool, nanos: Nanos) -> Reading? {
   }
 
   spec is_time = 0 <= fields.hour <= 23 and 0 <= fields.minute <= 59 and 0 <= fields.second <= 60
-  claim (result is not none) == (is_date and is_time)
+  spec is_zone = -14 * 60 <= fields.offset_minutes <= 14 * 60
+  claim (result is not none) == (is_date and is_time and is_zone)
 
   // Nothing is rolled over, as mktime would turn 31 April into 1 May.
   claim if result is some(reading) {
