@@ -22,7 +22,7 @@
 - Equal times aren't backward. A leap second is a real time.
 - Where a format has a space, the timestamp has to have one too, so `1:05PM` and `13/Apr/2019:13:05` have no fit. A space before an offset doesn't make up for one that's missing.
 - With no year, dates are ordered as in a leap year, so 29 February is real. A step back of more than 183 days is taken for New Year, and a step from January to December is always forward.
-- Times with offsets are compared in UTC. A separate word such as -1200 is an offset only if most of the log's timestamps have one, and never after a clock that has its own.
+- Times with offsets are compared in UTC, and an offset of more than 14 hours isn't real. A separate word such as -1200 is an offset only if most of the log's timestamps have one, and never after a clock that has its own.
 - A separate zone name such as NZDT, or a clock that's a bare number such as 1305, counts as a measurement. A weekday is read, but isn't checked against the date.
 - A fraction of a second is a dot and one to nine digits after hh:mm:ss.
 - A clock reset is one break, since later lines are compared with the new clock.

@@ -63,7 +63,7 @@ The proofs start from the timestamps that were found and from strptime's answers
 - A log is settled only if all the formats that fit give the same date and time for every timestamp. It's ambiguous only if two of them differ, and the line that's named is the first where they do. It has no fit only if every candidate is ruled out.
 - A rival is blamed on the first timestamp that breaks it, for the true reason.
 - The closest fits are those that match some timestamp and break on the fewest lines, and then leave the least unread, where a date that isn't real counts as one more character. No tie is left out. None is shown only if no format matches any timestamp.
-- "The right shape" is a space between letters or digits for each space in the format, and all of a packed date's digits. "Real" is the Gregorian calendar's rule, from 1900 to 2099. "Earlier" is in UTC, and with no year, a step back of more than 183 days is New Year.
+- "The right shape" is a space between letters or digits for each space in the format, and all of a packed date's digits. "Real" is the Gregorian calendar's rule, from 1900 to 2099, with a second of at most 60 and an offset of at most 14 hours. "Earlier" is in UTC, and with no year, a step back of more than 183 days is New Year.
 
 **The report**
 - The headline's verdict is the log's. The report has each fit with its first and last date, the line where fits differ with the date that each gives it, each closest fit with its first ten breaks, and each rival under the line that it's blamed on. Only a rival that the first timestamp ruled out may be just counted, and not with `--all`.

@@ -14,6 +14,9 @@ const half_year_minutes = 183 * 24 * 60
 
 type Second = Int where 0 <= it <= 60  // 60 is a leap second
 
+// No zone is further from UTC, though strptime accepts up to 99 hours.
+type OffsetMinutes = i32 where -14 * 60 <= it <= 14 * 60
+
 pub data Reading {
   date: time.Date,
   has_year: Bool,
@@ -21,7 +24,7 @@ pub data Reading {
   minute: time.MinuteOrSecond,
   second: Second,
   nanos: Nanos,
-  offset_minutes: i32,
+  offset_minutes: OffsetMinutes,
 } where has_year or date.year == unknown_year
 
 // The Gregorian calendar, written out apart from the code and from std.
@@ -66,7 +69,7 @@ pub fn Reading.of(fields: Fields, has_year: Bool, nanos: Nanos) -> Reading? {
     minute: try time.MinuteOrSecond.of(fields.minute),
     second: try Second.of(fields.second),
     nanos,
-    offset_minutes: fields.offset_minutes,
+    offset_minutes: try OffsetMinutes.of(fields.offset_minutes),
   }
 }
 
@@ -102,11 +105,9 @@ pub spec fn runs_backward(from: Reading, to: Reading) -> Bool {
 pub fn Reading.is_later_than(self, next: Reading) -> Bool {
   claim if @has_year == next.has_year { result == runs_backward(self, next) }
 
-  // With no year, going from December to January never rules a format out, in any zones in use.
+  // With no year, going from December to January never rules a format out, in any zones.
   spec has_no_year = not @has_year and not next.has_year
-  claim if has_no_year and -26 * 60 <= @offset_minutes - next.offset_minutes <= 26 * 60 {
-    if @date.month == 12 and next.date.month == 1 { not result }
-  }
+  claim if has_no_year and @date.month == 12 and next.date.month == 1 { not result }
 
   // But in one zone, a step back within a month always does.
   claim if has_no_year and @offset_minutes == next.offset_minutes {
