@@ -40,5 +40,14 @@ expect_text "link: NOT READ, it isn't a regular file"
 expect_text "pipe: NOT READ, it isn't a regular file"
 expect_text 'unix.log: settled'
 
+# A file that's too large for memory mustn't stop the others. This one takes no room on the disk.
+mkdir huge
+truncate -s 1T huge/card.img
+cp logs/unix.log huge/
+expect_exit 2 huge
+rm huge/card.img
+expect_text 'card.img: NOT READ, the work ran out of memory'
+expect_text 'unix.log: settled'
+
 expect_exit 0 --help
 expect_text usage
