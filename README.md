@@ -52,7 +52,7 @@ Ten digits such as `2019040313` may be a date and an hour, or Unix time. If both
 
 `strptime` can't read a fraction of a second, so the program reads that itself. [NOTES.md](NOTES.md) has the finer rules.
 
-Each log is held in memory. A million lines take about a second and 200 MB. If every one of them breaks every format, the search for the closest takes two or three minutes.
+Each log is held in memory. A million lines take about a second and 200 MB, and a file that doesn't fit is reported as NOT READ. If every one of them breaks every format, the search for the closest takes two or three minutes.
 
 ## What's proved
 The proofs start from the timestamps that were found and from strptime's answers, and end at what's printed. They don't say that a run finishes, or never crashes. [src/rules.stet](src/rules.stet) has the rules for a log, written apart from the code.

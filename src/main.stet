@@ -4,6 +4,7 @@
 import cli
 import io
 import printf
+import tasks
 import ./findings
 import ./formats
 import ./logs
@@ -138,7 +139,10 @@ fn look_into(folder: io.Folder, path: Str, edit pending: Pending, options: Optio
 
   stat = folder.stat(path) else fail folder.error(path, :missing)
   match stat.kind {
-    :file => examine(path, folder.read(path).utf8_lossy(), options.skip, options.all)
+    // It's isolated so that a file that's too large for memory fails alone.
+    :file => tasks.isolated(() => {
+      examine(path, folder.read(path).utf8_lossy(), options.skip, options.all)
+    })
     :folder => {
       add_names(edit pending, folder, path)
       none
@@ -155,7 +159,12 @@ fn visit(folder: io.Folder, path: Str, edit pending: Pending, options: Options) 
       asked == path and given == options and result == found
     }
 
-  look_into(folder, path, edit pending, options) catch e { unreadable(path, e.unquoted()) }
+  look_into(folder, path, edit pending, options) catch e {
+    match e {
+      io.Error(error) => unreadable(path, error.unquoted())
+      tasks.StopReport(stop) => unreadable(path, "{stop}")
+    }
+  }
 }
 
 spec fn has_seen(status: Status) -> Bool {

@@ -17,6 +17,14 @@ grep -qF 'closest: %d/%m/%Y %H:%M:%S (day, month, year), which breaks on 1 line'
 grep -qF 'line 999001: 03/04/2019 00:00:00,-23.5' out
 grep -qF 'ruled out by line 864001: 13/04/2019 00:00:00,-23.5' out
 
+# With room to read the log but not to examine it, the next one is still settled.
+head -n 864001 long/a | tail -n 1 > long/b
+code=0
+STET_MEMORY=100M "$PROGRAM" long > out 2> err || code=$?
+[ "$code" = 2 ]
+grep -qF 'a: NOT READ, the work ran out of memory' out
+grep -qF 'b: settled' out
+
 sed -n '863501,864500p' long/a > sample
 for number in $(seq 200); do cp sample "many/$number"; done
 "$PROGRAM" many > out
