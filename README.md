@@ -69,8 +69,8 @@ The proofs start from the timestamps that were found and from strptime's answers
 - The headline's verdict is the log's. The report has each fit with its first and last date, the line where fits differ with the date that each gives it, each closest fit with its first ten breaks, and each rival under the line that it's blamed on. Only a rival that the first timestamp ruled out may be just counted, and not with `--all`.
 - A quoted line has its own number, and no ASCII control character. If it's printable ASCII of up to 120 bytes, it's quoted exactly.
 - Once a log is split into lines, each one that isn't blank is either tried or recorded as skipped.
-- Every name in the folder and its subfolders gets a section, even if another can't be read. A subfolder is searched instead, unless it's hidden or can't be listed.
-- The exit code is 2 if something wasn't read or there are no logs, 1 if a log isn't settled, and otherwise 0.
+- Every name in the folder and its subfolders gets a section, even if another can't be read. A subfolder is searched instead, unless it's hidden or can't be listed. A section says NOT READ exactly when it makes the exit code 2.
+- A command line that's understood is always carried out. The exit code is then 2 if something wasn't read or there are no logs, 1 if a log isn't settled, and otherwise 0.
 - The program only reads files. The runtime also keeps it to the folder that's named, and the C code is granted no folder.
 
 ## What's only tested
@@ -78,6 +78,6 @@ The proofs start from the timestamps that were found and from strptime's answers
 - The list of candidates. A log is written in each one and tried on all of them, and any format that fits has to be able to write that same log.
 - strptime and the C code that calls it, and that the shape check is enough to stop it from splitting one number into two fields.
 - The rest of the report: how a date is written, the counts, the dates and text that a reason quotes, the order of its parts, and that it says nothing more.
-- Reading the command line, and that a file which can be read is never reported as NOT READ.
+- Reading the command line, that a file which can be read is never reported as NOT READ, and that one which is too large for memory doesn't stop the rest.
 
 The whole command is also compared with a plain model, on short logs of dates like `03/04/2019`. The size of each answer from the sandbox is checked on every call.

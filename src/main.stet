@@ -154,6 +154,10 @@ fn look_into(folder: io.Folder, path: Str, edit pending: Pending, options: Optio
 // A name that can't be read gets a section like any other, and so doesn't stop the rest.
 fn visit(folder: io.Folder, path: Str, edit pending: Pending, options: Options) -> Section? {
   claim (old pending).is_prefix_of(pending) and has_listed_names(pending)
+  claim if result is some(section) {
+    (section.status is :unreadable) == section.headline.starts_with("NOT READ")
+  }
+
   claim (result is some(section) and section.name == path and section.status is :unreadable)
     or any look_into(_, asked, _, given) returned found {
       asked == path and given == options and result == found
@@ -236,6 +240,9 @@ fn run(options: Options) -> u8 {
 }
 
 fn main() -> u8 {
+  // A command line that's understood is always carried out, with its own options.
+  claim cli.read<Options> called
+  claim after cli.read<Options>(_) returned given { run(given) called }
   claim every run(_) returned exit_code { result == exit_code }
   claim if run failed _ { result == 2 }
 
