@@ -89,6 +89,12 @@ test "a fraction of a second is set apart" {
   expect records.map(record => Int(record.nanos)) == [250_000_000, 1]
 }
 
+test "each record keeps its own fraction" (millis: List<u8>) {
+  text = millis.map(milli => "03/04/19 12:00:00.{Int(milli).zero_pad(3)},-23.5\n").join("")
+  expect parse(text).records.map(record => Int(record.nanos))
+    == millis.map(milli => Int(milli) * 1_000_000)
+}
+
 test "anything else after a dot stays in the timestamp" {
   stamp = each("03/04/19 12:00.5", "03/04/19 12:00:00.", "03/04/19 12:00:00.1234567890")
   expect stamps(stamp) == [stamp]

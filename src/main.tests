@@ -80,6 +80,14 @@ test "a long list of breaks or of skipped lines is cut short, and says so" {
   )
 }
 
+test "the counts are of the whole log, and not just of the lines that are listed" (extra: u8) {
+  count = 11 + Int(extra)
+  evidence = examine("a", "13/04/2019x\nnote\n".repeat(count), skip: 0, lists_all: false).evidence
+  expect evidence.starts_with("  {count} timestamps, and {count} lines with none (")
+  expect evidence.contains(", which breaks on {count} lines\n")
+  expect evidence.contains("\n    and {count - 10} more\n")
+}
+
 test "a long line is quoted in part, and never cut inside a character" {
   line = "13/04/2019\t{"é".repeat(60)}"
   expect examine("a", line, skip: 0, lists_all: false).evidence
