@@ -69,6 +69,10 @@ test "a year in the next column is kept if it looks like one, or if a clock foll
   expect stamps("13 Apr,12:00,5") == ["13 Apr 12:00"]
 }
 
+test "a word in the next column may have any characters" {
+  expect stamps(each("Mar 7,.é.", "Mar 7,5°C")) == ["Mar 7"]
+}
+
 test "a number with no date after it is a damaged timestamp, and isn't skipped" {
   expect stamps(each("13", "13 A?r 2019", "13,,-23.5", "13,Mon,door open")) == ["13"]
 }
