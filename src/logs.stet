@@ -1,5 +1,7 @@
 // Finds the timestamps in a log. This goes only by the look of the words and knows no format, so
 // that a format can't decide for itself how much it has to read.
+must only panic explicitly
+
 import time
 
 pub type Nanos = Int where 0 <= it < 1_000_000_000
@@ -55,7 +57,9 @@ fn is_number(word: Str) -> Bool { word.size > 0 and leading_digits(word) == word
 
 fn is_name(word: Str, names: [Str]) -> Bool {
   if word.is_empty() or not word[0].is_letter() { return false }  // This is just for speed.
-  names.any(name => word.equals_no_case_ascii(name) or word.equals_no_case_ascii(name[..3]))
+  names.any(
+    name => word.equals_no_case_ascii(name) or word.equals_no_case_ascii(name.first_bytes(3))
+  )
 }
 
 fn is_month(word: Str) -> Bool { is_name(word, time.month_names) }
@@ -175,7 +179,8 @@ fn split_fraction(take stamp: Text) -> (Text, Nanos) {
   size = leading_digits(after)
   if not (is_number(minute) and is_number(second) and 1 <= size <= 9) { return (stamp, 0) }
   number = after[..size].pad_end(9, '0').to_int() else panic("these are nine digits")
-  ("{through_hour}:{minute}:{second}{after[size..]}", Nanos(number))
+  nanos = Nanos.of(number) else panic("nine digits are less than a billion")
+  ("{through_hour}:{minute}:{second}{after[size..]}", nanos)
 }
 
 // Returns the words of the timestamp that a line starts with.
