@@ -151,7 +151,7 @@ fn is_measurement(take words: Words, is_month_first: Bool) -> Bool {
   is_prose = is_month_first and words.gap() == ", "  // as in Apr 13, 19
   number = words.next()
   if is_prose and number.size is 2 | 4 { return false }
-  if number.size == 4 and number[..2] is "19" | "20" { return false }
+  if number.size == 4 and (number.starts_with("19") or number.starts_with("20")) { return false }
   not is_clock(words.peek())
 }
 
@@ -163,8 +163,10 @@ fn read_date(edit words: Words, edit stamp: List<Str>) -> Bool {
   if (is_number(first) and is_month(second)) or (is_month(first) and is_number(second)) {
     is_one_column = words.is_gap_spaces()  // In 13,Apr,19 each field has a column of its own.
     stamp.push(words.next())
-    if is_one_column and is_measurement(words, is_month(first)) { return true }
-    if is_number(words.peek()) { stamp.push(words.next()) }
+    if is_number(words.peek()) and not (is_one_column and is_measurement(words, is_month(first))) {
+      stamp.push(words.next())
+    }
+
     return true
   }
 
