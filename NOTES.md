@@ -2,7 +2,11 @@
 
 ## Open questions about the spec
 - **Should a numbered line with no timestamp be skipped?** `door open` is skipped, but `2,door open` breaks every format, since it looks just like a damaged date such as `2 A?r 2019`. So rule 7 is taken to be about numbering the lines that have timestamps. `--skip 1` skips such a line.
-- **Is the 21 in `13 Apr 21`, `13,Apr,21` or `Apr 13, 21` part of the date or a measurement?** It's taken for part of the date, since a logger with two-digit years writes just that. So if it's a measurement, the log may be settled on dates that are years out: `13 Apr 21` and then `14 Apr 18` are 21 April 2013 and 18 April 2014. The alternative is to call every such log ambiguous. A clock after the day avoids it.
+- **Is the 21 in `13 Apr 21`, `13,Apr,21` or `Apr 13, 21` part of the date or a measurement?** It's taken for part of the date, since a logger with two-digit years writes just that. So if it's a measurement, the log may be settled on dates that are years out: `13 Apr 21` and then `14 Apr 18` are 21 April 2013 and 18 April 2014. The alternative is to call every such log ambiguous. The same goes for a measurement from 1900 to 2099 in `Apr 13,1950`. A clock after the day avoids it.
+- **With no year, is a step back ever proof of anything?** One of more than 183 days is taken for New Year, and any other is backward. That errs both ways. A clock that resets from `13/07` to `01/01` goes unnoticed. And a healthy day-first logger that sleeps from `01/10` to `02/04` is ruled out, so that its log is settled as month-first. The alternative is to settle a log with no year only by dates that don't exist, such as month 13, and to report each step back as a warning.
+- **Should a log be settled when a part of its timestamp isn't recognized?** Such a part counts as a measurement: the year in `Dec 13 12:00:00 2019`, the clock in `13/04/2019 - 12:00`, and the comma's fraction in `12:00:00,900`. The day and the month are right, but a reset that shows only in that part goes unnoticed. The other way round, a steady depth in `12:00,-1000` is read as an offset. The alternative is more candidates, or no fit for such logs.
+- **Are `1:05PM`, `13APR2019` and `19040312` (with an hour) worth candidates of their own?** The first two have no fit, and the last is settled as 12 March 1904. Adding any changes the count of 459.
+- **How strict is "real"?** A second of 60 is accepted in any minute, since a logger may round up to it, and a weekday isn't checked. With no year, February always has 29 days, so a change of offset from 1 March back to 28 February looks backward. The alternative is to refuse the first two, which would leave such logs with no fit, and to allow the third.
 
 ## Rules that must always hold
 1. If two formats fit my log and give different dates, I'm told so, and neither is chosen.
