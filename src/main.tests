@@ -80,8 +80,8 @@ test "a long list of breaks or of skipped lines is cut short, and says so" {
   )
 }
 
-test "the counts are of the whole log, and not just of the lines that are listed" (extra: u8) {
-  count = 11 + Int(extra)
+test "the counts are of the whole log, and not just of the lines that are listed" {
+  count = each(11, 12, 25, 266)
   evidence = examine("a", "13/04/2019x\nnote\n".repeat(count), skip: 0, lists_all: false).evidence
   expect evidence.starts_with("  {count} timestamps, and {count} lines with none (")
   expect evidence.contains(", which breaks on {count} lines\n")
