@@ -488,6 +488,151 @@ test "a packed date and hour may be day first" with scenarios {
   )
 }
 
+test "a reset that shows in a year after the clock is caught" with scenarios {
+  expected = """
+    healthy.log: settled, 1 format fits
+      2 timestamps
+      fits %b %d %H:%M:%S %Y (month, day, year): 31 Dec 2019 23:00:00 to 1 Jan 2020 00:00:00
+      ruled out by line 1: Dec 31 23:00:00 2019 -23.5
+        465 formats of other shapes (--all lists them)
+
+    reset.log: NO FORMAT FITS
+      2 timestamps
+      closest: %b %d %H:%M:%S %Y (month, day, year), which breaks on 1 line
+        line 2: 2,Jan 1 00:00:00 2000,-41.0
+          time runs backward, to 1 Jan 2000 00:00:00 from 13 Dec 2019 12:00:00 on line 1
+      ruled out by line 1: 1,Dec 13 12:00:00 2019,-23.5
+        465 formats of other shapes (--all lists them)
+    """
+
+  files: List<(Str, [u8])> = [
+    ("logs/healthy.log", "Dec 31 23:00:00 2019 -23.5\nJan 1 00:00:00 2020 -23.1\n"),
+    ("logs/reset.log", "1,Dec 13 12:00:00 2019,-23.5\n2,Jan 1 00:00:00 2000,-41.0\n"),
+  ]
+
+  with_logs(files, () => {
+    expect run_command("logs") == CommandResult { exit_code: 1, stdout: "{expected}\n\n" }
+  })
+}
+
+test "a number after the clock may be a measurement, or a year that's left unread" with scenarios {
+  expected = """
+    column.csv: settled, 1 format fits
+      2 timestamps
+      fits %b %d %H:%M:%S (month, day): 13 Dec 12:00:00 to 13 Dec 13:00:00
+      ruled out by line 1: Dec 13 12:00:00,2019
+        %d %b %H:%M:%S: doesn't match
+        464 formats of other shapes (--all lists them)
+
+    counts.log: settled, 1 format fits
+      3 timestamps
+      fits %b %d %H:%M:%S (month, day): 13 Dec 12:00:00 to 13 Dec 14:00:00
+      ruled out by line 1: Dec 13 12:00:00 2048
+        %d %b %H:%M:%S: doesn't match
+        464 formats of other shapes (--all lists them)
+
+    other.log: NO FORMAT FITS
+      1 timestamp
+      closest: %d %b %H:%M (day, month), which breaks on 1 line
+        line 1: 13 Dec 12:00 2019 -23.5
+          leaves " 2019" unread
+      ruled out by line 1: 13 Dec 12:00 2019 -23.5
+        %b %d %H:%M: doesn't match
+        464 formats of other shapes (--all lists them)
+    """
+
+  files: List<(Str, [u8])> = [
+    ("logs/column.csv", "Dec 13 12:00:00,2019\nDec 13 13:00:00,2011\n"),
+    ("logs/counts.log", "Dec 13 12:00:00 2048\nDec 13 13:00:00 1990\nDec 13 14:00:00 2104\n"),
+    ("logs/other.log", "13 Dec 12:00 2019 -23.5\n"),
+  ]
+
+  with_logs(files, () => {
+    expect run_command("logs") == CommandResult { exit_code: 1, stdout: "{expected}\n\n" }
+  })
+}
+
+test "a reset that shows in a packed clock is caught" with scenarios {
+  expected = """
+    columns.csv: AMBIGUOUS, 2 formats fit and give different dates, so none is chosen
+      2 timestamps
+      fits %d%m%y %H%M%S (day, month, year): 19 Apr 2013 13:05:00 to 19 Apr 2013 14:05:00
+      fits %y%m%d %H%M%S (year, month, day): 13 Apr 2019 13:05:00 to 13 Apr 2019 14:05:00
+      they first differ on line 1: 1,190413,130500,4.5
+        %d%m%y %H%M%S gives 19 Apr 2013 13:05:00
+        %y%m%d %H%M%S gives 13 Apr 2019 13:05:00
+      ruled out by line 1: 1,190413,130500,4.5
+        %d%m%Y %H%M%S: doesn't match
+        %m%d%Y %H%M%S: doesn't match
+        %Y%m%d %H%M%S: doesn't match
+        %m%d%y %H%M%S: doesn't match
+        460 formats of other shapes (--all lists them)
+
+    reset.log: NO FORMAT FITS
+      2 timestamps
+      closest: %Y%m%d %H%M%S (year, month, day), which breaks on 1 line
+        line 2: 20190413 120500 4.1
+          time runs backward, to 13 Apr 2019 12:05:00 from 13 Apr 2019 13:05:00 on line 1
+      ruled out by line 1: 20190413 130500 4.5
+        %d%m%Y %H%M%S: doesn't match
+        %m%d%Y %H%M%S: leaves "00" unread
+        %d%m%y %H%M%S: doesn't match
+        %m%d%y %H%M%S: doesn't match
+        %y%m%d %H%M%S: doesn't match
+        460 formats of other shapes (--all lists them)
+    """
+
+  files: List<(Str, [u8])> = [
+    ("logs/columns.csv", "1,190413,130500,4.5\n2,190413,140500,4.1\n"),
+    ("logs/reset.log", "20190413 130500 4.5\n20190413 120500 4.1\n"),
+  ]
+
+  with_logs(files, () => {
+    expect run_command("logs") == CommandResult { exit_code: 1, stdout: "{expected}\n\n" }
+  })
+}
+
+test "six digits after a packed date are a clock only if nine lines in ten have one"
+    with scenarios {
+  expected = """
+    damaged.csv: NO FORMAT FITS
+      10 timestamps
+      closest: %Y%m%d %H%M%S (year, month, day), which breaks on 1 line
+        line 5: 20190413,1?0000,4.5
+          doesn't match
+      ruled out by line 1: 20190413,100000,4.5
+        %d%m%Y %H%M%S: doesn't match
+        %m%d%Y %H%M%S: leaves "00" unread
+        %d%m%y %H%M%S: doesn't match
+        %m%d%y %H%M%S: doesn't match
+        %y%m%d %H%M%S: doesn't match
+        460 formats of other shapes (--all lists them)
+
+    pressure.csv: settled, 1 format fits
+      4 timestamps
+      fits %Y%m%d (year, month, day): 13 Apr 2019 00:00:00 to 16 Apr 2019 00:00:00
+      ruled out by line 1: 20190413,101325
+        %d%m%Y: doesn't match
+        %m%d%Y: leaves "3" unread
+        %d%m%y: doesn't match
+        %m%d%y: doesn't match
+        %y%m%d: doesn't match
+        460 formats of other shapes (--all lists them)
+    """
+
+  damaged = "20190413,100000,4.5\n20190413,110000,4.5\n20190413,120000,4.5\n20190413,130000,4.5\n"
+    + "20190413,1?0000,4.5\n20190413,150000,4.5\n20190413,160000,4.5\n20190413,170000,4.5\n"
+    + "20190413,180000,4.5\n20190413,190000,4.5\n"
+  files: List<(Str, [u8])> = [
+    ("logs/damaged.csv", damaged),
+    ("logs/pressure.csv", "20190413,101325\n20190414,101301\n20190415,101287\n20190416,101250\n"),
+  ]
+
+  with_logs(files, () => {
+    expect run_command("logs") == CommandResult { exit_code: 1, stdout: "{expected}\n\n" }
+  })
+}
+
 // A plain model of the spec, which shares nothing with the program, not even strptime. Its logs
 // have lines such as 03/04/2019, with few numbers, so that ties and steps back are common.
 table Number  | value: Int {
