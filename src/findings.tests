@@ -75,8 +75,8 @@ fn write(pattern: Str, moment: Moment) -> Text {
   text
 }
 
-fn write_log(format: Format, moments: [Moment]) -> Text {
-  moments.map(moment => "{write(format.pattern, moment)},-23.5\n").join("")
+fn write_log(pattern: Str, moments: [Moment]) -> Text {
+  moments.map(moment => "{write(pattern, moment)},-23.5\n").join("")
 }
 
 fn moment_of(reading: readings.Reading) -> Moment {
@@ -87,7 +87,7 @@ fn moment_of(reading: readings.Reading) -> Moment {
 // Tries every candidate on a healthy logger's log, and returns the formats that fit. Its own has to
 // be one, with the dates that it meant, and any other has to be able to write the very same log.
 fn check_healthy_log(format: Format, moments: [Moment]) -> List<Format> {
-  text = write_log(format, moments)
+  text = write_log(format.pattern, moments)
   finding = investigate(formats.candidates, logs.parse(text).records)
   own = finding.leaders.first_where(trial => trial.format == format)
     else panic("{format.pattern} is ruled out by {text}")
@@ -95,7 +95,7 @@ fn check_healthy_log(format: Format, moments: [Moment]) -> List<Format> {
   expect own.readings.map(reading => (reading.date.month, reading.date.day))
     == moments.map(moment => (time.date(moment).month, time.date(moment).day))
   for fit in finding.leaders {
-    expect write_log(fit.format, fit.readings.map(reading => moment_of(reading))) == text
+    expect write_log(fit.format.pattern, fit.readings.map(reading => moment_of(reading))) == text
   }
 
   finding.leaders.map(fit => fit.format)
@@ -183,6 +183,75 @@ test "a log of packed dates fits with its own times, whichever field it stops at
   shown = finding.leaders.map(trial => trial.readings.map(reading => "{reading}"))
   expect shown.has(meant)
   expect (finding.verdict is :settled) == shown.all(times => times == meant)
+}
+
+table Unit | seconds: Int {
+  second   | 1
+  minute   | 60
+  hour     | 3600
+  day      | 86_400
+  month    | 31 * 86_400
+  year     | 365 * 86_400
+}
+
+// A step may be backward, and often changes just one field.
+data Step { count: i8, unit: Unit }
+
+fn walk(steps: [Step]) -> List<Moment> {
+  var seconds = start + 45_296
+  var moments: List<Moment> = [Moment.from_seconds(seconds)]
+  for step in steps {
+    seconds += Int(step.count) % 10 * step.unit.seconds
+    moments.push(Moment.from_seconds(seconds))
+  }
+
+  moments
+}
+
+// A logger writes these times as `written` says. Its format is `pattern`, which has to make of them
+// just what's made of 2019-04-13 13:05:00. No fit may leave out anything that the logger wrote.
+fn check_like_iso(written: Str, pattern: Str, moments: [Moment]) {
+  iso = "%Y-%m-%d %H:%M:%S"
+  expected = find(write_log(iso, moments), formats.candidates.filter(one => one.pattern == iso))
+  finding = find(write_log(written, moments))
+  for fit in finding.leaders.filter(leader => leader.stands()) {
+    expect write_log(fit.format.pattern, fit.readings.map(reading => moment_of(reading)))
+      == write_log(pattern, moments)
+  }
+
+  own = (finding.leaders + finding.rivals).first_where(trial => trial.format.pattern == pattern)
+    else panic("{pattern} isn't a candidate")
+  expect own.readings == expected.leaders[0].readings
+  expect own.breaks.first() == expected.leaders[0].breaks.first()
+}
+
+test "a year after the clock is judged like one before it, whichever field steps back" (
+  steps: [Step; 3],
+) {
+  pattern = "%b %d %H:%M:%S %Y"
+  check_like_iso(each(pattern, "%b,%d,%H:%M:%S  %Y"), pattern, walk(steps))
+}
+
+test "a packed clock is judged like any other, whichever field steps back" (
+  joint: Joint,
+  steps: [Step; 3],
+) {
+  set_time_limit(120s)
+  date = each("%d%m%Y", "%m%d%Y", "%Y%m%d", "%d%m%y", "%m%d%y", "%y%m%d")
+  check_like_iso("{date}{joint.text}%H%M%S", "{date} %H%M%S", walk(steps))
+}
+
+test "no candidate with a day, a month's name and a clock drops a year that follows them" {
+  var dropped = List<Text>()
+  for format in formats.candidates {
+    pattern = format.pattern
+    is_named = pattern.starts_with("%b %d ") or pattern.starts_with("%d %b ")
+    if format.order.has_year or not is_named { continue }
+    line = write("{pattern} %Y", Moment.from_seconds(start))
+    if not logs.parse(line).records[0].stamp.ends_with(" 2019") { dropped.push(line) }
+  }
+
+  expect dropped == []
 }
 
 // Other ways to write the same format, as changes to its pattern.
