@@ -38,7 +38,16 @@ Numbering a log's records changes nothing in its report but the lines that it qu
 - **Before a month's name** that's a word by itself, a number may be a day or a year. It's a record number only if a comma, semicolon, tab or bar comes between it and the month, and spaces alone join the month to a day of one or two digits. So `1,Apr 13 2019` has a record number, while `13 Apr 99 2019` and `13,Apr,2019` begin with their dates.
 - **A number of six or more digits** may be a packed date. Before a date that's digits alone, or one like `03/04` that has neither a year nor a month's name, only a number of five digits or fewer is a record number. So `20190413,123456` begins with its date. So does a line like `190304 12.00.00` or `100000,13.04.19`, where six or eight digits are followed by what could be a clock, and by no other clock.
 
-A whole number that's set apart from `13 Apr` or `Apr 13` by more than spaces is a measurement, as in `13 Apr,21`. It's the year only if it's from 1900 to 2099, if a clock follows it, or if it's written as in `Apr 13, 19`, with a comma, a space, and two or four digits. After spaces alone it's always part of the date, and so it is in `13,Apr,21`.
+A whole number that's set apart from `13 Apr` or `Apr 13` by more than spaces is a measurement, as in `13 Apr,21`. It's the year only if it's from 1900 to 2099, if a clock follows it, or if it's written as in `Apr 13, 19`, with a comma, a space, and two or four digits. After spaces alone it's always part of the date, and so it is in `13,Apr,21`. So if that 21 or the 1950 in `Apr 13,1950` is a measurement, the dates may be years out.
+
+A measurement can also look like either of these parts. Each belongs to the timestamp only if **at least nine in ten** of the log's timestamps have one, and a line without one then breaks the format. Otherwise they're all measurements.
+
+- **A year after the clock,** as in `Dec 13 12:00:00 2019`, is a number from 1900 to 2099 after spaces alone, where the date is just a day and a month's name. Only that very shape has a candidate, so `13 Dec 12:00 2019` has no fit.
+- **A packed clock,** as in `20190413 130500` or `190413,130500`, is six digits that are a real time of day, just after a packed date of six or eight digits.
+
+That's a guess, which can be wrong both ways. A steady measurement, such as a pressure that stays near 101325, is read as a clock. And where more than one line in ten is damaged there, as one line in a log of nine is, the year or the clock is dropped, and a reset in it goes unnoticed.
+
+With no year, a step back of more than 183 days is taken for New Year. So a reset from `13/07` to `01/01` goes unnoticed, and a day-first logger that sleeps from `01/10` to `02/04` seems to run backward.
 
 | | Candidates |
 |-|-|
@@ -46,9 +55,9 @@ A whole number that's set apart from `13 Apr` or `Apr 13` by more than spaces is
 | Date | `03/04/2019`, `03-04-2019`, `03.04.2019`, `03042019`, or an English month with `/`, `-` or spaces |
 | Year | Four digits, from 1900 to 2099. Two digits, where **69 to 99 are 1969 to 1999, and 00 to 68 are 2000 to 2068**. Or none, as in `03/04` and `Mar 4` |
 | Clock | None, `13:05`, `13:05:09`, `13.05.09`, `1:05 PM` or `1:05:09 PM`. `13:05` and `13:05:09` may have an offset, such as `Z` or `+1200` |
-| Others | `2019-04-03T13:05:09`, `20190403130509`, `2019040313` (only with a four-digit year), `Wed Apr 3 13:05:09 2019`, `Wed, 3 Apr 2019 13:05:09`, and ten-digit Unix time |
+| Others | `2019-04-03T13:05:09`, `20190403130509`, `20190403 130509`, `2019040313` (only with a four-digit year), `Apr 3 13:05:09 2019`, `Wed Apr 3 13:05:09 2019`, `Wed, 3 Apr 2019 13:05:09`, and ten-digit Unix time |
 
-Ten digits such as `2019040313` may be a date and an hour, or Unix time. If both fit, the log is ambiguous. Only these candidates can be rivals, so a log in some other format may be settled on one that it happens to fit: `19040312` is read as 12 March 1904, and never as noon on 3 April 2019.
+Ten digits such as `2019040313` may be a date and an hour, or Unix time. If both fit, the log is ambiguous. Only these 466 candidates can be rivals, so a log in some other format may be settled on one that it happens to fit: `19040312` is read as 12 March 1904, and never as noon on 3 April 2019.
 
 `strptime` can't read a fraction of a second, so the program reads that itself. [NOTES.md](NOTES.md) has the finer rules.
 

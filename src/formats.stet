@@ -94,6 +94,7 @@ fn list_candidates() -> List<Format> {
       }
 
       if date.digits is some(digits) {
+        found.push(date.with_clock(" %H%M%S"))
         found.push(Format { ..date.with_clock("%H%M"), digits: digits + 4 })
         found.push(Format { ..date.with_clock("%H%M%S"), digits: digits + 6 })
         if date.pattern.contains("%Y") {
@@ -104,6 +105,7 @@ fn list_candidates() -> List<Format> {
   }
 
   found.push(Format { ..lone("%s", :unix_seconds), digits: 10 })
+  found.push(lone("%b %d %H:%M:%S %Y", :month_day_year))
   found.push(lone("%a %b %d %H:%M:%S %Y", :month_day_year))
   found.push(lone("%a %d %b %Y %H:%M:%S", :day_month_year))
   found.push(lone("%a %d %b %Y %H:%M:%S%z", :day_month_year))

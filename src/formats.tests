@@ -57,3 +57,15 @@ test "the three packed dates with an hour are a family, and each follows its dat
       == candidates.find(candidate("{format.pattern}%M%S")).map(at => at + 1)
   }
 }
+
+fn family_of(pattern: Str) -> List<Text> {
+  family = candidate(pattern).family
+  candidates.filter(format => format.family == family).map(format => format.pattern)
+}
+
+test "packed dates with a packed clock are a family, and a year after the clock stands alone" {
+  expect candidates.size == 466
+  expect family_of("%b %d %H:%M:%S %Y") == ["%b %d %H:%M:%S %Y"]
+  expect family_of("%Y%m%d %H%M%S")
+    == ["%d%m%Y", "%m%d%Y", "%Y%m%d", "%d%m%y", "%m%d%y", "%y%m%d"].map(date => "{date} %H%M%S")
+}

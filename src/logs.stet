@@ -6,12 +6,22 @@ import time
 
 pub type Nanos = Int where 0 <= it < 1_000_000_000
 
+// The parts of a timestamp that a measurement can look like, so that one line can't settle them.
+pub data Extras {
+  year: Bool = false,          // as in Dec 13 12:00:00 2019
+  packed_clock: Bool = false,  // as in 20190413 130500
+  offset: Bool = false,        // as in 12:00 -1200
+}
+
+const all_extras = Extras { year: true, packed_clock: true, offset: true }
+
 // A line that has a timestamp.
 pub data Record {
   number: Int,
   line: Str,
-  stamp: Text,       // its words, with single spaces between them and no fraction of a second
+  stamp: Text,  // its words, with single spaces between them and no fraction of a second
   nanos: Nanos = 0,  // that fraction, which strptime has no way to read
+  extras: Extras = Extras {},  // those that are in `stamp`
 }
 
 pub data Logbook {
@@ -72,6 +82,22 @@ fn is_clock(word: Str) -> Bool {
   (starts_with_digit(word) and word.has(':')) or has_three_parts(word, ".")
 }
 
+fn is_packed_date(word: Str) -> Bool { word.size is 6 | 8 and is_number(word) }
+
+// Whether this is a real time of day in six digits, such as 130500.
+fn is_packed_clock(word: Str) -> Bool {
+  word.size == 6
+    and word.parse_digits(10) is some(hhmmss)
+    and hhmmss / 10_000 <= 23
+    and hhmmss / 100 % 100 <= 59
+    and hhmmss % 100 <= 60
+}
+
+// Whether this is a number from 1900 to 2099.
+fn is_year(word: Str) -> Bool {
+  word.size == 4 and is_number(word) and (word.starts_with("19") or word.starts_with("20"))
+}
+
 fn is_am_or_pm(word: Str) -> Bool {
   ["am", "pm", "a.m.", "p.m."].any(name => word.equals_no_case_ascii(name))
 }
@@ -100,6 +126,11 @@ fn may_start_date(word: Str) -> Bool {
 fn is_named_date(first: Str, second: Str) -> Bool {
   (first.size is 1 | 2 | 4 and is_number(first) and is_month(second))
     or (is_month(first) and is_number(second))
+}
+
+// Whether a date's words are just a day and a month's name, in either order.
+fn is_day_and_month(date: [Str]) -> Bool {
+  date is [first, second] and is_named_date(first, second) and min(first.size, second.size) <= 2
 }
 
 // Whether this word is a date with a year or a month's name, and so isn't a measurement.
@@ -141,7 +172,7 @@ fn starts_with_record_number(text: Str) -> Bool {
 
   // It may be a packed date, and what follows may be a weekday, a clock or a measurement.
   if has_weekday or not has_year_or_month_name(first) { return false }
-  not (number.size is 6 | 8 and may_be_dotted_clock(first) and not is_clock(second))
+  not (is_packed_date(number) and may_be_dotted_clock(first) and not is_clock(second))
 }
 
 // Whether the number after 13 Apr or Apr 13 is a measurement, as in 13 Apr,21, and not a year.
@@ -150,8 +181,7 @@ fn is_measurement(take words: Words, is_month_first: Bool) -> Bool {
   if words.is_gap_spaces() { return false }
   is_prose = is_month_first and words.gap() == ", "  // as in Apr 13, 19
   number = words.next()
-  if is_prose and number.size is 2 | 4 { return false }
-  if number.size == 4 and (number.starts_with("19") or number.starts_with("20")) { return false }
+  if (is_prose and number.size is 2 | 4) or is_year(number) { return false }
   not is_clock(words.peek())
 }
 
@@ -185,9 +215,11 @@ fn split_fraction(take stamp: Text) -> (Text, Nanos) {
   ("{through_hour}:{minute}:{second}{after[size..]}", nanos)
 }
 
-// Returns the words of the timestamp that a line starts with.
-fn stamp_words(line: Str, skip: Size, has_offsets: Bool) -> List<Str>? {
-  var words = Words { rest: line }, stamp = List<Str>()
+data Stamp { words: List<Str>, extras: Extras }
+
+// Returns the timestamp that a line starts with. Only the `allowed` extras can be part of it.
+fn find_stamp(line: Str, skip: Size, allowed: Extras) -> Stamp? {
+  var words = Words { rest: line }, stamp = List<Str>(), extras = Extras {}
   for _ in 0..skip {
     if words.next().is_empty() { return none }
   }
@@ -198,19 +230,48 @@ fn stamp_words(line: Str, skip: Size, has_offsets: Bool) -> List<Str>? {
   if has_weekday { stamp.push(words.next()) }
   if not read_date(edit words, edit stamp) { return none }
   is_year_last = has_weekday and stamp.size == 3  // as in Mon Mar 4 12:00:00 2019
+  may_have_year = is_day_and_month(stamp)
 
   if not stamp.any(word => word.has(':')) {
-    if not is_clock(words.peek()) { return stamp }
+    clock = words.peek()
+    extras.packed_clock =
+      allowed.packed_clock and is_packed_clock(clock) and stamp is [date] and is_packed_date(date)
+    if not (extras.packed_clock or is_clock(clock)) { return Stamp { words: stamp, extras } }
     stamp.push(words.next())
   }
 
   if is_am_or_pm(words.peek()) { stamp.push(words.next()) }
-  if is_year_last and is_number(words.peek()) { stamp.push(words.next()) }
-  if has_offsets and is_offset(words.peek()) and not stamp.any(word => has_offset(word)) {
-    stamp.push(words.next())
+  extras.year = allowed.year and may_have_year and words.is_gap_spaces() and is_year(words.peek())
+  if extras.year or (is_year_last and is_number(words.peek())) { stamp.push(words.next()) }
+  extras.offset =
+    allowed.offset and is_offset(words.peek()) and not stamp.any(word => has_offset(word))
+  if extras.offset { stamp.push(words.next()) }
+  Stamp { words: stamp, extras }
+}
+
+fn read_record(number: Int, line: Str, skip: Size, allowed: Extras) -> Record? {
+  found = try find_stamp(line, skip, allowed)
+  (stamp, nanos) = split_fraction(found.words.join(" "))
+  Record { number, line, stamp, nanos, extras: found.extras }
+}
+
+// Whether there's a year or a packed clock that's really a measurement, like any offset after it.
+fn Extras.has_stray_field(self, usual: Extras) -> Bool {
+  (@year and not usual.year) or (@packed_clock and not usual.packed_clock)
+}
+
+// Decides which extras a log's timestamps have, given its records as read with all of them. The
+// others are measurements.
+fn usual_extras(records: [Record]) -> Extras {
+  var usual = Extras {
+    year: records.count(record => record.extras.year) * 10 >= records.size * 9,
+    packed_clock: records.count(record => record.extras.packed_clock) * 10 >= records.size * 9,
   }
 
-  stamp
+  offsets =
+    records.count(record => record.extras.offset and not record.extras.has_stray_field(usual))
+  usual.offset = offsets * 2 > records.size
+  usual
 }
 
 // Splits text at LF, CR LF or the lone CR that some old loggers write.
@@ -238,14 +299,13 @@ spec fn accounts_for(logbook: Logbook, lines: [Str]) -> Bool {
     }
 }
 
-fn scan(lines: [Str], skip: Size, has_offsets: Bool) -> Logbook {
+fn scan(lines: [Str], skip: Size) -> Logbook {
   claim accounts_for(result, lines)
 
   var logbook = Logbook { records: [], skipped: [] }
   for index, line in lines {
-    if stamp_words(line, skip, has_offsets) is some(words) {
-      (stamp, nanos) = split_fraction(words.join(" "))
-      logbook.records.push(Record { number: index + 1, line, stamp, nanos })
+    if read_record(index + 1, line, skip, all_extras) is some(record) {
+      logbook.records.push(record)
     } else if not line.is_blank() {
       logbook.skipped.push(index + 1)
     }
@@ -258,11 +318,14 @@ fn scan(lines: [Str], skip: Size, has_offsets: Bool) -> Logbook {
 pub fn parse(text: Str, skip: Size = 0) -> Logbook {
   claim accounts_for(result, split_lines(text))
 
-  lines = split_lines(text)
-  logbook = scan(lines, skip, has_offsets: true)
+  var logbook = scan(split_lines(text), skip)
+  usual = usual_extras(logbook.records)
+  for edit record in logbook.records {
+    if record.extras.has_stray_field(usual) or (record.extras.offset and not usual.offset) {
+      record =
+        read_record(record.number, record.line, skip, usual) else panic("the date is still there")
+    }
+  }
 
-  // A measurement can happen to be -1200, so such words are only offsets if most lines have one.
-  offsets = logbook.records.count(record => is_offset(record.stamp.cut_last(' ').1 else ""))
-  if offsets == 0 or offsets * 2 > logbook.records.size { return logbook }
-  scan(lines, skip, has_offsets: false)
+  logbook
 }

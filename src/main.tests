@@ -20,7 +20,7 @@ test "a settled log shows the line that ruled out each rival" with scenarios {
         %d/%m/%y %H:%M: doesn't match
         %m/%d/%y %H:%M: doesn't match
         %y/%m/%d %H:%M: doesn't match
-        453 formats of other shapes (--all lists them)
+        460 formats of other shapes (--all lists them)
     """
 
   with_logs([("logs/hut.csv", hut)], () => {
@@ -42,7 +42,7 @@ test "an ambiguous log shows both readings, and chooses neither" with scenarios 
         %d/%m/%y: leaves "19" unread
         %m/%d/%y: leaves "19" unread
         %y/%m/%d: leaves "19" unread
-        453 formats of other shapes (--all lists them)
+        460 formats of other shapes (--all lists them)
     """
 
   with_logs([("logs/mast", mast)], () => {
@@ -257,7 +257,7 @@ test "a record number isn't taken for a year" with scenarios {
         %d %b %y %H:%M: doesn't match
         %b %d %y %H:%M: doesn't match
         %y %b %d %H:%M: doesn't match
-        453 formats of other shapes (--all lists them)
+        460 formats of other shapes (--all lists them)
     """
 
   with_logs([("logs/hut.csv", "31,Apr 14 2019 06:00,-23.5\n32,Apr 14 2019 07:00,-23.1\n")], () => {
@@ -276,7 +276,7 @@ test "a numbered log gets the same report as a plain one" with scenarios {
         %d %b %y %H:%M: doesn't match
         %b %d %y %H:%M: doesn't match
         %y %b %d %H:%M: doesn't match
-        453 formats of other shapes (--all lists them)
+        460 formats of other shapes (--all lists them)
 
     plain.csv: settled, 1 format fits
       2 timestamps, and 1 line with none (line 1)
@@ -287,7 +287,7 @@ test "a numbered log gets the same report as a plain one" with scenarios {
         %d %b %y %H:%M: doesn't match
         %b %d %y %H:%M: doesn't match
         %y %b %d %H:%M: doesn't match
-        453 formats of other shapes (--all lists them)
+        460 formats of other shapes (--all lists them)
     """
 
   files: List<(Str, [u8])> = [
@@ -310,7 +310,7 @@ test "a numbered log with no year can be ambiguous" with scenarios {
         %d/%m %H:%M gives 3 Apr 12:00:00
         %m/%d %H:%M gives 4 Mar 12:00:00
       ruled out by line 1: 1,03/04 12:00,4.1
-        457 formats of other shapes (--all lists them)
+        464 formats of other shapes (--all lists them)
     """
 
   with_logs([("logs/mast.log", "1,03/04 12:00,4.1\n2,03/05 12:00,3.8\n")], () => {
@@ -329,13 +329,13 @@ test "a packed date or Unix time may follow a record number" with scenarios {
         %d%m%y %H:%M: doesn't match
         %m%d%y %H:%M: doesn't match
         %y%m%d %H:%M: doesn't match
-        453 formats of other shapes (--all lists them)
+        460 formats of other shapes (--all lists them)
 
     unix.log: settled, 1 format fits
       2 timestamps
       fits %s (seconds since 1970): 4 Mar 2019 12:00:00 to 4 Mar 2019 13:00:00
       ruled out by line 1: 1,1551700800,7
-        458 formats of other shapes (--all lists them)
+        465 formats of other shapes (--all lists them)
     """
 
   files: List<(Str, [u8])> = [
@@ -359,7 +359,7 @@ test "a month's or a weekday's name may follow a record number" with scenarios {
         %d-%b-%y: doesn't match
         %b-%d-%y: leaves "19" unread
         %y-%b-%d: doesn't match
-        453 formats of other shapes (--all lists them)
+        460 formats of other shapes (--all lists them)
 
     reset.txt: NO FORMAT FITS
       2 timestamps
@@ -367,7 +367,7 @@ test "a month's or a weekday's name may follow a record number" with scenarios {
         line 2: 8;Sat Jan 1 00:00:00 2000;-48
           time runs backward, to 1 Jan 2000 00:00:00 from 3 Apr 2019 13:05:09 on line 1
       ruled out by line 1: 7;Wed Apr 3 13:05:09 2019;-41
-        458 formats of other shapes (--all lists them)
+        465 formats of other shapes (--all lists them)
     """
 
   files: List<(Str, [u8])> = [
@@ -391,7 +391,7 @@ test "a day or a packed date isn't taken for a record number" with scenarios {
         %d %b %y: leaves "19" unread
         %b %d %y: doesn't match
         %y %b %d: leaves "19" unread
-        453 formats of other shapes (--all lists them)
+        460 formats of other shapes (--all lists them)
 
     counter.csv: settled, 1 format fits
       2 timestamps
@@ -402,7 +402,7 @@ test "a day or a packed date isn't taken for a record number" with scenarios {
         %d%m%y: doesn't match
         %m%d%y: doesn't match
         %y%m%d: doesn't match
-        453 formats of other shapes (--all lists them)
+        460 formats of other shapes (--all lists them)
 
     spaces.txt: settled, 1 format fits
       2 timestamps
@@ -413,7 +413,7 @@ test "a day or a packed date isn't taken for a record number" with scenarios {
         %Y %b %d: leaves "9" unread
         %b %d %y: doesn't match
         %y %b %d: leaves "9" unread
-        453 formats of other shapes (--all lists them)
+        460 formats of other shapes (--all lists them)
     """
 
   files: List<(Str, [u8])> = [
@@ -439,13 +439,13 @@ test "a packed date and hour isn't settled as Unix time" with scenarios {
       ruled out by line 1: 2019040312,-23.5
         %d%m%Y%H: doesn't match
         %m%d%Y%H: leaves "12" unread
-        455 formats of other shapes (--all lists them)
+        462 formats of other shapes (--all lists them)
 
     unix.log: settled, 1 format fits
       2 timestamps
       fits %s (seconds since 1970): 4 Mar 2019 12:00:00 to 4 Mar 2019 13:00:00
       ruled out by line 1: 1551700800 7
-        458 formats of other shapes (--all lists them)
+        465 formats of other shapes (--all lists them)
     """
 
   files: List<(Str, [u8])> = [
@@ -477,7 +477,7 @@ test "a packed date and hour may be day first" with scenarios {
         %Y%m%d%H%M: doesn't match
         %Y%m%d%H: leaves "23" unread
         %m%d%y%H%M: doesn't match
-        449 formats of other shapes (--all lists them)
+        456 formats of other shapes (--all lists them)
     """
 
   with_logs(
