@@ -241,6 +241,14 @@ test "a packed clock is judged like any other, whichever field steps back" (
   check_like_iso("{date}{joint.text}%H%M%S", "{date} %H%M%S", walk(steps))
 }
 
+test "a clock after a dash is judged like any other, whichever field steps back" (
+  steps: [Step; 3],
+) {
+  set_time_limit(120s)
+  date = each("%d/%m/%Y", "%y.%m.%d", "%Y%m%d", "%d %b %Y")
+  check_like_iso("{date} - %H:%M:%S", "{date} %H:%M:%S", walk(steps))
+}
+
 test "no candidate with a day, a month's name and a clock drops a year that follows them" {
   var dropped = List<Text>()
   for format in formats.candidates {
@@ -368,4 +376,24 @@ test "numbering a log changes nothing in its report but the lines that it quotes
   }
 
   expect whole_report(numbered) == expected
+}
+
+// A clock also helps to tell a long record number from a date, and a year from a measurement.
+test "every candidate's timestamp is the same with a dash before its clock" {
+  number = each("", "7,", "190304,")
+  dash = each(" - ", "  -   ")
+  var changed = List<Text>()
+  for format in formats.candidates {
+    pattern = format.pattern
+    at = pattern.bytes.find_bytes(" %H:") else pattern.bytes.find_bytes(" %I:") else continue
+    for date in ["{pattern[..at]}", pattern[..at].replace(" %y", ",%y")] {
+      plain = write("{number}{date}{pattern[at..]},-23.5", Moment.from_seconds(start))
+      dashed = write("{number}{date}{dash}{pattern[at + 1..]},-23.5", Moment.from_seconds(start))
+      if logs.parse(dashed).records[0].stamp != logs.parse(plain).records[0].stamp {
+        changed.push(dashed)
+      }
+    }
+  }
+
+  expect changed == []
 }
