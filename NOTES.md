@@ -11,7 +11,7 @@
 5. My logs are never altered.
 6. No log is passed over in silence, and one that can't be read doesn't stop the others.
 7. Within README.md's two limits, numbering a log's records never changes its verdict, its formats or its dates.
-8. A clock reset is caught in `Dec 13 12:00:00 2019` and `20190413 130500`, just as in `2019-04-13 13:05:00`.
+8. A clock reset is caught in `Dec 13 12:00:00 2019`, `13/04/2019 - 12:00` and `20190413 130500`, just as in `2019-04-13 13:05:00`.
 
 ## Other rules
 - Subfolders are searched, in order of name. A name that starts with a dot is listed as hidden and isn't read. A link, a pipe or a device isn't read either, and makes the exit code 2.

@@ -31,7 +31,7 @@ It exits with 0 if every log is settled, 1 if one isn't, and 2 if something can'
 **A clock fault can leave only a wrong format standing.** A format that sends time backward is always ruled out. So if a day-first logger's clock jumps back from `01/04/2019` to `02/03/2019`, its log is settled as month-first. Where a report says that "time runs backward" under a rival, look at that line before you trust the dates.
 
 ## Timestamps
-A timestamp starts its line, after a record number if there is one. It's a date, and then any clock, AM or PM, and offset from UTC. Spaces, tabs, commas, semicolons, bars, quotes and square brackets all separate words, so the date and the clock may be in different columns. A line that starts with other text is skipped, and the report says so. A number with no date after it, as in `2,door open`, counts as a damaged timestamp.
+A timestamp starts its line, after a record number if there is one. It's a date, and then any clock, AM or PM, and offset from UTC. Spaces, tabs, commas, semicolons, bars, quotes and square brackets all separate words, so the date and the clock may be in different columns. A dash with spaces alone on both sides counts as a space too, between a date and a clock that has a colon, as in `13/04/2019 - 12:00`. A line that starts with other text is skipped, and the report says so. A number with no date after it, as in `2,door open`, counts as a damaged timestamp.
 
 Numbering a log's records changes nothing in its report but the lines that it quotes. There are two limits, where a line can't be settled by its looks. If your record numbers are outside them, use `--skip 1`, on a folder of just those logs.
 

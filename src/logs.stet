@@ -82,6 +82,13 @@ fn is_clock(word: Str) -> Bool {
   (starts_with_digit(word) and word.has(':')) or has_three_parts(word, ".")
 }
 
+// Passes over the dash in 13/04/2019 - 12:00, which counts as a space. `self` follows a date.
+fn Words.past_dash(self) -> Words {
+  var after = self
+  is_dash = after.is_gap_spaces() and after.next() == "-" and after.is_gap_spaces()
+  if is_dash and is_clock(after.peek()) and after.peek().has(':') { after } else { self }
+}
+
 fn is_packed_date(word: Str) -> Bool { word.size is 6 | 8 and is_number(word) }
 
 // Whether this is a real time of day in six digits, such as 130500.
@@ -172,7 +179,8 @@ fn starts_with_record_number(text: Str) -> Bool {
 
   // It may be a packed date, and what follows may be a weekday, a clock or a measurement.
   if has_weekday or not has_year_or_month_name(first) { return false }
-  not (is_packed_date(number) and may_be_dotted_clock(first) and not is_clock(second))
+  has_clock = is_clock(words.past_dash().peek())
+  not (is_packed_date(number) and may_be_dotted_clock(first) and not has_clock)
 }
 
 // Whether the number after 13 Apr or Apr 13 is a measurement, as in 13 Apr,21, and not a year.
@@ -182,7 +190,7 @@ fn is_measurement(take words: Words, is_month_first: Bool) -> Bool {
   is_prose = is_month_first and words.gap() == ", "  // as in Apr 13, 19
   number = words.next()
   if (is_prose and number.size is 2 | 4) or is_year(number) { return false }
-  not is_clock(words.peek())
+  not is_clock(words.past_dash().peek())
 }
 
 // Moves the words of a date to `stamp`. Returns false if there's no date here.
@@ -233,6 +241,7 @@ fn find_stamp(line: Str, skip: Size, allowed: Extras) -> Stamp? {
   may_have_year = is_day_and_month(stamp)
 
   if not stamp.any(word => word.has(':')) {
+    words = words.past_dash()
     clock = words.peek()
     extras.packed_clock =
       allowed.packed_clock and is_packed_clock(clock) and stamp is [date] and is_packed_date(date)

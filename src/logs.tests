@@ -110,6 +110,15 @@ test "a measurement that looks like an offset isn't taken for one" {
     == ["03/04 12:00", "03/04 13:00", "03/04 14:00"]
 }
 
+test "a dash counts as a space only between spaces, and before a clock that has a colon" {
+  expect stamps("Mon Apr 1 - 12:00:00 2019") == ["Mon Apr 1 12:00:00 2019"]
+  expect stamps("100000,13.04.19 - 12:00") == ["13.04.19 12:00"]
+
+  rest =
+    each(", - 12:00", " -\t12:00", " -12:00", " -- 12:00", " - 12.00.00", " - 120000", " - a:b")
+  expect stamps("20190413{rest}") == ["20190413"]
+}
+
 test "a year follows the clock only after spaces alone, and a date of a day and a month's name" {
   whole = each("Dec 13 12:00:00 1900", "13 December 1:00 PM 2099", "Dec 13 12:00 2019 +1200")
   expect stamps("{whole} 5") == [whole]
