@@ -682,6 +682,53 @@ test "a reset that shows in a clock after a dash is caught" with scenarios {
   })
 }
 
+test "a depth in the next column isn't taken for an offset" with scenarios {
+  expected = """
+    depth.csv: settled, 1 format fits
+      3 timestamps
+      fits %d/%m/%Y %H:%M (day, month, year): 13 Apr 2019 12:00:00 to 13 Apr 2019 14:00:00
+      ruled out by line 1: 13/04/2019 12:00,-1200
+        %m/%d/%Y %H:%M: doesn't match
+        %Y/%m/%d %H:%M: doesn't match
+        %d/%m/%y %H:%M: doesn't match
+        %m/%d/%y %H:%M: doesn't match
+        %y/%m/%d %H:%M: doesn't match
+        460 formats of other shapes (--all lists them)
+
+    spaces.log: settled, 1 format fits
+      1 timestamp
+      fits %d/%m/%Y %H:%M%z (day, month, year): 13 Apr 2019 12:00:00 -10:00 to 13 Apr 2019 12:00:00 -10:00
+      ruled out by line 1: 13/04/2019 12:00 -1000 4.5
+        %m/%d/%Y %H:%M%z: doesn't match
+        %Y/%m/%d %H:%M%z: doesn't match
+        %d/%m/%y %H:%M%z: doesn't match
+        %m/%d/%y %H:%M%z: doesn't match
+        %y/%m/%d %H:%M%z: doesn't match
+        460 formats of other shapes (--all lists them)
+
+    zone.csv: settled, 1 format fits
+      1 timestamp
+      fits %d/%m/%Y %H:%M%z (day, month, year): 13 Apr 2019 12:00:00 -03:00 to 13 Apr 2019 12:00:00 -03:00
+      ruled out by line 1: 13/04/2019 12:00,-0300,4.5
+        %m/%d/%Y %H:%M%z: doesn't match
+        %Y/%m/%d %H:%M%z: doesn't match
+        %d/%m/%y %H:%M%z: doesn't match
+        %m/%d/%y %H:%M%z: doesn't match
+        %y/%m/%d %H:%M%z: doesn't match
+        460 formats of other shapes (--all lists them)
+    """
+
+  files: List<(Str, [u8])> = [
+    ("logs/depth.csv", "13/04/2019 12:00,-1200\n13/04/2019 13:00,-1100\n13/04/2019 14:00,-1150\n"),
+    ("logs/spaces.log", "13/04/2019 12:00 -1000 4.5\n"),
+    ("logs/zone.csv", "13/04/2019 12:00,-0300,4.5\n"),
+  ]
+
+  with_logs(files, () => {
+    expect run_command("logs") == CommandResult { stdout: "{expected}\n\n" }
+  })
+}
+
 // A plain model of the spec, which shares nothing with the program, not even strptime. Its logs
 // have lines such as 03/04/2019, with few numbers, so that ties and steps back are common.
 table Number  | value: Int {
