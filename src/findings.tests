@@ -319,6 +319,7 @@ fn may_be_measured(format: Format, gap: Str, value: Int) -> Bool {
   pattern = format.pattern
   if pattern == "%b %d" and gap == ", " and "{value}".size is 2 | 4 and value > 0 { return false }
   if pattern is "%d %b" | "%b %d" { return not 1900 <= value <= 2099 }
+  if gap != "] " { return true }  // Every other gap has a comma, a semicolon, a tab or a bar.
   looks_like_offset = 1000 <= -value <= 1400 and -value % 100 is 0 | 30 | 45
   has_clock = pattern.contains(":") or pattern.ends_with("%H.%M.%S")
   not (looks_like_offset and has_clock and not pattern.ends_with("%z"))
@@ -331,7 +332,7 @@ test "every candidate's timestamp is the same whatever is measured in the next c
   for format in formats.candidates {
     stamp = write(format.pattern, Moment.from_seconds(start))
     for gap in [",", ", ", ";", "\t", " | ", "\",\"", "] "] {
-      for value in [Int(drawn), drawn % 100, drawn % 15 * 100] {
+      for value in [Int(drawn), drawn % 100, drawn % 15 * 100, -1000, -1245, -1400] {
         if not may_be_measured(format, gap, value) { continue }
         line = "{stamp}{gap}{value}{gap}7"
         if logs.parse(line).records[0].stamp != stamp { changed.push(line) }
