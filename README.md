@@ -47,6 +47,8 @@ A measurement can also look like either of these parts. Each belongs to the time
 
 That's a guess, which can be wrong both ways. A steady measurement, such as a pressure that stays near 101325, is read as a clock. And where more than one line in ten is damaged there, as one line in a log of nine is, the year or the clock is dropped, and a reset in it goes unnoticed.
 
+After a comma, semicolon, tab or bar, a word from -1000 to -1400 with no colon is a measurement, such as a depth. So a logger that really writes its zone as `12:00,-1000` loses it, and its times are compared as written. After spaces alone, as in `12:00 -1000`, it's an offset if most of the timestamps have one, even if it's really a depth.
+
 With no year, a step back of more than 183 days is taken for New Year. So a reset from `13/07` to `01/01` goes unnoticed, and a day-first logger that sleeps from `01/10` to `02/04` seems to run backward.
 
 | | Candidates |

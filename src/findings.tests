@@ -321,7 +321,7 @@ fn may_be_measured(format: Format, gap: Str, value: Int) -> Bool {
   if pattern is "%d %b" | "%b %d" { return not 1900 <= value <= 2099 }
   if gap != "] " { return true }  // Every other gap has a comma, a semicolon, a tab or a bar.
   looks_like_offset = 1000 <= -value <= 1400 and -value % 100 is 0 | 30 | 45
-  has_clock = pattern.contains(":") or pattern.ends_with("%H.%M.%S")
+  has_clock = pattern.contains(":") or pattern.ends_with("%H.%M.%S") or pattern.ends_with(" %H%M%S")
   not (looks_like_offset and has_clock and not pattern.ends_with("%z"))
 }
 

@@ -55,6 +55,8 @@ fn Words.gap(self) -> Str { @rest[..@rest.skip(0, separators)] }
 
 fn Words.is_gap_spaces(self) -> Bool { @gap().bytes.all(byte => byte == ' ') }
 
+fn Words.is_gap_column_break(self) -> Bool { @gap().find_in(column_breaks) is not none }
+
 fn Words.next(edit self) -> Str {
   word = @peek()
   @rest = @rest[@rest.skip(0, separators) + word.size..]
@@ -119,6 +121,14 @@ fn is_offset(word: Str) -> Bool {
     and hhmm % 100 is 0 | 30 | 45
 }
 
+// Whether the next word is an offset. From -1000 on, one in a column of its own is taken for a
+// depth. Nearer zero, a depth wouldn't have the leading zero of -0300.
+fn Words.is_offset_next(self) -> Bool {
+  word = @peek()
+  is_depth = word.starts_with("-1") and not word.has(':') and @is_gap_column_break()
+  is_offset(word) and not is_depth
+}
+
 // Whether this clock ends with its own offset, as 12:00Z and 2019-03-04T12:00-03:30 do.
 fn has_offset(clock: Str) -> Bool {
   clock.cut(':').1 is some(rest) and rest.find_in(offset_marks) is not none
@@ -157,7 +167,7 @@ fn may_be_dotted_clock(word: Str) -> Bool {
 // A number just before a month's name may be a day or a year, unless it's set apart as in 1,Apr 13.
 // `words` starts where the number ends.
 fn is_set_apart_from_month(take words: Words) -> Bool {
-  if words.gap().find_in(column_breaks) is none { return false }
+  if not words.is_gap_column_break() { return false }
   _ = words.next()
   day = words.peek()
   words.is_gap_spaces() and is_number(day) and day.size <= 2
@@ -253,7 +263,7 @@ fn find_stamp(line: Str, skip: Size, allowed: Extras) -> Stamp? {
   extras.year = allowed.year and may_have_year and words.is_gap_spaces() and is_year(words.peek())
   if extras.year or (is_year_last and is_number(words.peek())) { stamp.push(words.next()) }
   extras.offset =
-    allowed.offset and is_offset(words.peek()) and not stamp.any(word => has_offset(word))
+    allowed.offset and words.is_offset_next() and not stamp.any(word => has_offset(word))
   if extras.offset { stamp.push(words.next()) }
   Stamp { words: stamp, extras }
 }

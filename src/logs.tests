@@ -110,6 +110,12 @@ test "a measurement that looks like an offset isn't taken for one" {
     == ["03/04 12:00", "03/04 13:00", "03/04 14:00"]
 }
 
+test "an offset that can't be a depth in the next column is still an offset" {
+  (gap, offset) =
+    each((",", "-0930"), (",", "-10:00"), (";", "+1200"), (" ", "-1400"), ("] [", "-1000"))
+  expect stamps("03/04 12:00{gap}{offset}") == ["03/04 12:00 {offset}"]
+}
+
 test "a dash counts as a space only between spaces, and before a clock that has a colon" {
   expect stamps("Mon Apr 1 - 12:00:00 2019") == ["Mon Apr 1 12:00:00 2019"]
   expect stamps("100000,13.04.19 - 12:00") == ["13.04.19 12:00"]
