@@ -398,3 +398,60 @@ test "every candidate's timestamp is the same with a dash before its clock" {
 
   expect changed == []
 }
+
+// All that a log's verdict and dates depend on.
+fn timestamps(logbook: logs.Logbook) -> List<(Int, Text, Int)> {
+  logbook.records.map(record => (record.number, record.stamp, Int(record.nanos)))
+}
+
+// Cuts a log's second line at each of its bytes, and returns the logs that are misjudged. A line
+// that lacks any of its timestamp has to be skipped, and one that has it all has to be tried.
+fn misjudged_cuts(number: Str, first: Str, second: Str) -> List<Text> {
+  head = "{number}{first},-23.5\n"
+  line = "{number}{second},-2"
+  without = timestamps(logs.parse(head))
+  whole = timestamps(logs.parse("{head}{line}\n"))
+  var misjudged = List<Text>()
+  for size in 1..=line.size {
+    text = "{head}{line[..size]}"
+    logbook = logs.parse(text)
+    is_right = if size < number.size + second.size {
+      timestamps(logbook) == without and logbook.skipped == [2]
+    } else {
+      timestamps(logbook) == whole and logbook.skipped == []
+    }
+
+    if not is_right { misjudged.push(text) }
+  }
+
+  misjudged
+}
+
+test "cutting any candidate's last timestamp short is the same as leaving its line out" {
+  set_time_limit(120s)
+  number = each(none, 31, 99_999, 190_304, 1_551_700_800)
+  var misjudged = List<Text>()
+  for format in formats.candidates {
+    if number is some(value) and not may_be_numbered(format, value, :comma) { continue }
+    stamp = write(format.pattern, Moment.from_seconds(start))
+    misjudged.append(misjudged_cuts(number.map(value => "{value},") else "", stamp, stamp))
+  }
+
+  expect misjudged == []
+}
+
+test "so is cutting one that has a fraction, a dash, a separate offset or padding" {
+  (first, second) = each(
+    ("13/04/2019 12:00:00.25", "13/04/2019 12:00:00.75"),
+    ("2019-04-13T12:00:00.25Z", "2019-04-13T12:00:00.75Z"),
+    ("13.04.19 - 12:00", "13.04.19 - 13:00"),
+    ("13.04.19 - 12:00", "13.04.19 13:00"),
+    ("13/04/2019 12:00 +1200", "13/04/2019 13:00 +1200"),
+    ("13/04/2019,12:00,-03:30", "13/04/2019,13:00,-03:30"),
+    ("Dec  9 12:00:00 2019", "Dec 10 12:00:00 2019"),
+    ("Dec 31 12:00:00 2019", "Jan  1 12:00:00 2020"),
+    ("13  Apr  19", "14  Apr  19"),
+  )
+
+  expect misjudged_cuts(each("", "7,", "190304,"), first, second) == []
+}
