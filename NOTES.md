@@ -1,6 +1,7 @@
 # Notes
 
 ## Open questions about the spec
+- **Is a short last timestamp cut off even if a measurement follows it?** It's taken to be, whenever the line has no ending. So with unpadded days, a reset on that very line goes unnoticed, as from `Dec 13 12:00:00 2019,5` to `Jan 1 00:00:00 2000,6`, though the report lists the line. The alternative is to try any line that goes on past its timestamp.
 - **Should a year count after a zone that's a word by itself?** In `Dec 13 12:00:00 NZDT 2019` and `Dec 13 12:00:00 +1300 2019` it doesn't come just after the clock, so it's a measurement, and a reset that shows only there goes unnoticed. The alternative is no fit for such logs.
 
 ## Rules that must always hold
@@ -12,12 +13,15 @@
 6. No log is passed over in silence, and one that can't be read doesn't stop the others.
 7. Within README.md's two limits, numbering a log's records never changes its verdict, its formats or its dates.
 8. A clock reset is caught in `Dec 13 12:00:00 2019`, `13/04/2019 - 12:00` and `20190413 130500`, just as in `2019-04-13 13:05:00`.
+9. If my timestamps are all one length, cutting the last of several short gives the same verdict and dates as leaving its line out.
 
 ## Other rules
 - Subfolders are searched, in order of name. A name that starts with a dot is listed as hidden and isn't read. A link, a pipe or a device isn't read either, and makes the exit code 2.
 - A file with no timestamps, such as an empty one or one in UTF-16, counts as not settled.
 - Lines end with LF, CR LF or CR. Bytes that aren't UTF-8 do no harm outside a timestamp.
-- Any line that starts with a digit is taken to have a timestamp, so a damaged one breaks formats and isn't skipped.
+- Any line that starts with a digit is taken to have a timestamp, so a damaged one breaks formats and isn't skipped, unless it's cut off.
+- A timestamp's length includes its fraction, and the space that pads a digit, as in `Jan  1 12:00`. Anything else between two of its words counts as one character.
+- A last line with no ending is also cut off if it has no room for a timestamp like the one before, as the log would be read without it. So it doesn't count toward nine in ten, or toward most offsets. After a numbered line, a number at its start is taken for its record number.
 - A log has one format throughout. One that drops the clock at midnight, or writes 24:00, has no fit.
 - Equal times aren't backward. A second of 60 is real in any minute, in a packed clock too.
 - Where a format has a space, the timestamp has to have one too, so `1:05PM` and `13/Apr/2019:13:05` have no fit, and nor has `13APR2019`. A space before an offset doesn't make up for one that's missing.

@@ -49,6 +49,8 @@ That's a guess, which can be wrong both ways. A steady measurement, such as a pr
 
 After a comma, semicolon, tab or bar, a word from -1000 to -1400 with no colon is a measurement, such as a depth. So a logger that really writes its zone as `12:00,-1000` loses it, and its times are compared as written. After spaces alone, as in `12:00 -1000`, it's an offset if most of the timestamps have one, even if it's really a depth.
 
+**A last line is cut off** if it has no line ending, and its timestamp is shorter than the one before. The log is judged without it, and the report counts it among the lines with no timestamp. That too is a guess, which is sure to catch a cut only if the timestamps are all one length. If they vary, `10/4/1` after `9/4/19` is tried as it stands, and a whole `1/1/00` after `13/4/19` is left out, with any reset that it shows.
+
 With no year, a step back of more than 183 days is taken for New Year. So a reset from `13/07` to `01/01` goes unnoticed, and a day-first logger that sleeps from `01/10` to `02/04` seems to run backward.
 
 | | Candidates |

@@ -26,7 +26,7 @@ pub data Record {
 
 pub data Logbook {
   records: List<Record>,
-  skipped: List<Int>,  // the numbers of the other lines, unless they're blank
+  skipped: List<Int>,  // the numbers of the other lines that aren't blank, even one that's cut off
 }
 
 const separators = ascii_set(" \t,;|\"[]")
@@ -233,16 +233,27 @@ fn split_fraction(take stamp: Text) -> (Text, Nanos) {
   ("{through_hour}:{minute}:{second}{after[size..]}", nanos)
 }
 
-data Stamp { words: List<Str>, extras: Extras }
-
-// Returns the timestamp that a line starts with. Only the `allowed` extras can be part of it.
-fn find_stamp(line: Str, skip: Size, allowed: Extras) -> Stamp? {
-  var words = Words { rest: line }, stamp = List<Str>(), extras = Extras {}
+// Returns a line without its first `skip` words, or none if it has fewer.
+fn skip_words(line: Str, skip: Size) -> Words? {
+  var words = Words { rest: line }
   for _ in 0..skip {
     if words.next().is_empty() { return none }
   }
 
+  words
+}
+
+data Stamp {
+  start: Words,  // its line, from its first word on
+  words: List<Str>,
+  extras: Extras,
+}
+
+// Returns the timestamp that a line starts with. Only the `allowed` extras can be part of it.
+fn find_stamp(line: Str, skip: Size, allowed: Extras) -> Stamp? {
+  var words = try skip_words(line, skip), stamp = List<Str>(), extras = Extras {}
   if starts_with_record_number(words.rest) { _ = words.next() }
+  start = words
 
   has_weekday = is_name(words.peek(), weekday_names)
   if has_weekday { stamp.push(words.next()) }
@@ -255,7 +266,7 @@ fn find_stamp(line: Str, skip: Size, allowed: Extras) -> Stamp? {
     clock = words.peek()
     extras.packed_clock =
       allowed.packed_clock and is_packed_clock(clock) and stamp is [date] and is_packed_date(date)
-    if not (extras.packed_clock or is_clock(clock)) { return Stamp { words: stamp, extras } }
+    if not (extras.packed_clock or is_clock(clock)) { return Stamp { start, words: stamp, extras } }
     stamp.push(words.next())
   }
 
@@ -265,7 +276,7 @@ fn find_stamp(line: Str, skip: Size, allowed: Extras) -> Stamp? {
   extras.offset =
     allowed.offset and words.is_offset_next() and not stamp.any(word => has_offset(word))
   if extras.offset { stamp.push(words.next()) }
-  Stamp { words: stamp, extras }
+  Stamp { start, words: stamp, extras }
 }
 
 fn read_record(number: Int, line: Str, skip: Size, allowed: Extras) -> Record? {
@@ -291,6 +302,44 @@ fn usual_extras(records: [Record]) -> Extras {
     records.count(record => record.extras.offset and not record.extras.has_stray_field(usual))
   usual.offset = offsets * 2 > records.size
   usual
+}
+
+// The length of the next words, up to `count` of them. Whatever parts two words counts as one byte.
+// The space that pads Jan  1 counts too, unless the line ends there and may have lost a digit.
+fn length_of(take words: Words, count: Size) -> Int {
+  var length = words.next().size
+  for _ in 1..count {
+    words = words.past_dash()
+    is_wide_gap = words.gap().ends_with("  ")
+    word = words.next()
+    if word.is_empty() { break }
+    is_padded = is_wide_gap and leading_digits(word) == 1 and word.size + words.rest.size > 1
+    length += 1 + Int(is_padded) + word.size
+  }
+
+  length
+}
+
+// Unlike the size of `record.stamp`, this counts a fraction of a second.
+fn stamp_length(record: Record, skip: Size, allowed: Extras) -> Int {
+  stamp = find_stamp(record.line, skip, allowed) else panic("a record has a date")
+  length_of(stamp.start, stamp.words.size)
+}
+
+// Whether the last timestamp is shorter than the one before, given records as read with all extras.
+fn is_last_shorter(records: [Record], skip: Size) -> Bool {
+  [.., previous, last] = records else return false
+  usual = usual_extras(records)
+  if stamp_length(last, skip, usual) < stamp_length(previous, skip, usual) { return true }
+
+  // A cut can hide itself. It may tip the count of an extra, or make a record number look like a
+  // date, as in 31,Apr. So the line also needs room, and a date, where the other lines would have
+  // its timestamp.
+  expected = stamp_length(previous, skip, usual_extras(records[..records.size - 1]))
+  model = skip_words(previous.line, skip) else panic("a record has a date")
+  var words = skip_words(last.line, skip) else panic("a record has a date")
+  if starts_with_record_number(model.rest) and is_number(words.peek()) { _ = words.next() }
+  length_of(words, last.line.size) < expected or find_stamp(words.rest, 0, usual) is none
 }
 
 // Splits text at LF, CR LF or the lone CR that some old loggers write.
@@ -337,7 +386,18 @@ fn scan(lines: [Str], skip: Size) -> Logbook {
 pub fn parse(text: Str, skip: Size = 0) -> Logbook {
   claim accounts_for(result, split_lines(text))
 
-  var logbook = scan(split_lines(text), skip)
+  lines = split_lines(text)
+  var logbook = scan(lines, skip)
+
+  // A logger that dies while writing leaves a line with no ending, and only part of a timestamp.
+  is_open = not (text.ends_with("\n") or text.ends_with("\r"))
+  if is_open
+      and logbook.records.last()?.number == lines.size
+      and is_last_shorter(logbook.records, skip) {
+    _ = logbook.records.pop()
+    logbook.skipped.push(lines.size)
+  }
+
   usual = usual_extras(logbook.records)
   for edit record in logbook.records {
     if record.extras.has_stray_field(usual) or (record.extras.offset and not usual.offset) {
