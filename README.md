@@ -82,13 +82,14 @@ The proofs start from the timestamps that were found and from strptime's answers
 - The headline's verdict is the log's. The report has each fit with its first and last date, the line where fits differ with the date that each gives it, each closest fit with its first ten breaks, and each rival under the line that it's blamed on. Only a rival that the first timestamp ruled out may be just counted, and not with `--all`.
 - A quoted line has its own number, and no ASCII control character. If it's printable ASCII of up to 120 bytes, it's quoted exactly.
 - Finding a log's timestamps never cuts a word out of range or inside a character.
-- Once a log is split into lines, each one that isn't blank is either tried or recorded as skipped.
+- Once a log is split into lines, each one that isn't blank is either tried or recorded as skipped. A line where a timestamp was found is never skipped, unless it's the last and has no line ending.
 - Every name in the folder and its subfolders gets a section, even if another can't be read. A subfolder is searched instead, unless it's hidden or can't be listed. A section says NOT READ exactly when it makes the exit code 2.
 - A command line that's understood is always carried out. The exit code is then 2 if something wasn't read or there are no logs, 1 if a log isn't settled, and otherwise 0.
 - The program only reads files. The runtime also keeps it to the folder that's named, and the C code is granted no folder.
 
 ## What's only tested
 - Splitting a log into lines, and finding the timestamps and record numbers. So it's only tested that numbering a log changes nothing, that a measurement stays out of the timestamp, and that a fraction is read only after the seconds.
+- Where a timestamp ends, and whether the last one is cut off. Logs with a year after the clock, a dash or a packed clock are compared with the same times written as `2019-04-13 13:05:00`, and a last line in each candidate is cut at every byte.
 - The list of candidates. A log is written in each one and tried on all of them, and any format that fits has to be able to write that same log.
 - strptime and the C code that calls it, and that the shape check is enough to stop it from splitting one number into two fields.
 - The rest of the report: how a date is written, the counts, the dates and text that a reason quotes, the order of its parts, and that it says nothing more.

@@ -309,6 +309,9 @@ fn usual_extras(records: [Record]) -> Extras {
 fn length_of(take words: Words, count: Size) -> Int {
   var length = words.next().size
   for _ in 1..count {
+    // No word counts for more than three times its size, so the sum can't overflow.
+    invariant 0 <= length <= 3 * ((old words).rest.size - words.rest.size)
+
     words = words.past_dash()
     is_wide_gap = words.gap().ends_with("  ")
     word = words.next()
@@ -367,8 +370,13 @@ spec fn accounts_for(logbook: Logbook, lines: [Str]) -> Bool {
     }
 }
 
+spec fn has_no_stamp(lines: [Str], number: Int, skip: Size) -> Bool {
+  lines.get(number - 1) is some(line) and find_stamp(line, skip, all_extras) is none
+}
+
 fn scan(lines: [Str], skip: Size) -> Logbook {
   claim accounts_for(result, lines)
+  claim every number in result.skipped { has_no_stamp(lines, number, skip) }
 
   var logbook = Logbook { records: [], skipped: [] }
   for index, line in lines {
@@ -385,6 +393,12 @@ fn scan(lines: [Str], skip: Size) -> Logbook {
 // `skip` is the number of words that come before the timestamp on each line.
 pub fn parse(text: Str, skip: Size = 0) -> Logbook {
   claim accounts_for(result, split_lines(text))
+
+  // No timestamp is ever left out, except on a last line that has no ending.
+  claim every number in result.skipped {
+    has_no_stamp(split_lines(text), number, skip)
+      or (number == split_lines(text).size and text.bytes.last() is not some('\n' | '\r'))
+  }
 
   lines = split_lines(text)
   var logbook = scan(lines, skip)
