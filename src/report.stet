@@ -146,7 +146,9 @@ fn add_closest(edit out: Text, closest: [Trial], records: [Record]) {
   }
 
   for at, trial in closest {
+    // What's been written is kept.
     invariant out.starts_with(old out)
+
     invariant every done in closest[..at] {
       out.contains(near_miss(done, closest.size > 1, records))
     }
