@@ -145,11 +145,6 @@ fn is_named_date(first: Str, second: Str) -> Bool {
     or (is_month(first) and is_number(second))
 }
 
-// Whether a date's words are just a day and a month's name, in either order.
-fn is_day_and_month(date: [Str]) -> Bool {
-  date is [first, second] and is_named_date(first, second) and min(first.size, second.size) <= 2
-}
-
 // Whether this word is a date with a year or a month's name, and so isn't a measurement.
 fn has_year_or_month_name(word: Str) -> Bool {
   date = word.cut(':').0  // A clock may have a dash too, as in 2019-03-04T12:00-03:30.
@@ -259,7 +254,9 @@ fn find_stamp(line: Str, skip: Size, allowed: Extras) -> Stamp? {
   if has_weekday { stamp.push(words.next()) }
   if not read_date(edit words, edit stamp) { return none }
   is_year_last = has_weekday and stamp.size == 3  // as in Mon Mar 4 12:00:00 2019
-  may_have_year = is_day_and_month(stamp)
+
+  // A date of two words is a month's name and a number, which is a day if it's short.
+  is_day_and_month = not has_weekday and stamp.size == 2 and stamp.any(word => word.size <= 2)
 
   if not stamp.any(word => word.has(':')) {
     words = words.past_dash()
@@ -271,7 +268,8 @@ fn find_stamp(line: Str, skip: Size, allowed: Extras) -> Stamp? {
   }
 
   if is_am_or_pm(words.peek()) { stamp.push(words.next()) }
-  extras.year = allowed.year and may_have_year and words.is_gap_spaces() and is_year(words.peek())
+  extras.year =
+    allowed.year and is_day_and_month and words.is_gap_spaces() and is_year(words.peek())
   if extras.year or (is_year_last and is_number(words.peek())) { stamp.push(words.next()) }
   extras.offset =
     allowed.offset and words.is_offset_next() and not stamp.any(word => has_offset(word))
