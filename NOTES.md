@@ -1,8 +1,7 @@
 # Notes
 
 ## Open questions about the spec
-- **Is a short last timestamp cut off even if a measurement follows it?** It's taken to be, whenever the line has no ending. So with unpadded days, a reset on that very line goes unnoticed, as from `Dec 13 12:00:00 2019,5` to `Jan 1 00:00:00 2000,6`, though the report lists the line. The alternative is to try any line that goes on past its timestamp.
-- **Should a year count after a zone that's a word by itself?** In `Dec 13 12:00:00 NZDT 2019` and `Dec 13 12:00:00 +1300 2019` it doesn't come just after the clock, so it's a measurement, and a reset that shows only there goes unnoticed. The alternative is no fit for such logs.
+None.
 
 ## Rules that must always hold
 1. If two formats fit my log and give different dates, I'm told so, and neither is chosen.
@@ -14,6 +13,9 @@
 7. Within README.md's two limits, numbering a log's records never changes its verdict, its formats or its dates.
 8. A clock reset is caught in `Dec 13 12:00:00 2019`, `13/04/2019 - 12:00` and `20190413 130500`, just as in `2019-04-13 13:05:00`.
 9. If my timestamps are all one length, cutting the last of several short gives the same verdict and dates as leaving its line out.
+10. Taking the new column out of a copy gives back its log, byte for byte.
+11. Each date in a copy is the one that every fitting format gives that line, and a log that isn't settled is never copied.
+12. Nothing is written outside the folder that `--copy-to` names, and nothing at all without it.
 
 ## Other rules
 - Subfolders are searched, in order of name. A name that starts with a dot is listed as hidden and isn't read. A link, a pipe or a device isn't read either, and makes the exit code 2.
@@ -33,3 +35,8 @@
 - A clock reset is one break, since later lines are compared with the new clock.
 - The closest fit is the format that breaks on the fewest lines. Of those with equally few, it's the one that leaves the least text unread, where a date that isn't real counts as one more character. Ties are all shown. A format that matches no timestamp is never closest.
 - The report gives a closest fit's first ten breaks, the numbers of the first ten skipped lines, and the first 120 bytes of a line.
+- In a copy, a line that has a timestamp gets its date even if it starts with `#`, as it can with `--skip`. A `#` after a space doesn't start its line. A line of white space alone is blank.
+- An offset of `-0000` is copied as `+00:00`. If Unix time and a packed date both fit and give the same dates, the copy has no offset.
+- The summary counts every name that's NOT READ as a log, even a link or a subfolder.
+- OUT is made even if no log can be copied, but isn't left behind if the folder can't be listed or has no logs. An OUT that both exists and is inside the folder of logs is refused with both words. A link exists even if it leads nowhere.
+- A copy that's too large for memory is `not written`, and its log's report is as usual. A copy that isn't written may leave an empty subfolder.
