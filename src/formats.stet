@@ -11,6 +11,11 @@ pub data Format {
   digits: Size? = none,
 }
 
+pub fn Format.has_clock(self) -> Bool { ["%H", "%I", "%s"].any(field => @pattern.contains(field)) }
+
+// Unix time is in UTC, so its offset is known.
+pub fn Format.has_offset(self) -> Bool { ["%z", "%s"].any(field => @pattern.contains(field)) }
+
 pub table Order  | label: Str           | has_year: Bool {
   day_month_year | "day, month, year"   | true
   month_day_year | "month, day, year"   | true

@@ -126,22 +126,27 @@ pub fn Reading.is_later_than(self, next: Reading) -> Bool {
   (minutes_back, @second, @nanos) > (0, next.second, next.nanos)
 }
 
+pub fn Reading.clock_text(self) -> Text {
+  "{@hour.zero_pad(2)}:{@minute.zero_pad(2)}:{@second.zero_pad(2)}"
+}
+
+pub fn Reading.offset_text(self) -> Text {
+  minutes = Int(@offset_minutes).abs()
+  sign = if @offset_minutes < 0 { "-" } else { "+" }
+  "{sign}{(minutes / 60).zero_pad(2)}:{(minutes % 60).zero_pad(2)}"
+}
+
 // The month is named, so that the report isn't as ambiguous as the log.
 Reading is Shown {
   fn text(self) -> Text {
     var text = "{@date.day} {time.month_names[@date.month - 1][..3]}"
     if @has_year { text.add(" {@date.year}") }
-    text.add(" {@hour.zero_pad(2)}:{@minute.zero_pad(2)}:{@second.zero_pad(2)}")
+    text.add(" {@clock_text()}")
     if @nanos > 0 {
       text.add("0.{@nanos.zero_pad(9)}".without_trailing_zeros()[1..])
     }
 
-    if @offset_minutes != 0 {
-      minutes = Int(@offset_minutes).abs()
-      sign = if @offset_minutes < 0 { "-" } else { "+" }
-      text.add(" {sign}{(minutes / 60).zero_pad(2)}:{(minutes % 60).zero_pad(2)}")
-    }
-
+    if @offset_minutes != 0 { text.add(" {@offset_text()}") }
     text
   }
 }
