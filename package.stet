@@ -1,7 +1,8 @@
 stet 55 sha384:26ddffcae810c9e652173bd82c143449b901fbec22662ef3d37be99e9c436ea6b13803723d2f2c6d0cbd96cded67af8a
 
-// The program may read the folder of logs, and may change nothing.
+// The program may read the folder of logs, and may change only the folder for the copies.
 limits src/main.stet
   may read $1
+  may edit $--copy-to
 
 foreign src/strptime sandboxed

@@ -1,4 +1,4 @@
-// date-detective [--all] [--skip N] FOLDER
+// date-detective [--all] [--skip N] [--copy-to OUT] FOLDER
 //
 // Reports on the date format of each log in a folder.
 import cli
@@ -8,20 +8,24 @@ import tasks
 import ./findings
 import ./formats
 import ./logs
+import ./output
 import ./report
 
 // The logs are never altered.
-claim never uses files except [files.read]
+claim never uses files except [files.read, output.create, io.remove_folder_if_empty]
 
 // Works out the date format of each log in a folder. Exits with 0 if every log is settled, with 1
 // if one isn't, and with 2 if one can't be read.
 data Options {
   folder: cli.File,
-  all: Bool,       // list every format that was ruled out
-  skip: Size = 0,  // pass over N words before each line's timestamp
+  all: Bool,           // list every format that was ruled out
+  skip: Size = 0,      // pass over N words before each line's timestamp
+  copy_to: cli.File?,  // make the folder OUT, with a dated copy of each settled log
 }
 
-Options is cli.Cli { folder as "FOLDER", skip as "--skip N" }
+Options is cli.Cli {
+  folder as "FOLDER", skip as "--skip N", copy_to as "--copy-to OUT"
+}
 
 table Status | exit_code: u8 {
   hidden     | 0
@@ -217,6 +221,8 @@ fn run(options: Options) -> u8 {
   folder = io.Folder.open_to_read(options.folder.path())
   var pending = Pending(), exit_code: u8 = 0, has_logs = false
   add_names(edit pending, folder, "")
+  _out = if options.copy_to is some(named) { output.create(named.path(), folder) } else { none }
+
   while pending.pop() is some(path) {
     invariant exit_code
       == if has_seen(:unreadable) { 2 } else if has_seen(:unsettled) { 1 } else { 0 }
@@ -233,6 +239,7 @@ fn run(options: Options) -> u8 {
   }
 
   if not has_logs {
+    if options.copy_to is some(named) { _ = io.remove_folder_if_empty(named.path()) }
     return io.report(2, "date-detective: there are no logs in {options.folder}")
   }
 

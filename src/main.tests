@@ -1,4 +1,6 @@
 // These tests run the real main on a simulated machine, with the real strptime.
+import file_details
+import system
 import server/scenarios { CommandResult, main_host, run_command }
 
 fn with_logs(files: [(Str, [u8])], scene: fn()) {
@@ -884,5 +886,79 @@ test "the command agrees with a plain model on the verdict and the lines it blam
         expect blame.contains("    {pattern}: ")
       }
     }
+  })
+}
+
+// The files on the disk, and the empty folders with a slash, apart from the machine's own data/.
+fn list_disk() -> List<Text> {
+  names =
+    main_host().edit_disk(disk => disk.files.keys() + disk.folders.keys().map(name => "{name}/"))
+  names
+    .filter(name => {
+      is_filled = name.ends_with("/") and names.count(other => other.starts_with(name)) > 1
+      not is_filled and name != "data/"
+    })
+    .sorted()
+}
+
+fn make_links(links: [(Str, Str)]) {
+  main_host().run_function(() => {
+    for (name, target) in links {
+      file_details.make_symlink(system.any_path(target), system.any_path(name)) catch e {
+        panic("{e}")
+      }
+    }
+  })
+}
+
+test "OUT is refused if it exists, is inside the logs or has no parent, however it's named"
+    with scenarios {
+  exists = "the folder for the copies already exists"
+  inside = "the folder for the copies is inside the folder of logs"
+  both = "{exists}, and is inside the folder of logs"
+  (arguments, reason) = each(
+    ("empty logs", exists),
+    ("notes logs", exists),
+    ("broken logs", exists),
+    (". logs", exists),
+    ("logs logs", both),
+    ("to_ridge logs", both),
+    ("logs/dated logs", inside),
+    ("logs/ridge/../dated logs", inside),
+    ("/here/logs/dated/ ./logs/", inside),
+    ("logs/new/dated logs", inside),
+    ("logs/dated to_logs", inside),
+    ("to_ridge/dated logs", inside),
+    ("to_ridge/../dated logs", inside),
+    ("dated .", inside),
+    ("dated /", inside),
+    ("new/dated logs", "\"new/dated\": no such file or folder"),
+  )
+
+  with_logs([("logs/ridge/hut.csv", hut), ("notes", "")], () => {
+    main_host().edit_disk(disk => { disk.folders["empty"] = true })
+    make_links([("to_logs", "logs"), ("to_ridge", "logs/ridge"), ("broken", "nowhere")])
+    before = list_disk()
+    expect run_command("--copy-to {arguments}")
+      == CommandResult { exit_code: 2, stderr: "date-detective: {reason}\n" }
+    expect list_disk() == before
+  })
+}
+
+test "OUT is made even if no log is settled, and its name may start like the logs'" with scenarios {
+  (out, made) = each(("dated/", "dated"), ("logs2", "logs2"), ("logs/../dated", "dated"))
+  with_logs([("logs/mast", mast)], () => {
+    expect run_command("--copy-to {out} logs").exit_code == 1
+    expect list_disk() == ["{made}/", "logs/mast"].sorted()
+  })
+}
+
+test "a folder that's missing or has no logs is the same error with --copy-to, and leaves no OUT"
+    with scenarios {
+  folder = each("logs", "dated", "logs/.keep")
+  with_logs([("logs/.keep", "")], () => {
+    before = list_disk()
+    expect run_command("--copy-to dated {folder}") == run_command(folder)
+    expect list_disk() == before
   })
 }
