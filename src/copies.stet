@@ -1,9 +1,11 @@
 // Puts the new column in front of a log's lines. It works on the log's own bytes, since the text
 // that was examined has lost its line endings, and whatever isn't UTF-8.
+import tasks
 import ./columns { Column }
 import ./findings { Finding }
 import ./logs { Record }
 import ./readings { Reading }
+import ./summary { Omission }
 
 const byte_order_mark = "\u{feff}"
 const line_ends = ascii_set("\r\n")
@@ -51,7 +53,7 @@ fn Cell.text(self, column: Column, dates: [Reading]) -> Text {
 }
 
 // Takes a settled log, with its records and what was found of them.
-pub fn add_column(log: [u8], records: [Record], finding: Finding) -> List<u8> {
+fn add_column(log: [u8], records: [Record], finding: Finding) -> List<u8> {
   dates = finding.leaders[0].readings
   column = Column.of(finding.leaders.map(fit => fit.format), dates, records[0].line)
   mark_size = if log.starts_with(byte_order_mark) { byte_order_mark.size } else { 0 }
@@ -62,4 +64,19 @@ pub fn add_column(log: [u8], records: [Record], finding: Finding) -> List<u8> {
   }
 
   dated
+}
+
+// A log's copy before it's saved, or why it has none.
+pub type Draft = ready(List<u8>) | omitted(Omission) | stopped(reason: Text)
+
+pub fn draft(log: [u8], records: [Record], finding: Finding) -> Draft {
+  match finding.verdict {
+    :ambiguous(_) => :omitted(:ambiguous)
+    :no_fit => :omitted(:no_fit)
+    :settled if not finding.leaders[0].format.order.has_year => :omitted(:no_year)
+    // It's isolated so that a copy that's too large for memory doesn't cost the log its report.
+    :settled => tasks.isolated(() => Draft.ready(add_column(log, records, finding))) catch stop {
+      :stopped("{stop}")
+    }
+  }
 }

@@ -1,21 +1,24 @@
 // date-detective [--all] [--skip N] [--copy-to OUT] FOLDER
 //
-// Reports on the date format of each log in a folder.
+// Reports on the date format of each log in a folder, and may make dated copies of them.
 import cli
 import io
 import printf
 import tasks
+import ./copies { Draft }
 import ./findings
 import ./formats
 import ./logs
 import ./output
 import ./report
+import ./summary { Omission, Outcome }
 
 // The logs are never altered.
-claim never uses files except [files.read, output.create, io.remove_folder_if_empty]
+claim never uses files except [files.read, output.create, output.save, io.remove_folder_if_empty]
 
 // Works out the date format of each log in a folder. Exits with 0 if every log is settled, with 1
-// if one isn't, and with 2 if one can't be read.
+// if one isn't, and with 2 if one can't be read. With --copy-to, 0 means that every log is copied,
+// and 2 may mean that a copy can't be written.
 data Options {
   folder: cli.File,
   all: Bool,           // list every format that was ruled out
@@ -35,7 +38,13 @@ table Status | exit_code: u8 {
 }
 
 // What's printed about one name in the folder.
-data Section { name: Text, status: Status, headline: Text, evidence: Text = "" }
+data Section {
+  name: Text,
+  status: Status,
+  headline: Text,
+  evidence: Text = "",
+  draft: Draft? = none,  // none for a hidden name, and may be if no copies are wanted
+}
 
 fn Section.text(self) -> Text {
   claim result.ends_with("\n{@evidence}")
@@ -47,13 +56,18 @@ fn Section.text(self) -> Text {
 }
 
 fn unreadable(name: Str, reason: Str) -> Section {
-  Section { name, status: :unreadable, headline: "NOT READ, {reason}" }
+  Section {
+    name,
+    status: :unreadable,
+    headline: "NOT READ, {reason}",
+    draft: Draft.omitted(:not_read),
+  }
 }
 
-fn examine(name: Str, text: Str, skip: Size, lists_all: Bool) -> Section {
+fn examine(name: Str, log: [u8], skip: Size, lists_all: Bool, is_copying: Bool = false) -> Section {
   // The status and the words both come from trying all the candidates on this log.
   claim result.name == name and result.status is :settled | :unsettled
-  claim if logs.parse(text, skip) returns found {
+  claim if logs.parse(log.utf8_lossy(), skip) returns found {
     if found.records.is_empty() {
       result.status is :unsettled and result.headline.starts_with("NO TIMESTAMPS")
     } else {
@@ -67,9 +81,15 @@ fn examine(name: Str, text: Str, skip: Size, lists_all: Bool) -> Section {
     }
   }
 
+  text = log.utf8_lossy()
   logbook = logs.parse(text, skip)
   if logbook.records.is_empty() {
-    return Section { name, status: :unsettled, headline: "NO TIMESTAMPS, no line starts with one" }
+    return Section {
+      name,
+      status: :unsettled,
+      headline: "NO TIMESTAMPS, no line starts with one",
+      draft: Draft.omitted(:no_timestamps),
+    }
   }
 
   finding = findings.investigate(formats.candidates, logbook.records)
@@ -78,6 +98,7 @@ fn examine(name: Str, text: Str, skip: Size, lists_all: Bool) -> Section {
     status: if finding.verdict is :settled { :settled } else { :unsettled },
     headline: report.headline(finding),
     evidence: report.evidence(finding, logbook, lists_all),
+    draft: if is_copying { copies.draft(log, logbook.records, finding) } else { none },
   }
 }
 
@@ -129,9 +150,9 @@ fn look_into(folder: io.Folder, path: Str, edit pending: Pending, options: Optio
   // A file's section comes from all of that file's bytes, with the options that were given.
   claim if succeeds and result is some(section) and section.status is :settled | :unsettled {
     any io.Folder.read(_, read_path, _) returned contents {
-      read_path == path and any examine(_, text, skip, all) returned examined {
-        text == contents.utf8_lossy()
-          and (skip, all) == (options.skip, options.all)
+      read_path == path and any examine(_, log, skip, all, is_copying) returned examined {
+        log == contents
+          and (skip, all, is_copying) == (options.skip, options.all, options.copy_to is not none)
           and examined == section
       }
     }
@@ -145,7 +166,7 @@ fn look_into(folder: io.Folder, path: Str, edit pending: Pending, options: Optio
   match stat.kind {
     // It's isolated so that a file that's too large for memory fails alone.
     :file => tasks.isolated(() => {
-      examine(path, folder.read(path).utf8_lossy(), options.skip, options.all)
+      examine(path, folder.read(path), options.skip, options.all, options.copy_to is not none)
     })
     :folder => {
       add_names(edit pending, folder, path)
@@ -172,6 +193,23 @@ fn visit(folder: io.Folder, path: Str, edit pending: Pending, options: Options) 
       io.Error(error) => unreadable(path, error.unquoted())
       tasks.StopReport(stop) => unreadable(path, "{stop}")
     }
+  }
+}
+
+fn not_written(name: Str, reason: Str) -> Omission {
+  io.print_error(printf.replace_control_chars("date-detective: can't copy {name}: {reason}"))
+  :not_written
+}
+
+// Returns none if the copy is saved. One that can't be written doesn't stop the rest.
+fn save_copy(out: io.Folder, name: Str, draft: Draft) -> Omission? {
+  match draft {
+    :ready(contents) => {
+      output.save(out, name, contents) catch e { return not_written(name, e.unquoted()) }
+      none
+    }
+    :omitted(omission) => omission
+    :stopped(reason) => not_written(name, reason)
   }
 }
 
@@ -219,9 +257,9 @@ fn run(options: Options) -> u8 {
   claim if succeeds { io.Folder.list_names(_, "") returned _ } else { visit never called }
 
   folder = io.Folder.open_to_read(options.folder.path())
-  var pending = Pending(), exit_code: u8 = 0, has_logs = false
+  var pending = Pending(), exit_code: u8 = 0, has_logs = false, outcomes = List<Outcome>()
   add_names(edit pending, folder, "")
-  _out = if options.copy_to is some(named) { output.create(named.path(), folder) } else { none }
+  out = if options.copy_to is some(named) { output.create(named.path(), folder) } else { none }
 
   while pending.pop() is some(path) {
     invariant exit_code
@@ -236,6 +274,9 @@ fn run(options: Options) -> u8 {
     Console.print(section.text())
     exit_code = max(exit_code, section.status.exit_code)
     if section.status is not :hidden { has_logs = true }
+    if out is some(opened) and section.draft is some(draft) {
+      outcomes.push(Outcome { name: path, omission: save_copy(opened, path, draft) })
+    }
   }
 
   if not has_logs {
@@ -243,7 +284,9 @@ fn run(options: Options) -> u8 {
     return io.report(2, "date-detective: there are no logs in {options.folder}")
   }
 
-  exit_code
+  named = options.copy_to else return exit_code
+  Console.print(summary.text(named.setting(), outcomes))
+  summary.exit_code(outcomes)
 }
 
 fn main() -> u8 {

@@ -58,3 +58,9 @@ pub fn create(out: Path, logs: io.Folder) -> io.Folder {
 
   io.Folder.open_to_edit(out)
 }
+
+// `name` is a log's path below its own folder.
+pub fn save(out: io.Folder, name: Str, contents: [u8]) {
+  if name.cut_last('/') is (parent, some(_)) { out.make_folders(parent) }
+  out.save_new(name, contents)
+}

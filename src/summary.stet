@@ -1,0 +1,29 @@
+// Says which logs were copied, and why the others weren't.
+import printf
+
+pub table Omission | label: Str       | exit_code: u8 {
+  ambiguous        | "ambiguous"      | 1
+  no_fit           | "no format fits" | 1
+  no_timestamps    | "no timestamps"  | 1
+  no_year          | "no year"        | 1
+  not_read         | "not read"       | 2
+  not_written      | "not written"    | 2
+}
+
+// What became of one log. It was copied if there's no omission.
+pub data Outcome { name: Text, omission: Omission? }
+
+pub fn exit_code(outcomes: [Outcome]) -> u8 {
+  outcomes.filter_map(outcome => outcome.omission?.exit_code).max() else 0
+}
+
+pub fn text(out: Str, outcomes: [Outcome]) -> Text {
+  copied = outcomes.count(outcome => outcome.omission is none)
+  var lines = "logs copied to {out}: {copied} of {outcomes.size}"
+  for outcome in outcomes {
+    omission = outcome.omission else continue
+    lines.add("\n  not copied: {printf.replace_control_chars(outcome.name)} ({omission.label})")
+  }
+
+  lines
+}
