@@ -1227,3 +1227,63 @@ test "the new column comes ahead of skipped words" with scenarios {
     expect run_command("dated") == CommandResult { stdout: "{of_copies}\n\n" }
   })
 }
+
+test "a log that isn't read or written is listed, and doesn't stop the others" with scenarios {
+  (denied, reason, stderr) = each(
+    ("logs/b\nc", "not read", ""),
+    (
+      "out/b\nc",
+      "not written",
+      "date-detective: can't copy b\u{fffd}c: ./out/b\\u\{a}c: access is denied\n",
+    ),
+  )
+
+  with_logs([("logs/a", hut), ("logs/b\nc", hut), ("logs/d", mast), ("logs/e/f/g", hut)], () => {
+    main_host().edit_disk(disk => { disk.denied = [denied] })
+    result = run_command("--copy-to ./out/ logs")
+    expect result.exit_code == 2 and result.stderr == stderr
+    expect result.stdout.ends_with(
+      "\n\nlogs copied to ./out/: 2 of 4\n  not copied: b\u{fffd}c ({reason})\n  not copied: d (ambiguous)\n"
+    )
+    expect list_disk().filter(name => name.starts_with("out/")) == ["out/a", "out/e/f/g"]
+  })
+}
+
+test "a copy that fills the disk leaves no file, and a smaller one is still written"
+    with scenarios {
+  with_logs([("logs/a", "13/04/2019\n".repeat(100)), ("logs/b", "13/04/2019")], () => {
+    main_host().edit_disk(disk => { disk.free_bytes = 1500 })
+    result = run_command("--copy-to out logs")
+    expect result.exit_code == 2 and result.stderr.contains("can't copy a: ")
+    expect result.stdout.ends_with("logs copied to out: 1 of 2\n  not copied: a (not written)\n")
+    expect list_disk() == ["logs/a", "logs/b", "out/b"]
+  })
+}
+
+test "whichever change to the disk fails, the files in OUT are just those said to be copied"
+    with scenarios {
+  passing = each(0..24)
+  with_logs([("logs/a", "13/04/2019"), ("logs/b/c", "13/04/2019")], () => {
+    report = run_command("logs").stdout
+    main_host().edit_disk(disk => { disk.failing_changes = [passing] })
+    result = run_command("--copy-to out logs")
+    files = list_disk().filter(name => not name.starts_with("logs/") and not name.ends_with("/"))
+    if result.stdout.is_empty() {
+      expect result.exit_code == 2 and list_disk() == ["logs/a", "logs/b/c"]
+      return
+    }
+
+    copied = ["a", "b/c"].filter(name => not result.stdout.contains("{name} (not written)"))
+    expect result.stdout.starts_with("{report}logs copied to out: {copied.size} of 2\n")
+    expect copied.size > 0 and result.exit_code == if copied.size == 2 { 0 } else { 2 }
+    expect result.stderr.count("can't copy") == 2 - copied.size
+    expect files == copied.map(name => "out/{name}")
+    expect files.all(name => read_file(name) == "2019-04-13 13/04/2019")
+  })
+}
+
+test "of two runs that make the same OUT at once, one is refused" with scenarios {
+  with_logs([("hut/a", "13/04/2019"), ("mast/a", "14/04/2019")], () => {
+    scenarios.check_concurrent("--copy-to out hut", "--copy-to out mast")
+  })
+}

@@ -51,16 +51,27 @@ pub fn create(out: Path, logs: io.Folder) -> io.Folder {
 
   if is_within(locate(open_above(out), out), logs_path) { fail Refusal.inside }
 
-  // Another run may have just taken the name.
-  file_details.make_folder(out, mode: 0o777) catch io.Error { reason: :exists, .. } {
+  // Another run may have just taken the name. It isn't synced, since a sync that failed would leave
+  // a folder that the next run refuses.
+  file_details.make_folder(
+    out,
+    mode: 0o777,
+    durable: false,
+  ) catch io.Error { reason: :exists, .. } {
     fail Refusal.exists
   }
 
   io.Folder.open_to_edit(out)
 }
 
-// `name` is a log's path below its own folder.
+// `name` is a log's path below its own folder. A failure leaves no file.
 pub fn save(out: io.Folder, name: Str, contents: [u8]) {
   if name.cut_last('/') is (parent, some(_)) { out.make_folders(parent) }
-  out.save_new(name, contents)
+
+  // A disk that ignores case may have another log's copy there, which mustn't be removed below.
+  if out.exists(name) { fail out.error(name, :exists) }
+  out.save_new(name, contents) catch e {
+    out.remove(name, durable: false)  // If just its last sync failed, the file has its name.
+    fail e
+  }
 }

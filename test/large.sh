@@ -25,7 +25,26 @@ STET_MEMORY=100M "$PROGRAM" long > out 2> err || code=$?
 grep -qF 'a: NOT READ, the work ran out of memory' out
 grep -qF 'b: settled' out
 
+mkdir settled
+head -n 999000 long/a > settled/a
+"$PROGRAM" --copy-to dated settled > out
+cut -d , -f 2- dated/a | cmp - settled/a
+[ "$(tail -n 1 dated/a)" = '2019-04-14T13:29:59,14/04/2019 13:29:59,-23.5' ]
+
+# With room to examine a log but not to copy it, it's still reported, and the next one is copied.
+mkdir wordy
+{ echo 13/04/2019; yes x | head -n 1000000; } > wordy/a
+cp long/b wordy/b
+code=0
+STET_MEMORY=50M "$PROGRAM" --copy-to tight wordy > out 2> err || code=$?
+[ "$code" = 2 ]
+grep -qF 'a: settled' out
+grep -qF 'not copied: a (not written)' out
+[ "$(ls -A tight)" = b ]
+
 sed -n '863501,864500p' long/a > sample
 for number in $(seq 200); do cp sample "many/$number"; done
 "$PROGRAM" many > out
 [ "$(grep -c ': settled, 1 format fits' out)" = 200 ]
+"$PROGRAM" --copy-to copies many > out
+grep -qF 'logs copied to copies: 200 of 200' out
