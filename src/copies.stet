@@ -66,8 +66,9 @@ fn add_column(log: [u8], records: [Record], finding: Finding) -> List<u8> {
   dated
 }
 
-// A log's copy before it's saved, or why it has none.
-pub type Draft = ready(List<u8>) | omitted(Omission) | stopped(reason: Text)
+// A log's copy before it's saved, or why it has none. It's frozen so that it takes no more memory
+// to leave the task that made it.
+pub type Draft = ready(Frozen<List<u8>>) | omitted(Omission) | stopped(reason: Text)
 
 pub fn draft(log: [u8], records: [Record], finding: Finding) -> Draft {
   match finding.verdict {
@@ -75,7 +76,9 @@ pub fn draft(log: [u8], records: [Record], finding: Finding) -> Draft {
     :no_fit => :omitted(:no_fit)
     :settled if not finding.leaders[0].format.order.has_year => :omitted(:no_year)
     // It's isolated so that a copy that's too large for memory doesn't cost the log its report.
-    :settled => tasks.isolated(() => Draft.ready(add_column(log, records, finding))) catch stop {
+    :settled => tasks.isolated(
+      () => Draft.ready(Frozen.of(add_column(log, records, finding)))
+    ) catch stop {
       :stopped("{stop}")
     }
   }

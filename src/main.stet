@@ -64,10 +64,11 @@ fn unreadable(name: Str, reason: Str) -> Section {
   }
 }
 
-fn examine(name: Str, log: [u8], skip: Size, lists_all: Bool, is_copying: Bool = false) -> Section {
+// `log` is the bytes that `text` came from, if a copy is wanted.
+fn examine(name: Str, text: Str, skip: Size, lists_all: Bool, log: [u8]? = none) -> Section {
   // The status and the words both come from trying all the candidates on this log.
   claim result.name == name and result.status is :settled | :unsettled
-  claim if logs.parse(log.utf8_lossy(), skip) returns found {
+  claim if logs.parse(text, skip) returns found {
     if found.records.is_empty() {
       result.status is :unsettled and result.headline.starts_with("NO TIMESTAMPS")
     } else {
@@ -81,7 +82,6 @@ fn examine(name: Str, log: [u8], skip: Size, lists_all: Bool, is_copying: Bool =
     }
   }
 
-  text = log.utf8_lossy()
   logbook = logs.parse(text, skip)
   if logbook.records.is_empty() {
     return Section {
@@ -98,7 +98,7 @@ fn examine(name: Str, log: [u8], skip: Size, lists_all: Bool, is_copying: Bool =
     status: if finding.verdict is :settled { :settled } else { :unsettled },
     headline: report.headline(finding),
     evidence: report.evidence(finding, logbook, lists_all),
-    draft: if is_copying { copies.draft(log, logbook.records, finding) } else { none },
+    draft: if log is some(bytes) { copies.draft(bytes, logbook.records, finding) } else { none },
   }
 }
 
@@ -150,9 +150,10 @@ fn look_into(folder: io.Folder, path: Str, edit pending: Pending, options: Optio
   // A file's section comes from all of that file's bytes, with the options that were given.
   claim if succeeds and result is some(section) and section.status is :settled | :unsettled {
     any io.Folder.read(_, read_path, _) returned contents {
-      read_path == path and any examine(_, log, skip, all, is_copying) returned examined {
-        log == contents
-          and (skip, all, is_copying) == (options.skip, options.all, options.copy_to is not none)
+      read_path == path and any examine(_, text, skip, all, log) returned examined {
+        text == contents.utf8_lossy()
+          and (skip, all) == (options.skip, options.all)
+          and (options.copy_to is none or log == some(contents))
           and examined == section
       }
     }
@@ -166,7 +167,13 @@ fn look_into(folder: io.Folder, path: Str, edit pending: Pending, options: Optio
   match stat.kind {
     // It's isolated so that a file that's too large for memory fails alone.
     :file => tasks.isolated(() => {
-      examine(path, folder.read(path), options.skip, options.all, options.copy_to is not none)
+      if options.copy_to is none {
+        text = folder.read(path).utf8_lossy()  // The bytes needn't stay in memory.
+        return examine(path, text, options.skip, options.all)
+      }
+
+      log = folder.read(path)
+      examine(path, log.utf8_lossy(), options.skip, options.all, log)
     })
     :folder => {
       add_names(edit pending, folder, path)

@@ -42,6 +42,14 @@ grep -qF 'a: settled' out
 grep -qF 'not copied: a (not written)' out
 [ "$(ls -A tight)" = b ]
 
+# Wherever a copy runs out of memory, even as it's handed over, its log isn't NOT READ.
+mkdir wide
+yes "13/04/2019,$(printf '%010000d' 0)" | head -n 2000 > wide/a
+for megabytes in 60 70 80 90 100; do
+  STET_MEMORY=${megabytes}M "$PROGRAM" --copy-to "wide$megabytes" wide > out 2> err || true
+  grep -qF 'a: settled' out
+done
+
 sed -n '863501,864500p' long/a > sample
 for number in $(seq 200); do cp sample "many/$number"; done
 "$PROGRAM" many > out
