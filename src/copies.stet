@@ -25,10 +25,39 @@ fn choose_cell(line: Str, records: [Record], found: Size) -> Cell {
   if found == 0 { :heading } else { :missing }
 }
 
+spec fn is_date(row: Row) -> Bool { row.cell is :date(_) }
+
+spec fn first_line(bytes: [u8]) -> [u8] { bytes[..bytes.find_in(line_ends) else bytes.size] }
+
+// The rows are all of these bytes, in order. Each record's date is in front of its own line, once.
+spec fn are_rows_of(rows: [Row], body: [u8], records: [Record]) -> Bool {
+  rows.flat_map(row => row.bytes) == body
+    and rows.count(row => is_date(row)) == records.size
+    and every at, row in rows {
+      if row.cell is :date(index) {
+        index == rows[..at].count(earlier => is_date(earlier))
+          and index < records.size
+          and records[index].line == first_line(row.bytes).utf8_lossy()
+      }
+    }
+}
+
 // `body` is a log without its byte order mark.
 fn find_rows(body: [u8], records: [Record]) -> List<Row> {
+  claim are_rows_of(result, body, records)
+
   var rows = List<Row>(), rest = body, found: Size = 0
   while not rest.is_empty() {
+    invariant rows.flat_map(row => row.bytes) + rest == body
+    invariant found == rows.count(row => is_date(row))
+    invariant every at, row in rows {
+      if row.cell is :date(index) {
+        index == rows[..at].count(earlier => is_date(earlier))
+          and index < records.size
+          and records[index].line == first_line(row.bytes).utf8_lossy()
+      }
+    }
+
     line = rest[..rest.find_in(line_ends) else rest.size]
     cell = choose_cell(line.utf8_lossy(), records, found)
     if cell is :date(_) { found += 1 }
@@ -54,11 +83,30 @@ fn Cell.text(self, column: Column, dates: [Reading]) -> Text {
 
 // Takes a settled log, with its records and what was found of them.
 fn add_column(log: [u8], records: [Record], finding: Finding) -> List<u8> {
+  proved require finding.verdict is :settled
+
+  // The copy is the log's mark and then its rows, each after its cell. Any fit gives the same
+  // cells.
+  spec mark = if log.starts_with([0xef, 0xbb, 0xbf]) { 3 } else { 0 }
+  claim any find_rows(_, _) returned rows {
+    are_rows_of(rows, log[mark..], records)
+      and any Column.of(_, given, _) returned layout {
+        every fit in finding.leaders { fit.readings == given }
+          and result
+            == log[..mark] + rows.flat_map(row => row.cell.text(layout, given).bytes + row.bytes)
+      }
+  }
+
   dates = finding.leaders[0].readings
   column = Column.of(finding.leaders.map(fit => fit.format), dates, records[0].line)
   mark_size = if log.starts_with(byte_order_mark) { byte_order_mark.size } else { 0 }
   var dated = copy log[..mark_size]
-  for row in find_rows(log[mark_size..], records) {
+  rows = find_rows(log[mark_size..], records)
+  for at, row in rows {
+    invariant dated
+      == log[..mark_size]
+        + rows[..at].flat_map(done => done.cell.text(column, dates).bytes + done.bytes)
+
     dated.extend(row.cell.text(column, dates))
     dated.extend(row.bytes)
   }
@@ -71,6 +119,16 @@ fn add_column(log: [u8], records: [Record], finding: Finding) -> List<u8> {
 pub type Draft = ready(Frozen<List<u8>>) | omitted(Omission) | stopped(reason: Text)
 
 pub fn draft(log: [u8], records: [Record], finding: Finding) -> Draft {
+  claim (result == :omitted(:ambiguous)) == (finding.verdict is :ambiguous(_))
+  claim (result == :omitted(:no_fit)) == (finding.verdict is :no_fit)
+  claim (result is :ready(_) | :stopped(_))
+    == (finding.verdict is :settled and finding.leaders[0].format.order.has_year)
+  claim if result is :ready(contents) {
+    any add_column(bytes, lines, found) returned dated {
+      bytes == log and lines == records and found == finding and contents == Frozen.of(dated)
+    }
+  }
+
   match finding.verdict {
     :ambiguous(_) => :omitted(:ambiguous)
     :no_fit => :omitted(:no_fit)

@@ -13,8 +13,8 @@ import ./output
 import ./report
 import ./summary { Omission, Outcome }
 
-// The logs are never altered.
-claim never uses files except [files.read, output.create, output.save, io.remove_folder_if_empty]
+// The logs are never altered. Only the folder for the copies is, and `run` says when.
+claim never uses files except [files.read, output.create, output.save, output.discard]
 
 // Works out the date format of each log in a folder. Exits with 0 if every log is settled, with 1
 // if one isn't, and with 2 if one can't be read. With --copy-to, 0 means that every log is copied,
@@ -43,7 +43,19 @@ data Section {
   status: Status,
   headline: Text,
   evidence: Text = "",
-  draft: Draft? = none,  // none for a hidden name, and may be if no copies are wanted
+  draft: Draft? = none,  // when copies are wanted, only a hidden name has none
+}
+
+// Only a settled log has a copy to save.
+spec fn has_right_draft(section: Section, is_copying: Bool) -> Bool {
+  match section.status {
+    :hidden => section.draft is none
+    :unreadable => section.draft is some(:omitted(:not_read))
+    :unsettled => section.draft is some(:omitted(:ambiguous | :no_fit | :no_timestamps))
+      or (section.draft is none and not is_copying)
+    :settled => section.draft is some(:ready(_) | :stopped(_) | :omitted(:no_year))
+      or (section.draft is none and not is_copying)
+  }
 }
 
 fn Section.text(self) -> Text {
@@ -78,9 +90,16 @@ fn examine(name: Str, text: Str, skip: Size, lists_all: Bool, log: [u8]? = none)
           and (result.status is :settled) == (finding.verdict is :settled)
           and result.headline == report.headline(finding)
           and result.evidence == report.evidence(finding, found, lists_all)
+          and if log is some(bytes) {
+            any copies.draft(copied, lines, judged) returned draft {
+              copied == bytes and lines == records and judged == finding and result.draft == draft
+            }
+          }
       }
     }
   }
+
+  claim has_right_draft(result, log is not none)
 
   logbook = logs.parse(text, skip)
   if logbook.records.is_empty() {
@@ -139,6 +158,10 @@ fn look_into(folder: io.Folder, path: Str, edit pending: Pending, options: Optio
     section.name == path and (section.status is :settled) == section.headline.starts_with("settled")
   }
 
+  claim if succeeds and result is some(section) {
+    has_right_draft(section, options.copy_to is not none)
+  }
+
   // Only a name that starts with a dot, or a folder whose names are added, is passed over.
   claim (old pending).is_prefix_of(pending) and has_listed_names(pending)
   claim if succeeds and result is none {
@@ -190,6 +213,8 @@ fn visit(folder: io.Folder, path: Str, edit pending: Pending, options: Options) 
     (section.status is :unreadable) == section.headline.starts_with("NOT READ")
   }
 
+  claim if result is some(section) { has_right_draft(section, options.copy_to is not none) }
+
   claim (result is some(section) and section.name == path and section.status is :unreadable)
     or any look_into(_, asked, _, given) returned found {
       asked == path and given == options and result == found
@@ -210,6 +235,16 @@ fn not_written(name: Str, reason: Str) -> Omission {
 
 // Returns none if the copy is saved. One that can't be written doesn't stop the rest.
 fn save_copy(out: io.Folder, name: Str, draft: Draft) -> Omission? {
+  claim result == match draft {
+    :ready(_) => if output.save returned _ { none } else { some(Omission.not_written) }
+    :omitted(omission) => some(omission)
+    :stopped(_) => some(Omission.not_written)
+  }
+
+  claim before output.save(folder, saved, contents) {
+    identical(folder, out) and saved == name and draft is :ready(dated) and contents == dated[..]
+  }
+
   match draft {
     :ready(contents) => {
       output.save(out, name, contents) catch e { return not_written(name, e.unquoted()) }
@@ -236,9 +271,22 @@ spec fn was_printed(section: Section) -> Bool {
   any Console.print(text) returned _ { text == section.text() }
 }
 
+spec fn has_lost_copy() -> Bool {
+  has_seen(:unreadable)
+    or any save_copy(_, _, _) returned omission { omission is some(:not_written) }
+}
+
+spec fn has_undated_log() -> Bool {
+  has_seen(:unsettled) or any save_copy(_, _, _) returned omission { omission is some(:no_year) }
+}
+
+spec fn was_dealt_with(section: Section) -> Bool {
+  any save_copy(_, name, draft) returned _ { name == section.name and section.draft == draft }
+}
+
 fn run(options: Options) -> u8 {
   // It's 0 only if there's a log, and every log was read and settled.
-  claim if succeeds {
+  claim if succeeds and options.copy_to is none {
     result
       == if has_seen(:unreadable) or not (has_seen(:settled) or has_seen(:unsettled)) {
         2
@@ -247,6 +295,40 @@ fn run(options: Options) -> u8 {
       } else {
         0
       }
+  }
+
+  // With --copy-to, every log has to be copied too.
+  claim if succeeds and options.copy_to is not none {
+    result
+      == if has_lost_copy() or not (has_seen(:settled) or has_seen(:unsettled)) {
+        2
+      } else if has_undated_log() {
+        1
+      } else {
+        0
+      }
+  }
+
+  claim if succeeds and options.copy_to is not none {
+    every each: Section {
+      not was_found(each) or each.status is :hidden or was_dealt_with(each)
+    }
+  }
+
+  // All that's saved is a settled log's own copy, under its name, in the folder that was made.
+  claim before output.save(target, name, contents) {
+    any output.create(_, _) returned made { identical(made, target) }
+      and any visit(_, _, _, _) returned found {
+        found is some(section)
+          and section.status is :settled
+          and section.name == name
+          and section.draft is some(:ready(dated))
+          and contents == dated[..]
+      }
+  }
+
+  claim if options.copy_to is none {
+    output.create never called and output.save never called and output.discard never called
   }
 
   // Every name that's listed is visited, and what's found is printed.
@@ -260,7 +342,8 @@ fn run(options: Options) -> u8 {
 
   claim before visit(_, _, _, given) { given == options }
 
-  // Only a failure to list the folder itself stops the run.
+  // Only a failure to list the folder itself, or to make the one for the copies, stops the run.
+  // Then nothing is reported.
   claim if succeeds { io.Folder.list_names(_, "") returned _ } else { visit never called }
 
   folder = io.Folder.open_to_read(options.folder.path())
@@ -276,6 +359,18 @@ fn run(options: Options) -> u8 {
     }
 
     invariant has_logs == (has_seen(:unreadable) or has_seen(:settled) or has_seen(:unsettled))
+    invariant if out is not none {
+      (any outcome in outcomes { outcome.omission is some(:not_read | :not_written) })
+          == has_lost_copy()
+        and (every outcome in outcomes { outcome.omission is none })
+          == not (has_lost_copy() or has_undated_log())
+    }
+
+    invariant if out is not none {
+      every each: Section {
+        not was_found(each) or each.status is :hidden or was_dealt_with(each)
+      }
+    }
 
     section = visit(folder, path, edit pending, options) else continue
     Console.print(section.text())
@@ -283,11 +378,12 @@ fn run(options: Options) -> u8 {
     if section.status is not :hidden { has_logs = true }
     if out is some(opened) and section.draft is some(draft) {
       outcomes.push(Outcome { name: path, omission: save_copy(opened, path, draft) })
+      prove was_dealt_with(section)
     }
   }
 
   if not has_logs {
-    if options.copy_to is some(named) { _ = io.remove_folder_if_empty(named.path()) }
+    if options.copy_to is some(named) { output.discard(named.path()) }
     return io.report(2, "date-detective: there are no logs in {options.folder}")
   }
 

@@ -75,3 +75,11 @@ pub fn save(out: io.Folder, name: Str, contents: [u8]) {
     fail e
   }
 }
+
+// Takes back a folder that has turned out not to be needed.
+pub fn discard(out: Path) {
+  _ = io.remove_folder_if_empty(out) catch e {
+    Log.line("date-detective: {e}")
+    false
+  }
+}

@@ -14,6 +14,15 @@ pub table Omission | label: Str       | exit_code: u8 {
 pub data Outcome { name: Text, omission: Omission? }
 
 pub fn exit_code(outcomes: [Outcome]) -> u8 {
+  claim result
+    == if any outcome in outcomes { outcome.omission is some(:not_read | :not_written) } {
+      2
+    } else if every outcome in outcomes { outcome.omission is none } {
+      0
+    } else {
+      1
+    }
+
   outcomes.filter_map(outcome => outcome.omission?.exit_code).max() else 0
 }
 
