@@ -1,4 +1,5 @@
 import time
+import ./columns { Column }
 import ./readings
 import ./report
 
@@ -454,4 +455,17 @@ test "so is cutting one that has a fraction, a dash, a separate offset or paddin
   )
 
   expect misjudged_cuts(each("", "7,", "190304,"), first, second) == []
+}
+
+test "each candidate with a year gives the ISO time that its logger meant, and no more of it" {
+  (moment, hour_before) = (Moment.from_seconds(start + 46_800), Moment.from_seconds(start + 43_200))
+  for format in formats.candidates.filter(candidate => candidate.order.has_year) {
+    stamp = write(format.pattern, moment)
+    var expected = "2019-12-31"
+    if stamp != write(format.pattern, hour_before) { expected.add("T13:00:00") }
+    if stamp.ends_with("+0000") or stamp == "{moment.seconds()}" { expected.add("+00:00") }
+
+    dates = find(stamp, [format]).leaders[0].readings
+    expect Column.of([format], dates, stamp).iso_time(dates[0]) == expected
+  }
 }
