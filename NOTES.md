@@ -39,4 +39,4 @@ None.
 - An offset of `-0000` is copied as `+00:00`. If Unix time and a packed date both fit and give the same dates, the copy has no offset.
 - The summary counts every name that's NOT READ as a log, even a link or a subfolder.
 - OUT is made even if no log can be copied, but isn't left behind if the folder can't be listed or has no logs. An OUT that both exists and is inside the folder of logs is refused with both words. A link exists even if it leads nowhere.
-- A copy that's too large for memory is `not written`, and its log's report is as usual. A copy that isn't written may leave an empty subfolder.
+- A copy that's too large for memory is `not written`, and its log's report is as usual, so long as the log itself fits. With `--copy-to` that takes its size once more. A copy that isn't written may leave an empty subfolder.

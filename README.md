@@ -25,10 +25,37 @@ Part of what that prints:
 
 - `--all` also names the hundreds of formats of other shapes that the first timestamp ruled out.
 - `--skip N` passes over N words at the start of each line, such as a logger's name.
+- `--copy-to OUT` also makes [dated copies](#dated-copies) of the settled logs, in a new folder.
 
 It exits with 0 if every log is settled, 1 if one isn't, and 2 if something can't be read or there are no logs.
 
 **A clock fault can leave only a wrong format standing.** A format that sends time backward is always ruled out. So if a day-first logger's clock jumps back from `01/04/2019` to `02/03/2019`, its log is settled as month-first. Where a report says that "time runs backward" under a rival, look at that line before you trust the dates.
+
+## Dated copies
+`--copy-to OUT` makes the folder OUT, and copies each settled log whose dates have a year into it, under the same name and subfolders. A copy has every byte of its log, and a new first column, after any byte order mark:
+
+    iso_time,No,Date,Time,Temp
+    2019-04-12T23:30:00,1,12/04/2019,11:30 PM,-21.0
+    # iced
+    2019-04-13T00:30:00,2,13/04/2019,12:30 AM,-23.5
+    NA,battery low
+
+- A line with a timestamp gets its date. That has a clock only if the format does, and the line's own offset, such as `-03:30`, only if the format has one. Z and Unix time get `+00:00`. All of a copy's dates have the same number of digits after the seconds, the fewest that lose nothing.
+- Any other line gets `iso_time` before the first timestamp, and `NA` after it, even if it's cut off. But it gets no column if it's blank or starts with `#`.
+
+**The separator is a guess,** from the first timestamp's line alone. It's a tab if that line has one anywhere, else a semicolon, else a bar, else a comma, and failing those a space. So it's wrong if that line has one of them in its data. Columns that are parted by spaces get a comma if the line is `13.04.2019 -23,5` or `Apr 13, 2019 12`, and a CSV gets a semicolon if it's `13/04/2019,"iced; cleared"`.
+
+A copy's dates are the report's, so the warning above and the limits below hold for them too. A zone or a clock that's taken for a measurement isn't in the new column.
+
+A summary follows the report:
+
+    logs copied to dated: 2 of 4
+      not copied: mast.log (ambiguous)
+      not copied: tide.log (no year)
+
+The other reasons are `no format fits`, `no timestamps`, `not read` and `not written`. A copy that can't be written whole leaves no file, and standard error says why. The exit code is 0 if every log is copied, 2 if one wasn't read or written, and otherwise 1.
+
+OUT has to be new and outside the folder of logs, and its parent has to exist. Otherwise nothing is written or reported, and the exit code is 2. That check follows links, and needs /proc. It takes a folder that's mounted in two places for two folders.
 
 ## Timestamps
 A timestamp starts its line, after a record number if there is one. It's a date, and then any clock, AM or PM, and offset from UTC. Spaces, tabs, commas, semicolons, bars, quotes and square brackets all separate words, so the date and the clock may be in different columns. A dash with spaces alone on both sides counts as a space too, between a date and a clock that has a colon, as in `13/04/2019 - 12:00`. A line that starts with other text is skipped, and the report says so. A number with no date after it, as in `2,door open`, counts as a damaged timestamp.
@@ -65,10 +92,10 @@ Ten digits such as `2019040313` may be a date and an hour, or Unix time. If both
 
 `strptime` can't read a fraction of a second, so the program reads that itself. [NOTES.md](NOTES.md) has the finer rules.
 
-Each log is held in memory. A million lines take about a second and 200 MB, and a file that doesn't fit is reported as NOT READ. If every one of them breaks every format, the search for the closest takes two or three minutes.
+Each log is held in memory. A million lines take about a second and 240 MB, or 300 MB with `--copy-to`, and a file that doesn't fit is reported as NOT READ. If every one of them breaks every format, the search for the closest takes two or three minutes.
 
 ## What's proved
-The proofs start from the timestamps that were found and from strptime's answers, and end at what's printed. They don't say that a run finishes, or never crashes. [src/rules.stet](src/rules.stet) has the rules for a log, written apart from the code.
+The proofs start from the timestamps that were found and from strptime's answers, and end at what's printed or saved. They don't say that a run finishes, or never crashes. [src/rules.stet](src/rules.stet) has the rules for a log, written apart from the code.
 
 **The verdict**
 - Every candidate is tried, and ends up once as a fit, a closest fit or a rival. Each is tried on the log's own timestamps, in order, with the answer that strptime gave for that timestamp under that format.
@@ -84,8 +111,15 @@ The proofs start from the timestamps that were found and from strptime's answers
 - Finding a log's timestamps never cuts a word out of range or inside a character.
 - Once a log is split into lines, each one that isn't blank is either tried or recorded as skipped. A line where a timestamp was found is never skipped, unless it's the last and has no line ending.
 - Every name in the folder and its subfolders gets a section, even if another can't be read. A subfolder is searched instead, unless it's hidden or can't be listed. A section says NOT READ exactly when it makes the exit code 2.
-- A command line that's understood is always carried out. The exit code is then 2 if something wasn't read or there are no logs, 1 if a log isn't settled, and otherwise 0.
-- The program only reads files. The runtime also keeps it to the folder that's named, and the C code is granted no folder.
+- A command line that's understood is always carried out. Without `--copy-to`, the exit code is then 2 if something wasn't read or there are no logs, 1 if a log isn't settled, and otherwise 0.
+- Without `--copy-to`, the program only reads files. The runtime also keeps it to reading the folder of logs and changing OUT, and the C code is granted no folder.
+
+**The copies**
+- A copy is all of its log's bytes, in order, with nothing added but the new column's cells. A byte order mark stays first.
+- The timestamps' dates go in once each, in order, each in front of the text of its own line. They're the dates that every fitting format gives. That none is left over is checked on every call.
+- The number of digits after the seconds is the fewest that lose nothing.
+- All that's handed over to be saved is a settled log's own copy, under that log's name, with the folder that this run made. A settled log has no copy only if it has no year, or making or saving the copy failed.
+- Unless OUT is refused or can't be made, the exit code is 2 if a log wasn't read or written or there are no logs, 1 if one isn't settled or has no year, and otherwise 0. If OUT is refused, no log is reported on.
 
 ## What's only tested
 - Splitting a log into lines, and finding the timestamps and record numbers. So it's only tested that numbering a log changes nothing, that a measurement stays out of the timestamp, and that a fraction is read only after the seconds.
@@ -93,6 +127,8 @@ The proofs start from the timestamps that were found and from strptime's answers
 - The list of candidates. A log is written in each one and tried on all of them, and any format that fits has to be able to write that same log.
 - strptime and the C code that calls it, and that the shape check is enough to stop it from splitting one number into two fields.
 - The rest of the report: how a date is written, the counts, the dates and text that a reason quotes, the order of its parts, and that it says nothing more.
+- How the new column is written: a date's text, the separator, and which lines get `iso_time`, `NA` or nothing. So it's only tested, on generated logs, that taking the column out gives back the log.
+- Which OUT is refused, that a copy that fails leaves no file, whichever change to the disk fails, and the words of the summary.
 - Reading the command line, that a file which can be read is never reported as NOT READ, and that one which is too large for memory doesn't stop the rest.
 
 The whole command is also compared with a plain model, on short logs of dates like `03/04/2019`. The size of each answer from the sandbox is checked on every call.

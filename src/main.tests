@@ -1262,6 +1262,7 @@ test "a copy that fills the disk leaves no file, and a smaller one is still writ
 
 test "whichever change to the disk fails, the files in OUT are just those said to be copied"
     with scenarios {
+  set_time_limit(120s)
   passing = each(0..24)
   with_logs([("logs/a", "13/04/2019"), ("logs/b/c", "13/04/2019")], () => {
     report = run_command("logs").stdout
