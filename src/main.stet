@@ -345,6 +345,7 @@ fn run(options: Options) -> u8 {
   // Only a failure to list the folder itself, or to make the one for the copies, stops the run.
   // Then nothing is reported.
   claim if succeeds { io.Folder.list_names(_, "") returned _ } else { visit never called }
+  claim if succeeds { output.create never failed }
 
   folder = io.Folder.open_to_read(options.folder.path())
   var pending = Pending(), exit_code: u8 = 0, has_logs = false, outcomes = List<Outcome>()
