@@ -1,6 +1,7 @@
 // Tries every candidate on a log, and decides what can be said of it.
 import ./formats { Format }
 import ./logs { Record }
+import ./readings { Year }
 import ./rules { Attempt }
 import ./strptime { Fields, Strptime }
 import ./trials { Trial }
@@ -118,7 +119,7 @@ fn fewest_breaks(all: [Trial]) -> Size {
 
 // Only a format that has the fewest breaks so far is taken further. So a wrong one is dropped at
 // once if any fits, and otherwise as soon as it can't be the closest.
-fn run_trials(candidates: [Format], records: [Record], batch: Size) -> List<Trial> {
+fn run_trials(candidates: [Format], records: [Record], year: Year?, batch: Size) -> List<Trial> {
   require candidates.size > 0 and batch > 0
   claim result.map(trial => trial.format) == candidates
   claim every trial in result { follows(trial, records) }
@@ -126,7 +127,7 @@ fn run_trials(candidates: [Format], records: [Record], batch: Size) -> List<Tria
     trial.tried == records.size or any other in result { other.break_count < trial.break_count }
   }
 
-  var all = candidates.map(format => Trial.new(format))
+  var all = candidates.map(format => Trial.new(format, year))
   loop {
     invariant every trial in all { follows(trial, records) }
 
@@ -219,8 +220,14 @@ fn choose(take all: List<Trial>) -> (List<Trial>, List<Trial>) {
   (leaders, rivals)
 }
 
-// `batch` makes no difference to the verdict or the leaders.
-pub fn investigate(candidates: [Format], records: [Record], batch: Size = batch_size) -> Finding {
+// `year` is the one that the log begins in, under any format that has none. `batch` makes no
+// difference to the verdict or the leaders.
+pub fn investigate(
+  candidates: [Format],
+  records: [Record],
+  year: Year? = none,
+  batch: Size = batch_size,
+) -> Finding {
   require candidates.size > 0 and records.size > 0 and batch > 0
 
   // Every candidate is a leader or a rival, as often as it's listed, and no other format is.
@@ -254,7 +261,7 @@ pub fn investigate(candidates: [Format], records: [Record], batch: Size = batch_
     }
   }
 
-  all = run_trials(candidates, records, batch)
+  all = run_trials(candidates, records, year, batch)
   spec fewest = fewest_breaks(all)
   spec tried = all
   (leaders, rivals) = choose(all)

@@ -84,7 +84,7 @@ fn examine(name: Str, text: Str, skip: Size, lists_all: Bool, log: [u8]? = none)
     if found.records.is_empty() {
       result.status is :unsettled and result.headline.starts_with("NO TIMESTAMPS")
     } else {
-      any findings.investigate(candidates, records, _) returned finding {
+      any findings.investigate(candidates, records, _, _) returned finding {
         candidates == formats.candidates
           and records == found.records
           and (result.status is :settled) == (finding.verdict is :settled)

@@ -7,6 +7,8 @@ import ./strptime { Fields }
 pub const first_year = 1900
 pub const last_year = 2099
 
+pub type Year = Int where first_year <= it <= last_year
+
 // Stands in where a format has no year. It's a leap year, so that 29 February is real.
 const unknown_year = 2000
 
@@ -73,6 +75,24 @@ pub fn Reading.of(fields: Fields, has_year: Bool, nanos: Nanos) -> Reading? {
   }
 }
 
+// The same day and time in another year, if that's real. 29 February may not be.
+pub fn Reading.in_year(self, year: Int) -> Reading? {
+  claim (result is not none)
+    == (1900 <= year <= 2099 and is_real_date(year, @date.month, @date.day))
+  claim if result is some(dated) {
+    dated.has_year and dated.date.year == year and is_same_but_for_year(self, dated)
+  }
+
+  date = try time.Date.of(try Year.of(year), @date.month, @date.day)
+  Reading { ..self, date, has_year: true }
+}
+
+pub spec fn is_same_but_for_year(one: Reading, other: Reading) -> Bool {
+  (one.date.month, one.date.day) == (other.date.month, other.date.day)
+    and (one.hour, one.minute, one.second) == (other.hour, other.minute, other.second)
+    and (one.nanos, one.offset_minutes) == (other.nanos, other.offset_minutes)
+}
+
 // Seconds are left out, so that a leap second stays in its own minute.
 fn Reading.utc_minutes(self) -> Int {
   (@date.day_number() * 24 + @hour) * 60 + @minute - @offset_minutes
@@ -82,10 +102,13 @@ spec fn Reading.as_written(self) -> (Int, Int, Int, Int, Int, Int, Int) {
   (@date.year, @date.month, @date.day, @hour, @minute, @second, @nanos)
 }
 
+spec fn Reading.day_in_leap_year(self) -> Int {
+  [0, 31, 60, 91, 121, 152, 182, 213, 244, 274, 305, 335][@date.month - 1] + @date.day
+}
+
 // With no year, the days are counted through a leap year.
 spec fn Reading.day_count(self) -> Int {
-  if @has_year { return time.epoch_day(@date) }
-  [0, 31, 60, 91, 121, 152, 182, 213, 244, 274, 305, 335][@date.month - 1] + @date.day
+  if @has_year { time.epoch_day(@date) } else { @day_in_leap_year() }
 }
 
 spec fn Reading.minute_count(self) -> Int {
@@ -95,10 +118,23 @@ spec fn Reading.minute_count(self) -> Int {
 // A place on one line of time, in UTC. Every minute has room for a leap second.
 spec fn Reading.instant(self) -> Int { (@minute_count() * 61 + @second) * 1_000_000_000 + @nanos }
 
+// A step back of more than 183 days, in UTC. It takes no notice of either reading's year.
+pub spec fn is_new_year(from: Reading, to: Reading) -> Bool {
+  days = from.day_in_leap_year() - to.day_in_leap_year()
+  minutes = (days * 24 + from.hour - to.hour) * 60 + from.minute - to.minute
+  minutes - from.offset_minutes + to.offset_minutes > 183 * 1440
+}
+
 // The order of two readings under one format, written out apart from the code.
 pub spec fn runs_backward(from: Reading, to: Reading) -> Bool {
-  is_new_year = not from.has_year and from.minute_count() - to.minute_count() > 183 * 1440
-  to.instant() < from.instant() and not is_new_year
+  to.instant() < from.instant() and (from.has_year or not is_new_year(from, to))
+}
+
+// With no year, the nearer reading of December and then January is that a new year has begun.
+pub fn Reading.ends_year(self, next: Reading) -> Bool {
+  claim if @has_year == next.has_year { result == (not @has_year and is_new_year(self, next)) }
+
+  not @has_year and @utc_minutes() - next.utc_minutes() > half_year_minutes
 }
 
 // Whether time runs backward if `next` comes after this. An equal time doesn't.
@@ -119,10 +155,8 @@ pub fn Reading.is_later_than(self, next: Reading) -> Bool {
     result == (@as_written() > next.as_written())
   }
 
+  if @ends_year(next) { return false }
   minutes_back = @utc_minutes() - next.utc_minutes()
-
-  // With no year, the nearer reading of December and then January is that a new year has begun.
-  if not @has_year and minutes_back > half_year_minutes { return false }
   (minutes_back, @second, @nanos) > (0, next.second, next.nanos)
 }
 

@@ -42,6 +42,12 @@ test "with no year, a step back of more than half a year is New Year" {
   expect at("2019-07-02 00:00:00Z", has_year: false).is_later_than(january)
 }
 
+test "a reading that's given a year keeps its day and time, or else isn't real" {
+  leap_day = at("2020-02-29 23:59:60-0330", nanos: 5, has_year: false)
+  expect leap_day.in_year(2024) == at("2024-02-29 23:59:60-0330", nanos: 5)
+  expect leap_day.in_year(each(1896, 1900, 2019, 2100, 2104)) is none
+}
+
 // A generated pair of readings would seldom be near enough to differ only in the later fields.
 type Near = Int where 0 <= it <= 1
 data Step { year: Near, month: Near, day: Near, hour: Near, minute: Near, second: Near }

@@ -1,7 +1,7 @@
 // One format's progress through one log, and the lines that break it.
 import ./formats { Format }
 import ./logs { Record }
-import ./readings { Reading }
+import ./readings { Reading, Year }
 import ./rules { Attempt }
 import ./strptime { Fields }
 
@@ -14,6 +14,14 @@ pub data Break { index: Size, fault: Fault }
 
 pub type Fault = no_match | unread(from: Size) | unreal | backward(to: Reading, after: Sighting)
 
+// Counts the years through a log, under a format that has none. It goes by the readings as they
+// were logged, so New Year is where it would be if no year had been given.
+data Calendar { year: Int, latest: Reading? = none }
+
+fn Calendar.year_of(self, next: Reading) -> Int {
+  if @latest is some(latest) and latest.ends_year(next) { @year + 1 } else { @year }
+}
+
 pub type Trial {
   pub readonly format: Format,
   pub readonly tried: Size = 0,               // how many records it has seen
@@ -24,6 +32,7 @@ pub type Trial {
   pub readonly has_matched: Bool = false,  // any timestamp, or the start of one
   pub readonly seen: ProofOnly<List<Attempt>> = proof_only([]),
   latest: Sighting? = none,
+  calendar: Calendar? = none,
 }
   claim (@break_count == 0) == @breaks.is_empty()
 
@@ -66,7 +75,11 @@ pub type Trial {
   claim @has_matched == rules.matches_any(@format, @seen)
   claim @has_matched or @break_count == @tried
 
-pub fn Trial.new(format: Format) -> Trial { Trial { format } }
+// `year` is the one that the log begins in. A format that has its own takes no notice of it.
+pub fn Trial.new(format: Format, year: Year?) -> Trial {
+  if format.order.has_year { return Trial { format } }
+  Trial { format, calendar: year.map(first => Calendar { year: first }) }
+}
 
 pub fn Trial.stands(self) -> Bool {
   // Most of the claims about a finding use this, so it has one of its own.
@@ -126,7 +139,13 @@ pub fn Trial.observe(edit self, record: Record, answer: Fields?) {
   var fault: Fault? = none
   if answer is some(fields) and has_right_shape(@format, record.stamp) {
     @has_matched = true
-    found = Reading.of(fields, @format.order.has_year, record.nanos)
+    var found = Reading.of(fields, @format.order.has_year, record.nanos)
+    if @calendar is some(calendar) and found is some(logged) {
+      year = calendar.year_of(logged)
+      if fields.bytes_read == size { @calendar = Calendar { year, latest: logged } }
+      found = logged.in_year(year)
+    }
+
     if found is none { @misfit += 1 }
     if fields.bytes_read != size {
       fault = :unread(fields.bytes_read)

@@ -1,10 +1,10 @@
 import ./strptime { Strptime }
 
-fn try_format(pattern: Str, text: Str) -> Trial {
+fn try_format(pattern: Str, text: Str, year: Year? = none) -> Trial {
   format = formats.candidates.first_where(each_one => each_one.pattern == pattern)
     else panic("{pattern} isn't a candidate")
 
-  var trial = Trial.new(format)
+  var trial = Trial.new(format, year)
   for record in logs.parse(text).records {
     trial.observe(record, Strptime.parse(pattern, [record.stamp])[0])
   }
@@ -65,4 +65,53 @@ test "breaks are all counted, and the first few are kept" {
   trial = try_format("%d/%m/%Y", "03/04/2019x\n".repeat(25))
   expect trial.break_count == 25 and trial.misfit == 25
   expect trial.breaks.map(kept => Int(kept.index)) == [0, 1, 2, 3, 4, 5, 6, 7, 8, 9]
+}
+
+fn Trial.dates(self) -> List<Text> { @readings.map(reading => "{reading.date}") }
+
+test "a given year is the first timestamp's, and goes up at each New Year" {
+  expect try_format("%d/%m", "31/12\n01/01\n01/01\n13/09\n29/02", year: 2018).dates()
+    == ["2018-12-31", "2019-01-01", "2019-01-01", "2019-09-13", "2020-02-29"]
+}
+
+test "a format that has its own year takes no notice of a given one" {
+  expect try_format("%d/%m/%y", "31/12/99\n01/01/03", year: 2018).dates()
+    == ["1999-12-31", "2003-01-01"]
+}
+
+test "New Year is at the same steps in a common year as in a leap year" {
+  year: Year = each(2019, 2020)
+  expect try_format("%d/%m %H:%M", "02/07 00:01\n01/01 00:00", year).dates()
+    == ["{year}-07-02", "{year + 1}-01-01"]
+  expect try_format("%d/%m %H:%M", "02/07 00:00\n01/01 00:00", year).breaks
+    is [Break { index: 1, fault: :backward(_, _) }]
+}
+
+test "a date that isn't real in its given year breaks it" {
+  (log, year) = each(("28/02\n29/02", 1900), ("31/12\n29/02", 2020), ("31/12\n01/01", 2099))
+  expect try_format("%d/%m", log, Year(year)).breaks == [Break { index: 1, fault: :unreal }]
+}
+
+test "New Year is counted at a date that isn't real in that year" {
+  // 1 July isn't far enough behind 1 December to show it.
+  expect try_format("%d/%m", "01/12\n29/02\n01/07", year: 2018).breaks
+    == [Break { index: 1, fault: :unreal }]
+}
+
+test "a timestamp that isn't read whole doesn't move the year" {
+  log = each("31/12x\n05/03\n04/03\n", "05/01\n31/12x\n04/01\n", "05/12\n01/01x\n04/12\n")
+  [_, Break { index: 2, fault: :backward(to, after) }] =
+    try_format("%d/%m", log, year: 2018).breaks else panic("no step back")
+  expect to.date.year == 2018 and after.reading.date.year == 2018
+}
+
+test "with a given year, a change of offset is backward just if it really is" {
+  (log, stands_in_2019, stands_in_2020) = each(
+    ("31/12 23:30-0200\n01/01 00:30+0000", false, false),
+    ("28/02 23:30-0200\n01/03 00:30+0000", false, true),
+    ("01/03 00:30+1300\n28/02 23:45+1200", true, false),
+  )
+
+  expect try_format("%d/%m %H:%M%z", log, year: 2019).stands() == stands_in_2019
+  expect try_format("%d/%m %H:%M%z", log, year: 2020).stands() == stands_in_2020
 }
