@@ -1,4 +1,4 @@
-// date-detective [--all] [--skip N] [--copy-to OUT] FOLDER
+// date-detective [--all] [--skip N] [--year N] [--copy-to OUT] FOLDER
 //
 // Reports on the date format of each log in a folder, and may make dated copies of them.
 import cli
@@ -10,6 +10,7 @@ import ./findings
 import ./formats
 import ./logs
 import ./output
+import ./readings { Year }
 import ./report
 import ./summary { Omission, Outcome }
 
@@ -23,11 +24,12 @@ data Options {
   folder: cli.File,
   all: Bool,           // list every format that was ruled out
   skip: Size = 0,      // pass over N words before each line's timestamp
+  year: Year?,         // the year in which logs that have none begin
   copy_to: cli.File?,  // make the folder OUT, with a dated copy of each settled log
 }
 
 Options is cli.Cli {
-  folder as "FOLDER", skip as "--skip N", copy_to as "--copy-to OUT"
+  folder as "FOLDER", skip as "--skip N", year as "--year N", copy_to as "--copy-to OUT"
 }
 
 table Status | exit_code: u8 {
@@ -77,16 +79,24 @@ fn unreadable(name: Str, reason: Str) -> Section {
 }
 
 // `log` is the bytes that `text` came from, if a copy is wanted.
-fn examine(name: Str, text: Str, skip: Size, lists_all: Bool, log: [u8]? = none) -> Section {
+fn examine(
+  name: Str,
+  text: Str,
+  skip: Size,
+  lists_all: Bool,
+  year: Year? = none,
+  log: [u8]? = none,
+) -> Section {
   // The status and the words both come from trying all the candidates on this log.
   claim result.name == name and result.status is :settled | :unsettled
   claim if logs.parse(text, skip) returns found {
     if found.records.is_empty() {
       result.status is :unsettled and result.headline.starts_with("NO TIMESTAMPS")
     } else {
-      any findings.investigate(candidates, records, _, _) returned finding {
+      any findings.investigate(candidates, records, given, _) returned finding {
         candidates == formats.candidates
           and records == found.records
+          and given == year
           and (result.status is :settled) == (finding.verdict is :settled)
           and result.headline == report.headline(finding)
           and result.evidence == report.evidence(finding, found, lists_all)
@@ -111,7 +121,7 @@ fn examine(name: Str, text: Str, skip: Size, lists_all: Bool, log: [u8]? = none)
     }
   }
 
-  finding = findings.investigate(formats.candidates, logbook.records)
+  finding = findings.investigate(formats.candidates, logbook.records, year)
   Section {
     name,
     status: if finding.verdict is :settled { :settled } else { :unsettled },
@@ -173,9 +183,9 @@ fn look_into(folder: io.Folder, path: Str, edit pending: Pending, options: Optio
   // A file's section comes from all of that file's bytes, with the options that were given.
   claim if succeeds and result is some(section) and section.status is :settled | :unsettled {
     any io.Folder.read(_, read_path, _) returned contents {
-      read_path == path and any examine(_, text, skip, all, log) returned examined {
+      read_path == path and any examine(_, text, skip, all, year, log) returned examined {
         text == contents.utf8_lossy()
-          and (skip, all) == (options.skip, options.all)
+          and (skip, all, year) == (options.skip, options.all, options.year)
           and (options.copy_to is none or log == some(contents))
           and examined == section
       }
@@ -192,11 +202,11 @@ fn look_into(folder: io.Folder, path: Str, edit pending: Pending, options: Optio
     :file => tasks.isolated(() => {
       if options.copy_to is none {
         text = folder.read(path).utf8_lossy()  // The bytes needn't stay in memory.
-        return examine(path, text, options.skip, options.all)
+        return examine(path, text, options.skip, options.all, options.year)
       }
 
       log = folder.read(path)
-      examine(path, log.utf8_lossy(), options.skip, options.all, log)
+      examine(path, log.utf8_lossy(), options.skip, options.all, options.year, log)
     })
     :folder => {
       add_names(edit pending, folder, path)
@@ -393,6 +403,15 @@ fn run(options: Options) -> u8 {
   summary.exit_code(outcomes)
 }
 
+// If the year is forgotten, FOLDER is taken for it, and cli would only say that FOLDER is missing.
+fn reword(error: cli.Error) -> cli.Error {
+  if error.reason is :too_few and Env.args().any(arg => arg.starts_with("--year")) {
+    return cli.invalid("date-detective", "expected both --year N and FOLDER")
+  }
+
+  error
+}
+
 fn main() -> u8 {
   // A command line that's understood is always carried out, with its own options.
   claim cli.read<Options> called
@@ -400,6 +419,6 @@ fn main() -> u8 {
   claim every run(_) returned exit_code { result == exit_code }
   claim if run failed _ { result == 2 }
 
-  options = cli.read<Options>("date-detective") catch e { return cli.report(e) }
+  options = cli.read<Options>("date-detective") catch e { return cli.report(reword(e)) }
   run(options) catch e { io.report(2, "date-detective: {e}") }
 }

@@ -1288,3 +1288,102 @@ test "of two runs that make the same OUT at once, one is refused" with scenarios
     scenarios.check_concurrent("--copy-to out hut", "--copy-to out mast")
   })
 }
+
+test "--year dates a log that has no year, and leaves alone one that has" with scenarios {
+  files: List<(Str, [u8])> = [
+    ("logs/hut.csv", "31.12.99 23:00;-23,5\n01.01.00 01:00;-24,0\n"),
+    ("logs/tide.log", "Date,Height\n12/04 06:00,1.2\n13/04 06:00,1.4\n"),
+  ]
+
+  expected = """
+    hut.csv: settled, 1 format fits
+      2 timestamps
+      fits %d.%m.%y %H:%M (day, month, year): 31 Dec 1999 23:00:00 to 1 Jan 2000 01:00:00
+      ruled out by line 1: 31.12.99 23:00;-23,5
+        %d.%m.%Y %H:%M: isn't a real date and time from 1900 to 2099
+        %m.%d.%Y %H:%M: doesn't match
+        %Y.%m.%d %H:%M: doesn't match
+        %m.%d.%y %H:%M: doesn't match
+        %y.%m.%d %H:%M: doesn't match
+        460 formats of other shapes (--all lists them)
+
+    tide.log: settled, 1 format fits
+      2 timestamps, and 1 line with none (line 1)
+      fits %d/%m %H:%M (day, month): 12 Apr 2019 06:00:00 to 13 Apr 2019 06:00:00
+      ruled out by line 3: 13/04 06:00,1.4
+        %m/%d %H:%M: doesn't match
+      ruled out by line 2: 12/04 06:00,1.2
+        464 formats of other shapes (--all lists them)
+    """
+
+  with_logs(files, () => {
+    expect run_command("--year 2019 logs") == CommandResult { stdout: "{expected}\n\n" }
+  })
+}
+
+test "--year goes up at each New Year" with scenarios {
+  files: List<(Str, [u8])> = [
+    ("logs/snow.txt", "13 Nov,10.5\n13 Mar,31.5\n13 Sep,80.5\n13 Jan,95.5\n"),
+  ]
+
+  expected = """
+    snow.txt: settled, 1 format fits
+      4 timestamps
+      fits %d %b (day, month): 13 Nov 1900 00:00:00 to 13 Jan 1902 00:00:00
+      ruled out by line 1: 13 Nov,10.5
+        %b %d: doesn't match
+        464 formats of other shapes (--all lists them)
+    """
+
+  with_logs(files, () => {
+    expect run_command("--year 1900 logs") == CommandResult { stdout: "{expected}\n\n" }
+  })
+}
+
+test "--year is in the reasons too" with scenarios {
+  files: List<(Str, [u8])> = [
+    ("logs/buoy.txt", "30/12 18:00;-41\n20/01 18:00;-48\n01/01 00:00;-40\n01/01 06:00;-39\n"),
+  ]
+
+  expected = """
+    buoy.txt: NO FORMAT FITS
+      4 timestamps
+      closest: %d/%m %H:%M (day, month), which breaks on 1 line
+        line 3: 01/01 00:00;-40
+          time runs backward, to 1 Jan 2022 00:00:00 from 20 Jan 2022 18:00:00 on line 2
+      ruled out by line 1: 30/12 18:00;-41
+        %m/%d %H:%M: doesn't match
+        464 formats of other shapes (--all lists them)
+    """
+
+  with_logs(files, () => {
+    expect run_command("--year 2021 logs")
+      == CommandResult { exit_code: 1, stdout: "{expected}\n\n" }
+  })
+}
+
+test "--year gives no fit with a date that isn't real in that year" with scenarios {
+  (year, stamp) = each((2018, "29/02"), (2099, "01/01"))
+  expected = """
+    a: NO FORMAT FITS
+      2 timestamps
+      closest: %d/%m (day, month), which breaks on 1 line
+        line 2: {stamp}
+          isn't a real date and time from 1900 to 2099
+    """
+
+  with_logs([("logs/a", "31/12\n{stamp}\n")], () => {
+    result = run_command("--year {year} logs")
+    expect result.exit_code == 1 and result.stdout.starts_with(expected)
+  })
+}
+
+test "a --year that isn't a whole number from 1900 to 2099 is refused" with scenarios {
+  year = each("19", "1899", "2100", "-2019", "2019.0", "2e3", "MMXIX", "99999999999999999999", "")
+  rest = each("logs", "--copy-to dated logs")
+  with_logs([("logs/tide.log", "13/04 06:00,1.4\n")], () => {
+    result = run_command("--year {year} {rest}")
+    expect result.exit_code == 2 and result.stdout == "" and result.stderr.contains("year")
+    expect list_disk() == ["logs/tide.log"]
+  })
+}
