@@ -122,7 +122,7 @@ pub fn draft(log: [u8], records: [Record], finding: Finding) -> Draft {
   claim (result == :omitted(:ambiguous)) == (finding.verdict is :ambiguous(_))
   claim (result == :omitted(:no_fit)) == (finding.verdict is :no_fit)
   claim (result is :ready(_) | :stopped(_))
-    == (finding.verdict is :settled and finding.leaders[0].format.order.has_year)
+    == (finding.verdict is :settled and finding.leaders[0].has_year())
   claim if result is :ready(contents) {
     any add_column(bytes, lines, found) returned dated {
       bytes == log and lines == records and found == finding and contents == Frozen.of(dated)
@@ -132,7 +132,7 @@ pub fn draft(log: [u8], records: [Record], finding: Finding) -> Draft {
   match finding.verdict {
     :ambiguous(_) => :omitted(:ambiguous)
     :no_fit => :omitted(:no_fit)
-    :settled if not finding.leaders[0].format.order.has_year => :omitted(:no_year)
+    :settled if not finding.leaders[0].has_year() => :omitted(:no_year)
     // It's isolated so that a copy that's too large for memory doesn't cost the log its report.
     :settled => tasks.isolated(
       () => Draft.ready(Frozen.of(add_column(log, records, finding)))

@@ -469,3 +469,19 @@ test "each candidate with a year gives the ISO time that its logger meant, and n
     expect Column.of([format], dates, stamp).iso_time(dates[0]) == expected
   }
 }
+
+test "a given year dates each candidate that has none, and changes nothing in the others" {
+  moments = [0, 90_000].map(seconds => Moment.from_seconds(start + seconds))
+  for format in formats.candidates {
+    text = write_log(format.pattern, moments)
+    records = logs.parse(text).records
+    plain = investigate([format], records).leaders[0].readings
+    dated = investigate([format], records, year: 1987).leaders[0].readings
+    if format.order.has_year {
+      expect dated == plain
+    } else {
+      expect dated.map(reading => "{reading}")
+        == ["{plain[0]}".replace("Dec", "Dec 1987"), "{plain[1]}".replace("Jan", "Jan 1988")]
+    }
+  }
+}

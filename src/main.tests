@@ -1387,3 +1387,133 @@ test "a --year that isn't a whole number from 1900 to 2099 is refused" with scen
     expect list_disk() == ["logs/tide.log"]
   })
 }
+
+test "with --year, a settled log that has no year is copied" with scenarios {
+  files: List<(Str, [u8])> = [
+    ("logs/mast.log", "03/04 06:00,4.1\n03/05 06:00,5.0\n"),
+    (
+      "logs/radio.log",
+      "When;Volts\nDec 31 23:00:00;12.4\nJan 1 01:00:00;12.3\nbattery low\nJan 2 01:00:00;11.1\n",
+    ),
+  ]
+
+  expected = """
+    mast.log: AMBIGUOUS, 2 formats fit and give different dates, so none is chosen
+      2 timestamps
+      fits %d/%m %H:%M (day, month): 3 Apr 2018 06:00:00 to 3 May 2018 06:00:00
+      fits %m/%d %H:%M (month, day): 4 Mar 2018 06:00:00 to 5 Mar 2018 06:00:00
+      they first differ on line 1: 03/04 06:00,4.1
+        %d/%m %H:%M gives 3 Apr 2018 06:00:00
+        %m/%d %H:%M gives 4 Mar 2018 06:00:00
+      ruled out by line 1: 03/04 06:00,4.1
+        464 formats of other shapes (--all lists them)
+
+    radio.log: settled, 1 format fits
+      3 timestamps, and 2 lines with none (line 1, 4)
+      fits %b %d %H:%M:%S (month, day): 31 Dec 2018 23:00:00 to 2 Jan 2019 01:00:00
+      ruled out by line 2: Dec 31 23:00:00;12.4
+        %d %b %H:%M:%S: doesn't match
+        464 formats of other shapes (--all lists them)
+
+    logs copied to dated: 1 of 2
+      not copied: mast.log (ambiguous)
+    """
+
+  of_copies = """
+    radio.log: settled, 1 format fits
+      3 timestamps, and 2 lines with none (line 1, 4)
+      fits %Y-%m-%dT%H:%M:%S (year, month, day): 31 Dec 2018 23:00:00 to 2 Jan 2019 01:00:00
+      ruled out by line 2: 2018-12-31T23:00:00;Dec 31 23:00:00;12.4
+        %d-%m-%YT%H:%M:%S: doesn't match
+        %m-%d-%YT%H:%M:%S: doesn't match
+        %d-%m-%yT%H:%M:%S: doesn't match
+        %m-%d-%yT%H:%M:%S: doesn't match
+        %y-%m-%dT%H:%M:%S: doesn't match
+        460 formats of other shapes (--all lists them)
+    """
+
+  with_logs(files, () => {
+    expect run_command("--year 2018 --copy-to dated logs")
+      == CommandResult { exit_code: 1, stdout: "{expected}\n" }
+    expect list_disk().filter(name => not name.starts_with("logs/")) == ["dated/radio.log"]
+    expect read_file("dated/radio.log")
+      == "iso_time;When;Volts\n2018-12-31T23:00:00;Dec 31 23:00:00;12.4\n"
+        + "2019-01-01T01:00:00;Jan 1 01:00:00;12.3\nNA;battery low\n"
+        + "2019-01-02T01:00:00;Jan 2 01:00:00;11.1\n"
+    expect run_command("dated") == CommandResult { stdout: "{of_copies}\n\n" }
+  })
+}
+
+test "--year may be the last year that's real" with scenarios {
+  expected = """
+    tide.log: settled, 1 format fits
+      1 timestamp
+      fits %d/%m %H:%M (day, month): 13 Apr 2099 06:00:00 to 13 Apr 2099 06:00:00
+      ruled out by line 1: 13/04 06:00,1.4
+        %m/%d %H:%M: doesn't match
+        464 formats of other shapes (--all lists them)
+
+    logs copied to dated: 1 of 1
+    """
+
+  with_logs([("logs/tide.log", "13/04 06:00,1.4\n")], () => {
+    expect run_command("--year 2099 --copy-to dated logs")
+      == CommandResult { stdout: "{expected}\n" }
+    expect list_disk() == ["dated/tide.log", "logs/tide.log"]
+    expect read_file("dated/tide.log") == "2099-04-13T06:00:00,13/04 06:00,1.4\n"
+  })
+}
+
+// A plain model of --year. Some of these days are 183 apart, and some 184.
+table Day | logged: Str | iso: Str | in_leap_year: Int {
+  jan_1   | "Jan 01"    | "01-01"  | 1
+  feb_28  | "Feb 28"    | "02-28"  | 59
+  feb_29  | "Feb 29"    | "02-29"  | 60
+  jul_2   | "Jul 02"    | "07-02"  | 184
+  jul_3   | "Jul 03"    | "07-03"  | 185
+  aug_30  | "Aug 30"    | "08-30"  | 243
+  dec_31  | "Dec 31"    | "12-31"  | 366
+}
+
+type Days = List<Day> where 1 <= it.size <= 5
+
+fn Day.shown(self, year: Int) -> Text {
+  "{@logged[4..].trim_prefix("0")} {@logged[..3]} {year} 00:00:00"
+}
+
+test "with --year, the report and the copy agree with a plain model" (days: Days) with scenarios {
+  set_time_limit(120s)
+  first = each(1900, 2019, 2020, 2098)
+  var year = first, copied = "", breaks = List<Text>(), latest: (Int, Day, Int)? = none
+  for at, day in days {
+    if at > 0 and days[at - 1].in_leap_year - day.in_leap_year > 183 { year += 1 }
+    copied.add("{year}-{day.iso},{day.logged},5\n")
+    cite = "    line {at + 1}: {day.logged},5\n      "
+    if year > 2099 or (day is :feb_29 and (year % 4 != 0 or year == 1900)) {
+      breaks.push("{cite}isn't a real date and time from 1900 to 2099\n")
+      continue
+    }
+
+    if latest is some((was, before, line)) and (was, before.iso) > (year, day.iso) {
+      step = "to {day.shown(year)} from {before.shown(was)} on line {line}"
+      breaks.push("{cite}time runs backward, {step}\n")
+    }
+
+    latest = (year, day, at + 1)
+  }
+
+  with_logs([("logs/a", days.map(day => "{day.logged},5\n").join(""))], () => {
+    result = run_command("--year {first} --copy-to out logs")
+    if breaks.is_empty() {
+      span = "{days[0].shown(first)} to {days[days.size - 1].shown(year)}"
+      expect result.stdout.contains("\n  fits %b %d (month, day): {span}\n")
+      expect result.exit_code == 0 and read_file("out/a") == copied
+    } else {
+      count = breaks.size.with_noun("line", "lines")
+      expect result.stdout.contains(
+        "  closest: %b %d (month, day), which breaks on {count}\n{breaks.join("")}"
+      )
+      expect result.exit_code == 1 and read_file("out/a") is none
+    }
+  })
+}

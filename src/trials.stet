@@ -81,6 +81,9 @@ pub fn Trial.new(format: Format, year: Year?) -> Trial {
   Trial { format, calendar: year.map(first => Calendar { year: first }) }
 }
 
+// Whether its dates have a year, from the log or from the user.
+pub fn Trial.has_year(self) -> Bool { @format.order.has_year or @calendar is not none }
+
 pub fn Trial.stands(self) -> Bool {
   // Most of the claims about a finding use this, so it has one of its own.
   claim result == rules.fits(@format, @seen)

@@ -31,6 +31,12 @@ head -n 999000 long/a > settled/a
 cut -d , -f 2- dated/a | cmp - settled/a
 [ "$(tail -n 1 dated/a)" = '2019-04-14T13:29:59,14/04/2019 13:29:59,-23.5' ]
 
+# The same log without its year gets the same dates from --year.
+mkdir yearless
+sed 's,/2019,,' settled/a > yearless/a
+"$PROGRAM" --year 2019 --copy-to given yearless > out
+sed 's,/2019,,' dated/a | cmp - given/a
+
 # With room to examine a log but not to copy it, it's still reported, and the next one is copied.
 mkdir wordy
 { echo 13/04/2019; yes x | head -n 1000000; } > wordy/a
