@@ -85,6 +85,9 @@ fn Cell.text(self, column: Column, dates: [Reading]) -> Text {
 fn add_column(log: [u8], records: [Record], finding: Finding) -> List<u8> {
   proved require finding.verdict is :settled
 
+  // The year that stands in for a missing one is never copied.
+  proved require every date in finding.leaders[0].readings { date.has_year }
+
   // The copy is the log's mark and then its rows, each after its cell. Any fit gives the same
   // cells.
   spec mark = if log.starts_with([0xef, 0xbb, 0xbf]) { 3 } else { 0 }

@@ -2,7 +2,7 @@
 import ./formats { Format }
 import ./logs { Record }
 import ./readings { Year }
-import ./rules { Attempt }
+import ./rules
 import ./strptime { Fields, Strptime }
 import ./trials { Trial }
 
@@ -92,6 +92,7 @@ spec fn follows(trial: Trial, records: [Record]) -> Bool {
 fn advance(edit trial: Trial, records: [Record], batch: Size) {
   require trial.tried < records.size and batch > 0
   claim old trial.tried < trial.tried <= records.size and trial.format == old trial.format
+  claim trial.given_year == old trial.given_year
   claim trial.seen[..old trial.tried] == old trial.seen
   claim every i in old trial.tried..trial.tried {
     trial.seen[i].record == records[i]
@@ -103,6 +104,7 @@ fn advance(edit trial: Trial, records: [Record], batch: Size) {
   answers = Strptime.parse(trial.format.pattern, next.map(record => record.stamp))
   for at, record in next {
     invariant trial.format == old trial.format and trial.tried == old trial.tried + at
+    invariant trial.given_year == old trial.given_year
 
     trial.observe(record, answers[at])
   }
@@ -122,14 +124,14 @@ fn fewest_breaks(all: [Trial]) -> Size {
 fn run_trials(candidates: [Format], records: [Record], year: Year?, batch: Size) -> List<Trial> {
   require candidates.size > 0 and batch > 0
   claim result.map(trial => trial.format) == candidates
-  claim every trial in result { follows(trial, records) }
+  claim every trial in result { follows(trial, records) and trial.given_year == year }
   claim every trial in result {
     trial.tried == records.size or any other in result { other.break_count < trial.break_count }
   }
 
   var all = candidates.map(format => Trial.new(format, year))
   loop {
-    invariant every trial in all { follows(trial, records) }
+    invariant every trial in all { follows(trial, records) and trial.given_year == year }
 
     fewest = fewest_breaks(all)
     at = all.find_where(trial => trial.break_count == fewest and trial.tried < records.size)
@@ -246,17 +248,17 @@ pub fn investigate(
       or any leader in result.leaders { leader.break_count < rival.break_count }
   }
 
-  // All that Trial claims about the records that it has seen is about this log.
-  claim every leader in result.leaders { follows(leader, records) }
-  claim every rival in result.rivals { follows(rival, records) }
+  // All that Trial claims about the records that it has seen is about this log and year.
+  claim every leader in result.leaders { follows(leader, records) and leader.given_year == year }
+  claim every rival in result.rivals { follows(rival, records) and rival.given_year == year }
 
   // So a fit's nth date is what strptime made of the log's nth timestamp.
   claim if result.verdict is not :no_fit {
     every fit in result.leaders {
       fit.readings.size == records.size and every i, record in records {
         was_answered(fit.format.pattern, record.stamp, fit.seen[i].answer)
-          and rules.whole_reading(fit.format, Attempt { record, answer: fit.seen[i].answer })
-            == fit.readings[i]
+          and fit.seen[i].record == record
+          and rules.whole_reading(fit.format, fit.seen[i]) == fit.readings[i]
       }
     }
   }

@@ -2,12 +2,12 @@
 // written apart from the code in trials.stet, so that a slip there can't change both.
 import ./formats { Format }
 import ./logs { Record }
-import ./readings { Reading, runs_backward }
+import ./readings { Reading, Year, is_new_year, runs_backward }
 import ./strptime { Fields }
 import ./trials { Fault }
 
-// A record, and what strptime made of its timestamp.
-pub spec data Attempt { record: Record, answer: Fields? }
+// A record, what strptime made of its timestamp, and the year that `year_of` gives it.
+pub spec data Attempt { record: Record, answer: Fields?, year: Int? }
 
 // The shape that a timestamp has to have, written out apart from the code that checks it. It has a
 // space between two fields for each space in the pattern, and a packed one starts with exactly its
@@ -32,11 +32,60 @@ spec fn matched(format: Format, attempt: Attempt) -> Fields? {
   if is_shaped(format, attempt.record.stamp) { attempt.answer } else { none }
 }
 
+// What's read of a timestamp, even if that isn't all of it, before it's given a year.
+spec fn logged(format: Format, record: Record, answer: Fields?) -> Reading? {
+  if not is_shaped(format, record.stamp) { return none }
+  Reading.of(try answer, format.order.has_year, record.nanos)
+}
+
+// The last timestamp that would be read whole if no year were given, and how many steps up to it
+// would be taken for New Year.
+pub spec fn last_logged(format: Format, log: [Attempt]) -> (Reading?, Int) {
+  attempt = log.last() else return (none, 0)
+  (last, new_years) = last_logged(format, log[..log.size - 1])
+  if attempt.answer?.bytes_read != attempt.record.stamp.size { return (last, new_years) }
+  next = logged(format, attempt.record, attempt.answer) else return (last, new_years)
+  (next, new_years + Int(last is some(from) and is_new_year(from, next)))
+}
+
+// Under a format with no year, a record's is the given one, plus one for each New Year so far.
+pub spec fn year_of(
+  format: Format,
+  given: Year?,
+  earlier: [Attempt],
+  record: Record,
+  answer: Fields?,
+) -> Int? {
+  if format.order.has_year { return none }
+  first = try given
+  next = try logged(format, record, answer)
+  (last, new_years) = last_logged(format, earlier)
+  first + new_years + Int(last is some(from) and is_new_year(from, next))
+}
+
+// What's read of a timestamp, in its year, if that's a real date and time.
+spec fn dated(format: Format, attempt: Attempt) -> Reading? {
+  reading = try logged(format, attempt.record, attempt.answer)
+  if format.order.has_year { return reading }
+  year = attempt.year else return reading
+  if 1900 <= year <= 2099 { reading.in_year(year) } else { none }
+}
+
 // The reading that a format has to give a record, if it's to stand.
 pub spec fn whole_reading(format: Format, attempt: Attempt) -> Reading? {
+  // Whatever year is given, the day, the month, the time and the log's own year are as logged.
+  claim if result is some(reading) {
+    attempt.answer is some(fields)
+      and (reading.date.month == fields.month and reading.date.day == fields.day)
+      and (reading.hour == fields.hour and reading.minute == fields.minute)
+      and (reading.second == fields.second and reading.nanos == attempt.record.nanos)
+      and reading.offset_minutes == fields.offset_minutes
+      and (not format.order.has_year or reading.date.year == fields.year)
+  }
+
   fields = try matched(format, attempt)
   if fields.bytes_read != attempt.record.stamp.size { return none }
-  Reading.of(fields, format.order.has_year, attempt.record.nanos)
+  dated(format, attempt)
 }
 
 // The spec's rule: every timestamp is read whole, as a real date, and time never runs backward.
@@ -110,6 +159,5 @@ pub spec fn matches_any(format: Format, log: [Attempt]) -> Bool {
 pub spec fn misfit(format: Format, attempt: Attempt) -> Int {
   record = attempt.record
   fields = matched(format, attempt) else return record.stamp.size
-  is_unreal = Reading.of(fields, format.order.has_year, record.nanos) is none
-  record.stamp.size - fields.bytes_read + Int(is_unreal)
+  record.stamp.size - fields.bytes_read + Int(dated(format, attempt) is none)
 }

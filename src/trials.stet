@@ -1,7 +1,7 @@
 // One format's progress through one log, and the lines that break it.
 import ./formats { Format }
 import ./logs { Record }
-import ./readings { Reading, Year }
+import ./readings { Reading, Year, is_new_year }
 import ./rules { Attempt }
 import ./strptime { Fields }
 
@@ -31,6 +31,7 @@ pub type Trial {
   pub readonly misfit: Size = 0,  // the bytes left unread, plus one for each date that isn't real
   pub readonly has_matched: Bool = false,  // any timestamp, or the start of one
   pub readonly seen: ProofOnly<List<Attempt>> = proof_only([]),
+  pub readonly given_year: ProofOnly<Year?>,
   latest: Sighting? = none,
   calendar: Calendar? = none,
 }
@@ -70,19 +71,53 @@ pub type Trial {
     rules.last_read(@format, @seen) is none
   }
 
+  // The years are counted from the given one, and only under a format that has none.
+  claim (@calendar is not none) == (@given_year is not none and not @format.order.has_year)
+  claim if @calendar is some(calendar) and @given_year is some(first) {
+    (calendar.latest, calendar.year - first) == rules.last_logged(@format, @seen)
+      and calendar.latest?.has_year != true
+  }
+  claim every i, attempt in @seen {
+    attempt.year == rules.year_of(@format, @given_year, @seen[..i], attempt.record, attempt.answer)
+  }
+
+  // So a fit's dates begin in that year, and their year changes only at New Year, by one.
+  claim every reading in @readings {
+    reading.has_year == (@format.order.has_year or @given_year is not none)
+  }
+  claim if @given_year is some(first) and not @format.order.has_year {
+    has_years_from(first, @readings)
+  }
+
   // What decides between formats that break equally often.
   claim @misfit == @seen.sum(attempt => rules.misfit(@format, attempt))
   claim @has_matched == rules.matches_any(@format, @seen)
   claim @has_matched or @break_count == @tried
 
+spec fn has_years_from(first: Int, dates: [Reading]) -> Bool {
+  every i, date in dates {
+    date.date.year
+      == if i == 0 {
+        first
+      } else {
+        dates[i - 1].date.year + Int(is_new_year(dates[i - 1], date))
+      }
+  }
+}
+
 // `year` is the one that the log begins in. A format that has its own takes no notice of it.
 pub fn Trial.new(format: Format, year: Year?) -> Trial {
-  if format.order.has_year { return Trial { format } }
-  Trial { format, calendar: year.map(first => Calendar { year: first }) }
+  first_year = if format.order.has_year { none } else { year }
+  calendar = first_year.map(first => Calendar { year: first })
+  Trial { format, calendar, given_year: proof_only(year) }
 }
 
 // Whether its dates have a year, from the log or from the user.
-pub fn Trial.has_year(self) -> Bool { @format.order.has_year or @calendar is not none }
+pub fn Trial.has_year(self) -> Bool {
+  claim result == (@format.order.has_year or @given_year is not none)
+
+  @format.order.has_year or @calendar is not none
+}
 
 pub fn Trial.stands(self) -> Bool {
   // Most of the claims about a finding use this, so it has one of its own.
@@ -119,15 +154,17 @@ fn has_right_shape(format: Format, stamp: Str) -> Bool {
 
 // Takes the log's next record, and what strptime made of it under this format.
 pub fn Trial.observe(edit self, record: Record, answer: Fields?) {
-  claim @format == old @format and @tried == old @tried + 1
-  claim @seen == old @seen + [Attempt { record, answer }]
+  spec its_year = rules.year_of(old @format, old @given_year, old @seen, record, answer)
+  spec attempt = Attempt { record, answer, year: its_year }
+  claim @format == old @format and @given_year == old @given_year and @tried == old @tried + 1
+  claim @seen == old @seen + [attempt]
 
   // A format is ruled out exactly when it should be.
   claim @stands()
     == (old @stands()
-      and rules.whole_reading(@format, Attempt { record, answer }) is some(next)
+      and rules.whole_reading(@format, attempt) is some(next)
       and not ((old @readings).last() is some(last) and last.is_later_than(next)))
-  claim if @stands() and rules.whole_reading(@format, Attempt { record, answer }) is some(next) {
+  claim if @stands() and rules.whole_reading(@format, attempt) is some(next) {
     @readings == old @readings + [next]
   }
 
@@ -137,7 +174,7 @@ pub fn Trial.observe(edit self, record: Record, answer: Fields?) {
 
   index = @tried
   @tried += 1
-  @seen = proof_only(@seen + [Attempt { record, answer }])
+  @seen = proof_only(@seen + [attempt])
   size = record.stamp.size
   var fault: Fault? = none
   if answer is some(fields) and has_right_shape(@format, record.stamp) {
