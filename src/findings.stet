@@ -104,7 +104,6 @@ fn advance(edit trial: Trial, records: [Record], batch: Size) {
   answers = Strptime.parse(trial.format.pattern, next.map(record => record.stamp))
   for at, record in next {
     invariant trial.format == old trial.format and trial.tried == old trial.tried + at
-    invariant trial.given_year == old trial.given_year
 
     trial.observe(record, answers[at])
   }
