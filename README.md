@@ -25,14 +25,25 @@ Part of what that prints:
 
 - `--all` also names the hundreds of formats of other shapes that the first timestamp ruled out.
 - `--skip N` passes over N words at the start of each line, such as a logger's name.
+- `--year N` gives [the year](#logs-with-no-year) in which logs that have none begin.
 - `--copy-to OUT` also makes [dated copies](#dated-copies) of the settled logs, in a new folder.
 
 It exits with 0 if every log is settled, 1 if one isn't, and 2 if something can't be read or there are no logs.
 
 **A clock fault can leave only a wrong format standing.** A format that sends time backward is always ruled out. So if a day-first logger's clock jumps back from `01/04/2019` to `02/03/2019`, its log is settled as month-first. Where a report says that "time runs backward" under a rival, look at that line before you trust the dates.
 
+## Logs with no year
+Some loggers write only `13/04 06:00` or `Dec 31 23:00:00`. With `--year N`, the first timestamp that such a format reads is in year N, and the year goes up by one at each New Year, which is a step back of more than 183 days. So with `--year 2018`, `Dec 31` and then `Jan 1` are in 2018 and 2019. The report and the copies have those years. A format that has a year of its own, even of two digits, takes no notice of N.
+
+N is a whole number from 1900 to 2099. For anything else, nothing is reported or written, and the exit code is 2. There are two limits:
+
+- **One N serves the whole folder.** Put logs that begin in different years in different folders.
+- **A logger that sleeps for a whole year loses that year unnoticed.** All of its later dates are a year early.
+
+The dates are then judged as if the log had written those years, so `--year` can change a verdict. A line breaks the format if it falls on 29 February of a common year, which may mean that N is wrong, or after 2099. But a reset from `13/07` to `01/01` is still taken for New Year, and a step back from `01/01` to `31/12` for a step forward, so the dates after either are a year late.
+
 ## Dated copies
-`--copy-to OUT` makes the folder OUT, and copies each settled log whose dates have a year into it, under the same name and subfolders. A copy has every byte of its log, and a new first column, after any byte order mark:
+`--copy-to OUT` makes the folder OUT, and copies each settled log whose dates have a year, its own or from `--year`, into it, under the same name and subfolders. A copy has every byte of its log, and a new first column, after any byte order mark:
 
     iso_time,No,Date,Time,Temp
     2019-04-12T23:30:00,1,12/04/2019,11:30 PM,-21.0
@@ -78,7 +89,7 @@ After a comma, semicolon, tab or bar, a word from -1000 to -1400 with no colon i
 
 **A last line is cut off** if it has no line ending, and its timestamp is shorter than the one before. The log is judged without it, and the report counts it among the lines with no timestamp. That too is a guess, which is sure to catch a cut only if the timestamps are all one length. If they vary, `10/4/1` after `9/4/19` is tried as it stands, and a whole `1/1/00` after `13/4/19` is left out, with any reset that it shows. That's so even if a measurement follows it, as in `Jan 1 00:00:00 2000,6` after `Dec 13 12:00:00 2019,5`.
 
-With no year, a step back of more than 183 days is taken for New Year. So a reset from `13/07` to `01/01` goes unnoticed, and a day-first logger that sleeps from `01/10` to `02/04` seems to run backward.
+With no year in the log, a step back of more than 183 days is taken for New Year. So a reset from `13/07` to `01/01` goes unnoticed, and a day-first logger that sleeps from `01/10` to `02/04` seems to run backward.
 
 | | Candidates |
 |-|-|
@@ -99,11 +110,13 @@ The proofs start from the timestamps that were found and from strptime's answers
 
 **The verdict**
 - Every candidate is tried, and ends up once as a fit, a closest fit or a rival. Each is tried on the log's own timestamps, in order, with the answer that strptime gave for that timestamp under that format.
-- A format fits exactly when every timestamp has the right shape, is read whole as a real date and time, and isn't earlier than the one before. Its dates are those answers, one for each timestamp.
+- A format fits exactly when every timestamp has the right shape, is read whole as a real date and time, and isn't earlier than the one before. Its dates are those answers, one for each timestamp, with any year that `--year` gives them.
 - A log is settled only if all the formats that fit give the same date and time for every timestamp. It's ambiguous only if two of them differ, and the line that's named is the first where they do. It has no fit only if every candidate is ruled out.
 - A rival is blamed on the first timestamp that breaks it, for the true reason.
 - The closest fits are those that match some timestamp and break on the fewest lines, and then leave the least unread, where a date that isn't real counts as one more character. No tie is left out. None is shown only if no format matches any timestamp.
-- "The right shape" is a space between letters or digits for each space in the format, and all of a packed date's digits. "Real" is the Gregorian calendar's rule, from 1900 to 2099, with a second of at most 60 and an offset of at most 14 hours. "Earlier" is in UTC, and with no year, a step back of more than 183 days is New Year.
+- "The right shape" is a space between letters or digits for each space in the format, and all of a packed date's digits. "Real" is the Gregorian calendar's rule, from 1900 to 2099, with a second of at most 60 and an offset of at most 14 hours. "Earlier" is in UTC, and with no year in the log, a step back of more than 183 days is New Year.
+- With `--year N`, a format that has no year puts the first timestamp that it reads in year N, and goes up by one at each New Year and nowhere else. Those are the years that have to be real and in order, and the ones that a reason goes by.
+- `--year` never changes a date's day, month, time or offset, or a year that the log gives. Without it, no date is given a year.
 
 **The report**
 - The headline's verdict is the log's. The report has each fit with its first and last date, the line where fits differ with the date that each gives it, each closest fit with its first ten breaks, and each rival under the line that it's blamed on. Only a rival that the first timestamp ruled out may be just counted, and not with `--all`.
@@ -116,9 +129,9 @@ The proofs start from the timestamps that were found and from strptime's answers
 
 **The copies**
 - A copy is all of its log's bytes, in order, with nothing added but the new column's cells. A byte order mark stays first.
-- The timestamps' dates go in once each, in order, each in front of the text of its own line. They're the dates that every fitting format gives. That none is left over is checked on every call.
+- The timestamps' dates go in once each, in order, each in front of the text of its own line. They're the dates that every fitting format gives, with the years that the report goes by. That none is left over is checked on every call.
 - The number of digits after the seconds is the fewest that lose nothing.
-- All that's handed over to be saved is a settled log's own copy, under that log's name, with the folder that this run made. A settled log has no copy only if it has no year, or making or saving the copy failed.
+- All that's handed over to be saved is a settled log's own copy, under that log's name, with the folder that this run made. A settled log has no copy only if it has no year from the log or from `--year`, or making or saving the copy failed.
 - Unless OUT is refused or can't be made, the exit code is 2 if a log wasn't read or written or there are no logs, 1 if one isn't settled or has no year, and otherwise 0. If OUT is refused, no log is reported on.
 
 ## What's only tested
@@ -129,6 +142,6 @@ The proofs start from the timestamps that were found and from strptime's answers
 - The rest of the report: how a date is written, the counts, the dates and text that a reason quotes, the order of its parts, and that it says nothing more.
 - How the new column is written: a date's text, the separator, and which lines get `iso_time`, `NA` or nothing. So it's only tested, on generated logs, that taking the column out gives back the log.
 - Which OUT is refused, that a copy that fails leaves no file, whichever change to the disk fails, and the words of the summary.
-- Reading the command line, that a file which can be read is never reported as NOT READ, and that one which is too large for memory doesn't stop the rest.
+- Reading the command line, and so which N is refused, that a file which can be read is never reported as NOT READ, and that one which is too large for memory doesn't stop the rest.
 
-The whole command is also compared with a plain model, on short logs of dates like `03/04/2019`. The size of each answer from the sandbox is checked on every call.
+The whole command is also compared with a plain model, on short logs of dates like `03/04/2019`, and with `--year` and `--copy-to` on dates like `Feb 29`. The size of each answer from the sandbox is checked on every call.
