@@ -106,31 +106,32 @@ Ten digits such as `2019040313` may be a date and an hour, or Unix time. If both
 Each log is held in memory. A million lines take about a second and 240 MB, or 300 MB with `--copy-to`, and a file that doesn't fit is reported as NOT READ. If every one of them breaks every format, the search for the closest takes two or three minutes.
 
 ## What's proved
-The proofs start from the timestamps that were found and from strptime's answers, and end at what's printed or saved. They don't say that a run finishes, or never crashes. [src/rules.stet](src/rules.stet) has the rules for a log, written apart from the code.
+The proofs start from the timestamps that were found and from strptime's answers. So they say nothing of a year, a clock or a PM that was taken for a measurement. They end where text is handed over to be printed or saved, and don't say that a run finishes, or never crashes. [src/rules.stet](src/rules.stet) has the rules for a log, written apart from the code.
 
 **The verdict**
 - Every candidate is tried, and ends up once as a fit, a closest fit or a rival. Each is tried on the log's own timestamps, in order, with the answer that strptime gave for that timestamp under that format.
 - A format fits exactly when every timestamp has the right shape, is read whole as a real date and time, and isn't earlier than the one before. Its dates are those answers, one for each timestamp, with any year that `--year` gives them.
 - A log is settled only if all the formats that fit give the same date and time for every timestamp. It's ambiguous only if two of them differ, and the line that's named is the first where they do. It has no fit only if every candidate is ruled out.
 - A rival is blamed on the first timestamp that breaks it, for the true reason.
-- The closest fits are those that match some timestamp and break on the fewest lines, and then leave the least unread, where a date that isn't real counts as one more character. No tie is left out. None is shown only if no format matches any timestamp.
+- The closest fits are those that match some timestamp and break on the fewest lines, and then leave the least unread, where a date that isn't real counts as one more character. No tie is left out, and there's always a closest fit if any format matches any timestamp.
 - "The right shape" is a space between letters or digits for each space in the format, and all of a packed date's digits. "Real" is the Gregorian calendar's rule, from 1900 to 2099, with a second of at most 60 and an offset of at most 14 hours. "Earlier" is in UTC, and with no year in the log, a step back of more than 183 days is New Year.
 - With `--year N`, a format that has no year puts the first timestamp that it reads in year N, and goes up by one at each New Year and nowhere else. Those are the years that have to be real and in order, and the ones that a reason goes by.
-- `--year` never changes a date's day, month, time or offset, or a year that the log gives. Without it, no date is given a year.
+- `--year` never changes a date's day, month, time or offset, or a year that the format reads. Without it, no year is filled in. But if the log's own year isn't found as part of the timestamp, as in `13/04 06:00 2019`, the one from `--year` is used instead.
 
 **The report**
-- The headline's verdict is the log's. The report has each fit with its first and last date, the line where fits differ with the date that each gives it, each closest fit with its first ten breaks, and each rival under the line that it's blamed on. Only a rival that the first timestamp ruled out may be just counted, and not with `--all`.
+- The headline's verdict is the log's. The report has each fit with its first and last date, the line where fits differ with the date that each gives it, each closest fit with its first ten breaks, and each rival under the line that it's blamed on. Every rival is named, except that without `--all`, those that the first timestamp ruled out may just be counted.
 - A quoted line has its own number, and no ASCII control character. If it's printable ASCII of up to 120 bytes, it's quoted exactly.
-- Finding a log's timestamps never cuts a word out of range or inside a character.
+- Finding a log's timestamps never crashes by reading past the end of a word, or by splitting a character.
 - Once a log is split into lines, each one that isn't blank is either tried or recorded as skipped. A line where a timestamp was found is never skipped, unless it's the last and has no line ending.
-- Every name in the folder and its subfolders gets a section, even if another can't be read. A subfolder is searched instead, unless it's hidden or can't be listed. A section says NOT READ exactly when it makes the exit code 2.
+- Every name in the folder and its subfolders gets a section, even if another can't be read. A subfolder is searched instead, unless it's hidden or can't be listed. The report and the exit code agree on which names are NOT READ.
 - A command line that's understood is always carried out. Without `--copy-to`, the exit code is then 2 if something wasn't read or there are no logs, 1 if a log isn't settled, and otherwise 0.
 - Without `--copy-to`, the program only reads files. The runtime also keeps it to reading the folder of logs and changing OUT, and the C code is granted no folder.
 
 **The copies**
 - A copy is all of its log's bytes, in order, with nothing added but the new column's cells. A byte order mark stays first.
-- The timestamps' dates go in once each, in order, each in front of the text of its own line. They're the dates that every fitting format gives, with the years that the report goes by. That none is left over is checked on every call.
-- The number of digits after the seconds is the fewest that lose nothing.
+- Each timestamp gets one cell, in order, in front of the text of its own line. That none is left over is checked on every call.
+- The dates that are supplied for the copy are those that every fitting format gives, with the years that the report goes by. That each is written in its own line's cell is only tested.
+- The number of digits that's chosen to follow the seconds is the fewest that lose nothing.
 - All that's handed over to be saved is a settled log's own copy, under that log's name, with the folder that this run made. A settled log has no copy only if it has no year from the log or from `--year`, or making or saving the copy failed.
 - Unless OUT is refused or can't be made, the exit code is 2 if a log wasn't read or written or there are no logs, 1 if one isn't settled or has no year, and otherwise 0. If OUT is refused, no log is reported on.
 
@@ -140,8 +141,9 @@ The proofs start from the timestamps that were found and from strptime's answers
 - The list of candidates. A log is written in each one and tried on all of them, and any format that fits has to be able to write that same log.
 - strptime and the C code that calls it, and that the shape check is enough to stop it from splitting one number into two fields.
 - The rest of the report: how a date is written, the counts, the dates and text that a reason quotes, the order of its parts, and that it says nothing more.
-- How the new column is written: a date's text, the separator, and which lines get `iso_time`, `NA` or nothing. So it's only tested, on generated logs, that taking the column out gives back the log.
-- Which OUT is refused, that a copy that fails leaves no file, whichever change to the disk fails, and the words of the summary.
+- How the new column is written: which date goes in each cell, its text and its digits after the seconds, the separator, and which lines get `iso_time`, `NA` or nothing. So it's only tested, on generated logs, that taking the column out gives back the log.
+- Which OUT is refused, and the words of the summary.
+- That a copy reaches the disk whole, under its log's name, or else leaves no file, whichever change to the disk fails.
 - Reading the command line, and so which N is refused, that a file which can be read is never reported as NOT READ, and that one which is too large for memory doesn't stop the rest.
 
 The whole command is also compared with a plain model, on short logs of dates like `03/04/2019`, and with `--year` and `--copy-to` on dates like `Feb 29`. The size of each answer from the sandbox is checked on every call.
