@@ -51,3 +51,56 @@ README.md or NOTES.md allows each of these, and some were decided before there w
 
 ### What's called proved
 In a scratch copy I made three slips at once: lines got another line's date, fractions were cut to one digit, and only half of each copy was saved. `stet prove` still passed, so README.md now lists those jobs as only tested. It also no longer calls it proved that `--year` leaves alone every year in a log, since that holds only for a year that the format reads.
+
+## 2027-01-06, a second review, of 21ed7ec
+The first review's bugs were in where a timestamp ends, so I looked at where one starts, at Unix time and packed dates, and at what a power cut leaves in a file. That was about 70 odd logs.
+
+I also wrote three logs in each of the 466 candidates, and then numbered them, cut their last lines and, if they had a year, reset their clocks. That showed nothing beyond README.md's limits, and after each of 1,141 resets the true format was among the closest. Nor did I find a bug with odd or very long names, files replaced during a run, a killed run, few file handles, a full standard output, or another time zone.
+
+### Bugs, worst first
+Only the first ends with exit code 0. The others refuse a good log.
+
+**1. A packed log that writes midnight as hour 24 is settled as Unix time, 14 years out.**
+
+    2019041323,5
+    2019041324,5
+    2019041401,5
+
+- Right: NO FORMAT FITS. NOTES.md says so of a log that writes 24:00, and `2019-04-13 24:00` does get that answer.
+- Seen: settled on `%s`, and copied as `2033-12-24T12:48:43+00:00` and so on. A whole year of such hours is copied as 24 and 25 December 2033. Likewise `1904132300`, `1904132400`, `1904140100` is copied as 4 May 2030.
+- README.md allows that a log in some other format may be settled on one that it happens to fit. But it tells the user to look out for "time runs backward", and that isn't what rules out the true format here.
+
+**2. A last line that's cut off and then padded breaks the log, and can take minutes.** A logger that sizes its file beforehand leaves this when it loses power. Here the last line is followed by zero bytes, and has no line ending:
+
+    13/04/2019 12:00,5
+    13/04/2019 13:00,5
+    13/04/2019 14:
+
+- Right: settled on the first two lines (NOTES.md's rule 9), as it is without the padding. A cut at `13/04/2019 1` with 128 MB of zeros is settled in half a second.
+- Seen: NO FORMAT FITS, and no copy, even if the file is only padded to 512 bytes. With 128 MB of zeros, these three lines take two minutes. `13/04/20` and then 32 MB of 0xFF, as in erased flash, takes 92 s.
+
+**3. Unix time or a packed date is spoiled by an ordinary second column.**
+
+    1555160700,12.5/18.3
+    1555164300,12.1/18.0
+
+- Right: settled on `%s`. The timestamp starts its line, and a minimum and maximum can't be a date. It's settled with `12.5,18.3`, and so is `2019-04-13 13:05:00,12.5/18.3`.
+- Seen: NO FORMAT FITS, and "none matches any timestamp". It's the same with `20190413130500,12.5/18.3`. A sensor's name, in `1555160700,28-0316a2-ff,5`, makes `%d-%m` the closest fit.
+- One word like a month's name does it too. `20190413,5` and then `20190414,may be iced` has no fit, with `leaves " may" unread`, though 20190414 can't be a day or a year. Nor has `1555160700,Ola,5` and then `1555164300,Jan,6`. `2019-04-14,may be iced` is fine.
+
+**4. A heading or a remark with no digit in it is taken for a timestamp.**
+
+    Jan-Mayen station
+    13/04/2019 12:00,5
+
+- Right: settled, with line 1 skipped. README.md says that a line that starts with other text is skipped.
+- Seen: "2 timestamps", NO FORMAT FITS, and no copy. It's the same with `DEC/INC readings`, and with `Jan-Erik changed the battery` between two records.
+
+### For the owner to decide
+README.md or NOTES.md allows each of these. All end with exit code 0, and a copy.
+
+- **A timestamp of digits alone is taken for a record number if something like a date follows it.** With a firmware version, every line like `1555160700,2.14.10,5` is copied as `2010-02-14`. With a calibration date, every line like `20190413130500,25/12/2018,5` is copied as `2018-12-25`. A reset in the first column goes unnoticed. Rule 7 asks for this, but a record number of ten or fourteen digits is the less likely reading.
+- **A date that isn't real can leave only a wrong format standing.** A logger that has a 29 February every year writes `27/02/19`, `28/02/19`, `29/02/19`. That's copied as 19 February of 2027, 2028 and 2029. README.md's warning covers only time that runs backward.
+- **A log is settled however many of its records are skipped.** A record gets `NA` or `iso_time` if it starts with `Sept 1 2019` or `Apr. 30, 2019`, or comes after zero bytes or a byte order mark, as where two files were joined. With a mark on every line, the log is settled on its first line alone, and a reset is missed. The report counts the skipped lines, but the summary doesn't.
+- **A log that's saved twice in one file can gain a year.** With `--year 2019`, `30/12`, `31/12`, `01/01` twice over ends in 2021, and `15/01`, `25/04`, `03/08` twice over ends in 2020.
+- **A month and a year are taken for a month and a day.** With `--year 2019`, the monthly log `04/19`, `05/19`, `06/19` is copied as the 19th of each month.
