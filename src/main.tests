@@ -1517,3 +1517,133 @@ test "with --year, the report and the copy agree with a plain model" (days: Days
     }
   })
 }
+
+test "a packed log that writes midnight as hour 24 isn't settled as Unix time" with scenarios {
+  files: List<(Str, [u8])> = [
+    ("logs/hourly.csv", "2019041323,5\n2019041324,5\n2019041401,5\n"),
+    ("logs/short.csv", "1904132300,5\n1904132400,5\n1904140100,5\n"),
+  ]
+
+  expected = """
+    hourly.csv: AMBIGUOUS, 2 formats fit and give different dates, so none is chosen
+      3 timestamps
+      fits %Y%m%d%H (year, month, day): 13 Apr 2019 23:00:00 to 14 Apr 2019 01:00:00
+      fits %s (seconds since 1970): 24 Dec 2033 12:48:43 to 24 Dec 2033 12:50:01
+      they first differ on line 1: 2019041323,5
+        %Y%m%d%H gives 13 Apr 2019 23:00:00
+        %s gives 24 Dec 2033 12:48:43
+      ruled out by line 1: 2019041323,5
+        %d%m%Y%H: doesn't match
+        %m%d%Y%H: leaves "23" unread
+        462 formats of other shapes (--all lists them)
+
+    short.csv: AMBIGUOUS, 3 formats fit and give different dates, so none is chosen
+      3 timestamps
+      fits %d%m%y%H%M (day, month, year): 19 Apr 2013 23:00:00 to 19 Apr 2014 01:00:00
+      fits %y%m%d%H%M (year, month, day): 13 Apr 2019 23:00:00 to 14 Apr 2019 01:00:00
+      fits %s (seconds since 1970): 4 May 2030 13:38:20 to 4 May 2030 15:48:20
+      they first differ on line 1: 1904132300,5
+        %d%m%y%H%M gives 19 Apr 2013 23:00:00
+        %y%m%d%H%M gives 13 Apr 2019 23:00:00
+        %s gives 4 May 2030 13:38:20
+      ruled out by line 1: 1904132300,5
+        %d%m%Y%H%M: doesn't match
+        %m%d%Y%H%M: doesn't match
+        %Y%m%d%H%M: doesn't match
+        %m%d%y%H%M: doesn't match
+        459 formats of other shapes (--all lists them)
+    """
+
+  with_logs(files, () => {
+    expect run_command("logs") == CommandResult { exit_code: 1, stdout: "{expected}\n\n" }
+  })
+}
+
+test "hour 24 is copied as the next day, if it's on the hour and in one run of digits"
+    with scenarios {
+  files: List<(Str, [u8])> = [
+    ("logs/april.csv", "20190430230000,5\n20190431240000,5\n"),
+    ("logs/aws.csv", "20191231230000,5\n20191231240000,6\n20200101010000,7\n"),
+    ("logs/late.csv", "20190413230000,5\n20190413240001,5\n"),
+    ("logs/plain.csv", "2019-04-13 23:00,5\n2019-04-13 24:00,5\n"),
+    ("logs/unix.csv", "1601012400,5\n1601016000,6\n"),
+  ]
+
+  expected = """
+    april.csv: NO FORMAT FITS
+      2 timestamps
+      closest: %Y%m%d%H%M%S (year, month, day), which breaks on 1 line
+        line 2: 20190431240000,5
+          isn't a real date and time from 1900 to 2099
+      ruled out by line 1: 20190430230000,5
+        %d%m%Y%H%M%S: doesn't match
+        %m%d%Y%H%M%S: leaves "0" unread
+        %d%m%y%H%M%S: doesn't match
+        %m%d%y%H%M%S: doesn't match
+        %y%m%d%H%M%S: doesn't match
+        460 formats of other shapes (--all lists them)
+
+    aws.csv: settled, 1 format fits
+      3 timestamps
+      fits %Y%m%d%H%M%S (year, month, day): 31 Dec 2019 23:00:00 to 1 Jan 2020 01:00:00
+      ruled out by line 1: 20191231230000,5
+        %d%m%Y%H%M%S: doesn't match
+        %m%d%Y%H%M%S: leaves "0" unread
+        %d%m%y%H%M%S: doesn't match
+        %m%d%y%H%M%S: doesn't match
+        %y%m%d%H%M%S: doesn't match
+        460 formats of other shapes (--all lists them)
+
+    late.csv: NO FORMAT FITS
+      2 timestamps
+      closest: %Y%m%d%H%M%S (year, month, day), which breaks on 1 line
+        line 2: 20190413240001,5
+          doesn't match
+      ruled out by line 1: 20190413230000,5
+        %d%m%Y%H%M%S: doesn't match
+        %m%d%Y%H%M%S: leaves "00" unread
+        %d%m%y%H%M%S: doesn't match
+        %m%d%y%H%M%S: doesn't match
+        %y%m%d%H%M%S: doesn't match
+        460 formats of other shapes (--all lists them)
+
+    plain.csv: NO FORMAT FITS
+      2 timestamps
+      closest: %Y-%m-%d %H:%M (year, month, day), which breaks on 1 line
+        line 2: 2019-04-13 24:00,5
+          doesn't match
+      ruled out by line 1: 2019-04-13 23:00,5
+        %d-%m-%Y %H:%M: doesn't match
+        %m-%d-%Y %H:%M: doesn't match
+        %d-%m-%y %H:%M: doesn't match
+        %m-%d-%y %H:%M: doesn't match
+        %y-%m-%d %H:%M: doesn't match
+        460 formats of other shapes (--all lists them)
+
+    unix.csv: settled, 1 format fits
+      2 timestamps
+      fits %s (seconds since 1970): 25 Sep 2020 05:40:00 to 25 Sep 2020 06:40:00
+      ruled out by line 2: 1601016000,6
+        %d%m%y%H%M: leaves "0" unread
+        %y%m%d%H%M: leaves "0" unread
+      ruled out by line 1: 1601012400,5
+        463 formats of other shapes (--all lists them)
+
+    logs copied to dated: 2 of 5
+      not copied: april.csv (no format fits)
+      not copied: late.csv (no format fits)
+      not copied: plain.csv (no format fits)
+    """
+
+  with_logs(files, () => {
+    expect run_command("--copy-to dated logs")
+      == CommandResult { exit_code: 1, stdout: "{expected}\n" }
+    expect list_disk().filter(name => not name.starts_with("logs/"))
+      == ["dated/aws.csv", "dated/unix.csv"]
+    expect read_file("dated/aws.csv")
+      == "2019-12-31T23:00:00,20191231230000,5\n2020-01-01T00:00:00,20191231240000,6\n"
+        + "2020-01-01T01:00:00,20200101010000,7\n"
+    expect read_file("dated/unix.csv")
+      == "2020-09-25T05:40:00+00:00,1601012400,5\n2020-09-25T06:40:00+00:00,1601016000,6\n"
+  })
+}
