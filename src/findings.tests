@@ -186,6 +186,33 @@ test "a log of packed dates fits with its own times, whichever field it stops at
   expect (finding.verdict is :settled) == shown.all(times => times == meant)
 }
 
+// Writes a time as a logger would whose days end at hour 24.
+fn write_with_hour_24(pattern: Str, moment: Moment) -> Text {
+  if moment.seconds() % 86_400 != 0 { return write(pattern, moment) }
+  write(pattern.replace("%H", "24"), moment - 24h)
+}
+
+test "midnight as hour 24 gives the same dates in one run of digits, and has no fit elsewhere" (
+  day: u16,
+) {
+  set_time_limit(120s)
+
+  // 1 January 2000, 1 March 2019, 29 February and 1 March 2020, and any day from 1970 to 2068.
+  for days in [10_957, 17_956, 18_321, 18_322, Int(day) % 36_000] {
+    moments = [-3600, 0, 0, 3600].map(seconds => Moment.from_seconds(days * 86_400 + seconds))
+    for format in formats.candidates.filter(candidate => candidate.pattern.contains("%H")) {
+      pattern = format.pattern
+      text = moments.map(moment => "{write_with_hour_24(pattern, moment)},-23.5\n").join("")
+      finding = find(text, [format])
+      if write(pattern, moments[0]).bytes.all(byte => byte.is_digit()) {
+        expect finding.leaders[0].readings.map(reading => moment_of(reading)) == moments
+      } else {
+        expect finding.verdict == :no_fit
+      }
+    }
+  }
+}
+
 table Unit | seconds: Int {
   second   | 1
   minute   | 60

@@ -40,6 +40,21 @@ test "a packed date needs all of its digits" {
   expect try_format("%y%m%d", "190425").stands()
 }
 
+test "hour 24 isn't real unless both of its days are" {
+  stamp = each("2019043124", "2019022924", "1899123124", "2099123124")
+  expect try_format("%Y%m%d%H", stamp).breaks == [Break { index: 0, fault: :unreal }]
+}
+
+test "no time after 24:00:00 matches" {
+  clock = each("240001", "240100", "241000", "250000")
+  expect try_format("%Y%m%d%H%M%S", "20190413{clock}").breaks
+    == [Break { index: 0, fault: :no_match }]
+}
+
+test "text after hour 24 is left unread, as after any hour" {
+  expect try_format("%Y%m%d%H", "2019041324Z").breaks == [Break { index: 0, fault: :unread(10) }]
+}
+
 test "a space in the pattern has to be in the timestamp too" {
   expect try_format("%b %d %y", "Mar 2019").breaks == [Break { index: 0, fault: :no_match }]
   expect try_format("%b %d %y", "Mar 20, 19").stands()
