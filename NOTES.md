@@ -18,6 +18,7 @@
 12. Nothing is written outside the folder that `--copy-to` names, and nothing at all without it.
 13. `--year` never changes a date's day, month or time, or a year that the log itself gives.
 14. A copy's years are the ones that the report goes by.
+15. If I rewrite a log's midnights as hour 24, in one run of digits, its true format still fits and gives the same dates.
 
 ## Other rules
 - Subfolders are searched, in order of name. A name that starts with a dot is listed as hidden and isn't read. A link, a pipe or a device isn't read either, and makes the exit code 2.
@@ -26,7 +27,8 @@
 - Any line that starts with a digit is taken to have a timestamp, so a damaged one breaks formats and isn't skipped, unless it's cut off.
 - A timestamp's length includes its fraction, and the space that pads a digit, as in `Jan  1 12:00`. Anything else between two of its words counts as one character.
 - A last line with no ending is also cut off if it has no room for a timestamp like the one before, as the log would be read without it. So it doesn't count toward nine in ten, or toward most offsets. After a numbered line, a number at its start is taken for its record number.
-- A log has one format throughout. One that drops the clock at midnight, or writes 24:00, has no fit.
+- A log has one format throughout. One that drops the clock at midnight has no fit.
+- Hour 24 can't cross the end of a range of years, despite rule 15. On 31 December 1899 or 2099 it isn't real, and on 31 December `68` it's in 2069, not 1969.
 - Equal times aren't backward. A second of 60 is real in any minute, in a packed clock too.
 - Where a format has a space, the timestamp has to have one too, so `1:05PM` and `13/Apr/2019:13:05` have no fit, and nor has `13APR2019`. A space before an offset doesn't make up for one that's missing.
 - With no year from the log or from `--year`, dates are ordered as in a leap year, so 29 February is real. A step back of more than 183 days is taken for New Year, and a step from January to December is always forward. A change of offset from 1 March back to 28 February looks backward.

@@ -101,7 +101,9 @@ With no year in the log, a step back of more than 183 days is taken for New Year
 
 Ten digits such as `2019040313` may be a date and an hour, or Unix time. If both fit, the log is ambiguous. Only these 466 candidates can be rivals, so a log in some other format may be settled on one that it happens to fit: `19040312` is read as 12 March 1904, and never as noon on 3 April 2019.
 
-`strptime` can't read a fraction of a second, so the program reads that itself. [NOTES.md](NOTES.md) has the finer rules.
+Where the date and the clock are one run of digits, **hour 24** is 00:00 of the next day, as in `2019041324` or `20190413240000`. Any minutes and seconds have to be zero, and both days real. So Unix time that happens to end in 24 or 2400 may be ambiguous too. Elsewhere, 24:00 has no fit, and in `20190413 240000` it doesn't count as a packed clock.
+
+`strptime` can't read a fraction of a second or hour 24, so the program reads those itself. [NOTES.md](NOTES.md) has the finer rules.
 
 Each log is held in memory. A million lines take about a second and 240 MB, or 300 MB with `--copy-to`, and a file that doesn't fit is reported as NOT READ. If every one of them breaks every format, the search for the closest takes two or three minutes.
 
@@ -109,7 +111,7 @@ Each log is held in memory. A million lines take about a second and 240 MB, or 3
 The proofs start from the timestamps that were found and from strptime's answers. So they say nothing of a year, a clock or a PM that was taken for a measurement. They end where text is handed over to be printed or saved, and don't say that a run finishes, or never crashes. [src/rules.stet](src/rules.stet) has the rules for a log, written apart from the code.
 
 **The verdict**
-- Every candidate is tried, and ends up once as a fit, a closest fit or a rival. Each is tried on the log's own timestamps, in order, with the answer that strptime gave for that timestamp under that format.
+- Every candidate is tried, and ends up once as a fit, a closest fit or a rival. Each is tried on the log's own timestamps, in order, with the answer that strptime gave for that timestamp under that format. An hour 24 is put to strptime as 00, and its date is the day after the answer's. Both days have to be real. Where a candidate has its hour is only tested.
 - A format fits exactly when every timestamp has the right shape, is read whole as a real date and time, and isn't earlier than the one before. Its dates are those answers, one for each timestamp, with any year that `--year` gives them.
 - A log is settled only if all the formats that fit give the same date and time for every timestamp. It's ambiguous only if two of them differ, and the line that's named is the first where they do. It has no fit only if every candidate is ruled out.
 - A rival is blamed on the first timestamp that breaks it, for the true reason.
@@ -138,7 +140,7 @@ The proofs start from the timestamps that were found and from strptime's answers
 ## What's only tested
 - Splitting a log into lines, and finding the timestamps and record numbers. So it's only tested that numbering a log changes nothing, that a measurement stays out of the timestamp, and that a fraction is read only after the seconds.
 - Where a timestamp ends, and whether the last one is cut off. Logs with a year after the clock, a dash or a packed clock are compared with the same times written as `2019-04-13 13:05:00`, and a last line in each candidate is cut at every byte.
-- The list of candidates. A log is written in each one and tried on all of them, and any format that fits has to be able to write that same log.
+- The list of candidates. A log is written in each one and tried on all of them, and any format that fits has to be able to write that same log. It's also only tested that rewriting midnights as hour 24 gives the same dates.
 - strptime and the C code that calls it, and that the shape check is enough to stop it from splitting one number into two fields.
 - The rest of the report: how a date is written, the counts, the dates and text that a reason quotes, the order of its parts, and that it says nothing more.
 - How the new column is written: which date goes in each cell, its text and its digits after the seconds, the separator, and which lines get `iso_time`, `NA` or nothing. So it's only tested, on generated logs, that taking the column out gives back the log.

@@ -73,11 +73,12 @@ spec fn agree_before(fits: [Trial], index: Int) -> Bool {
   }
 }
 
-// Whether strptime has been asked about this timestamp under this pattern, and gave it this answer.
-spec fn was_answered(pattern: Str, stamp: Str, answer: Fields?) -> Bool {
+// Whether strptime has been asked about this timestamp under this format, and gave it this answer.
+spec fn was_answered(format: Format, stamp: Str, answer: Fields?) -> Bool {
   any Strptime.parse(asked, stamps) returned answers {
-    asked == pattern
-      and any at in 0..stamps.size { stamps[at] == stamp and answers.get(at) == some(answer) }
+    asked == format.pattern and any at in 0..stamps.size {
+      stamps[at] == rules.question(format, stamp) and answers.get(at) == some(answer)
+    }
   }
 }
 
@@ -85,7 +86,7 @@ spec fn was_answered(pattern: Str, stamp: Str, answer: Fields?) -> Bool {
 spec fn follows(trial: Trial, records: [Record]) -> Bool {
   trial.tried <= records.size and every i, attempt in trial.seen {
     attempt.record == records[i]
-      and was_answered(trial.format.pattern, attempt.record.stamp, attempt.answer)
+      and was_answered(trial.format, attempt.record.stamp, attempt.answer)
   }
 }
 
@@ -96,12 +97,13 @@ fn advance(edit trial: Trial, records: [Record], batch: Size) {
   claim trial.seen[..old trial.tried] == old trial.seen
   claim every i in old trial.tried..trial.tried {
     trial.seen[i].record == records[i]
-      and was_answered(trial.format.pattern, records[i].stamp, trial.seen[i].answer)
+      and was_answered(trial.format, records[i].stamp, trial.seen[i].answer)
   }
 
   // Most formats break on the first record, so the batches start small.
   next = records[trial.tried..].first_items(min(batch, trial.tried + 1))
-  answers = Strptime.parse(trial.format.pattern, next.map(record => record.stamp))
+  stamps = next.map(record => trial.format.for_strptime(record.stamp))
+  answers = Strptime.parse(trial.format.pattern, stamps)
   for at, record in next {
     invariant trial.format == old trial.format and trial.tried == old trial.tried + at
 
@@ -255,7 +257,7 @@ pub fn investigate(
   claim if result.verdict is not :no_fit {
     every fit in result.leaders {
       fit.readings.size == records.size and every i, record in records {
-        was_answered(fit.format.pattern, record.stamp, fit.seen[i].answer)
+        was_answered(fit.format, record.stamp, fit.seen[i].answer)
           and fit.seen[i].record == record
           and rules.whole_reading(fit.format, fit.seen[i]) == fit.readings[i]
       }

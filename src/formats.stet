@@ -1,5 +1,6 @@
 // The candidate formats. A format that's missing here can't be a rival, so each way of writing a
 // date comes in every usual order, and with every clock.
+import ./rules
 
 pub data Format {
   pattern: Text,  // for strptime
@@ -9,6 +10,25 @@ pub data Format {
   // How many digits a timestamp has to start with, where nothing separates the fields. strptime
   // takes one digit for a field if it can't take two, and would read 190425 as 1904-2-5.
   digits: Size? = none,
+  // Where the hour is among those digits, if the date and the clock are one run of them.
+  hour_at: Size? = none,
+} where hour_at is none or order.has_year
+
+// Whether this timestamp writes midnight as the end of the day before, as 2019041324 does.
+pub fn Format.has_hour_24(self, stamp: Str) -> Bool {
+  claim result == rules.is_hour_24(self, stamp)
+
+  @hour_at is some(at)
+    and @digits is some(end)
+    and stamp.slice(at, end) is some("24" | "2400" | "240000")
+}
+
+// strptime has no hour 24, so it's given hour 00, and its answer is then a day early.
+pub fn Format.for_strptime(self, stamp: Str) -> Text {
+  claim result == rules.question(self, stamp)
+
+  if @hour_at is some(at) and @has_hour_24(stamp) { return "{stamp[..at]}00{stamp[at + 2..]}" }
+  stamp
 }
 
 pub fn Format.has_clock(self) -> Bool { ["%H", "%I", "%s"].any(field => @pattern.contains(field)) }
@@ -100,10 +120,10 @@ fn list_candidates() -> List<Format> {
 
       if date.digits is some(digits) {
         found.push(date.with_clock(" %H%M%S"))
-        found.push(Format { ..date.with_clock("%H%M"), digits: digits + 4 })
-        found.push(Format { ..date.with_clock("%H%M%S"), digits: digits + 6 })
+        found.push(Format { ..date.with_clock("%H%M"), digits: digits + 4, hour_at: digits })
+        found.push(Format { ..date.with_clock("%H%M%S"), digits: digits + 6, hour_at: digits })
         if date.pattern.contains("%Y") {
-          found.push(Format { ..date.with_clock("%H"), digits: digits + 2 })
+          found.push(Format { ..date.with_clock("%H"), digits: digits + 2, hour_at: digits })
         }
       }
     }

@@ -87,9 +87,35 @@ pub fn Reading.in_year(self, year: Int) -> Reading? {
   Reading { ..self, date, has_year: true }
 }
 
+// The same time on the next day, unless that's after 2099.
+pub fn Reading.next_day(self) -> Reading? {
+  require @has_year
+  claim (result is not none)
+    == (@date.year <= 2099 and (@date.year, @date.month, @date.day) != (2099, 12, 31))
+  claim if result is some(next) {
+    next.has_year
+      and (next.date.year, next.date.month, next.date.day)
+        == day_after(@date.year, @date.month, @date.day)
+      and has_same_clock(self, next)
+  }
+
+  date = try @date.plus_days(1)
+  if date.year > last_year { return none }
+  Reading { ..self, date }
+}
+
+pub spec fn day_after(year: Int, month: Int, day: Int) -> (Int, Int, Int) {
+  if is_real_date(year, month, day + 1) { return (year, month, day + 1) }
+  if month < 12 { (year, month + 1, 1) } else { (year + 1, 1, 1) }
+}
+
 pub spec fn is_same_but_for_year(one: Reading, other: Reading) -> Bool {
   (one.date.month, one.date.day) == (other.date.month, other.date.day)
-    and (one.hour, one.minute, one.second) == (other.hour, other.minute, other.second)
+    and has_same_clock(one, other)
+}
+
+spec fn has_same_clock(one: Reading, other: Reading) -> Bool {
+  (one.hour, one.minute, one.second) == (other.hour, other.minute, other.second)
     and (one.nanos, one.offset_minutes) == (other.nanos, other.offset_minutes)
 }
 

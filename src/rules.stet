@@ -2,7 +2,7 @@
 // written apart from the code in trials.stet, so that a slip there can't change both.
 import ./formats { Format }
 import ./logs { Record }
-import ./readings { Reading, Year, is_new_year, runs_backward }
+import ./readings { Reading, Year, day_after, is_new_year, runs_backward }
 import ./strptime { Fields }
 import ./trials { Fault }
 
@@ -28,6 +28,22 @@ pub spec fn parts_two_fields(stamp: [u8], at: Int) -> Bool {
     and stamp.get(at + 1) is some('0'..='9' | 'A'..='Z' | 'a'..='z')
 }
 
+// Whether the clock in a run of digits is 24, with any minutes and seconds zero.
+pub spec fn is_hour_24(format: Format, stamp: [u8]) -> Bool {
+  at = format.hour_at else return false
+  end = format.digits else return false
+  end <= stamp.size
+    and end - at is 2 | 4 | 6
+    and (stamp[at] == '2' and stamp[at + 1] == '4')
+    and every i in at + 2..end { stamp[i] == '0' }
+}
+
+// What strptime is asked about: the timestamp itself, but with 00 in place of an hour 24.
+pub spec fn question(format: Format, stamp: [u8]) -> [u8] {
+  at = format.hour_at else return stamp
+  if is_hour_24(format, stamp) { stamp[..at] + "00" + stamp[at + 2..] } else { stamp }
+}
+
 spec fn matched(format: Format, attempt: Attempt) -> Fields? {
   if is_shaped(format, attempt.record.stamp) { attempt.answer } else { none }
 }
@@ -35,7 +51,8 @@ spec fn matched(format: Format, attempt: Attempt) -> Fields? {
 // What's read of a timestamp, even if that isn't all of it, before it's given a year.
 spec fn logged(format: Format, record: Record, answer: Fields?) -> Reading? {
   if not is_shaped(format, record.stamp) { return none }
-  Reading.of(try answer, format.order.has_year, record.nanos)
+  reading = try Reading.of(try answer, format.order.has_year, record.nanos)
+  if is_hour_24(format, record.stamp) { reading.next_day() } else { reading }
 }
 
 // The last timestamp that would be read whole if no year were given, and how many steps up to it
@@ -74,13 +91,20 @@ spec fn dated(format: Format, attempt: Attempt) -> Reading? {
 // The reading that a format has to give a record, if it's to stand.
 pub spec fn whole_reading(format: Format, attempt: Attempt) -> Reading? {
   // Whatever year is given, the day, the month, the time and the log's own year are as logged.
+  // Hour 24 is on the day after the one that's logged, which has to be real too.
   claim if result is some(reading) {
     attempt.answer is some(fields)
-      and (reading.date.month == fields.month and reading.date.day == fields.day)
       and (reading.hour == fields.hour and reading.minute == fields.minute)
       and (reading.second == fields.second and reading.nanos == attempt.record.nanos)
       and reading.offset_minutes == fields.offset_minutes
-      and (not format.order.has_year or reading.date.year == fields.year)
+      and if is_hour_24(format, attempt.record.stamp) {
+        readings.is_real_date(fields.year, fields.month, fields.day)
+          and (reading.date.year, reading.date.month, reading.date.day)
+            == day_after(fields.year, fields.month, fields.day)
+      } else {
+        (reading.date.month == fields.month and reading.date.day == fields.day)
+          and (not format.order.has_year or reading.date.year == fields.year)
+      }
   }
 
   fields = try matched(format, attempt)

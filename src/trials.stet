@@ -180,6 +180,7 @@ pub fn Trial.observe(edit self, record: Record, answer: Fields?) {
   if answer is some(fields) and has_right_shape(@format, record.stamp) {
     @has_matched = true
     var found = Reading.of(fields, @format.order.has_year, record.nanos)
+    if @format.has_hour_24(record.stamp) and found is some(eve) { found = eve.next_day() }
     if @calendar is some(calendar) and found is some(logged) {
       year = calendar.year_of(logged)
       if fields.bytes_read == size { @calendar = Calendar { year, latest: logged } }

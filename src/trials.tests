@@ -6,7 +6,7 @@ fn try_format(pattern: Str, text: Str, year: Year? = none) -> Trial {
 
   var trial = Trial.new(format, year)
   for record in logs.parse(text).records {
-    trial.observe(record, Strptime.parse(pattern, [record.stamp])[0])
+    trial.observe(record, Strptime.parse(pattern, [format.for_strptime(record.stamp)])[0])
   }
 
   trial
