@@ -1647,3 +1647,92 @@ test "hour 24 is copied as the next day, if it's on the hour and in one run of d
       == "2020-09-25T05:40:00+00:00,1601012400,5\n2020-09-25T06:40:00+00:00,1601016000,6\n"
   })
 }
+
+test "a step back across New Year is caught, unless its offsets make up for it" with scenarios {
+  files: List<(Str, [u8])> = [
+    ("logs/back.log", "Dec 31 23:00:00\nJan 1 00:00:05\nDec 31 23:59:58\nJan 1 00:10:00\n"),
+    ("logs/long.log", "01/01 00:00\n16/12 00:00\n"),
+    ("logs/longer.log", "01/01 00:00\n16/12 00:01\n"),
+    ("logs/zone.log", "01/01 00:30+1300\n31/12 23:45+1200\n01/01 00:45+1200\n"),
+  ]
+
+  expected = """
+    back.log: NO FORMAT FITS
+      4 timestamps
+      closest: %b %d %H:%M:%S (month, day), which breaks on 1 line
+        line 3: Dec 31 23:59:58
+          time runs backward, to 31 Dec 23:59:58 from 1 Jan 00:00:05 on line 2
+      ruled out by line 1: Dec 31 23:00:00
+        %d %b %H:%M:%S: doesn't match
+        464 formats of other shapes (--all lists them)
+
+    long.log: settled, 1 format fits
+      2 timestamps
+      fits %d/%m %H:%M (day, month): 1 Jan 00:00:00 to 16 Dec 00:00:00
+      ruled out by line 2: 16/12 00:00
+        %m/%d %H:%M: doesn't match
+      ruled out by line 1: 01/01 00:00
+        464 formats of other shapes (--all lists them)
+
+    longer.log: NO FORMAT FITS
+      2 timestamps
+      closest: %d/%m %H:%M (day, month), which breaks on 1 line
+        line 2: 16/12 00:01
+          time runs backward, to 16 Dec 00:01:00 from 1 Jan 00:00:00 on line 1
+      ruled out by line 2: 16/12 00:01
+        %m/%d %H:%M: doesn't match
+      ruled out by line 1: 01/01 00:00
+        464 formats of other shapes (--all lists them)
+
+    zone.log: settled, 1 format fits
+      3 timestamps
+      fits %d/%m %H:%M%z (day, month): 1 Jan 00:30:00 +13:00 to 1 Jan 00:45:00 +12:00
+      ruled out by line 2: 31/12 23:45+1200
+        %m/%d %H:%M%z: doesn't match
+      ruled out by line 1: 01/01 00:30+1300
+        464 formats of other shapes (--all lists them)
+    """
+
+  with_logs(files, () => {
+    expect run_command("logs") == CommandResult { exit_code: 1, stdout: "{expected}\n\n" }
+  })
+}
+
+test "--year goes down at a step back across New Year" with scenarios {
+  files: List<(Str, [u8])> = [
+    ("logs/back.log", "Dec 31 23:00:00\nJan 1 00:00:05\nDec 31 23:59:58\nJan 1 00:10:00\n"),
+    ("logs/zone.log", "01/01 00:30+1300,5\n31/12 23:45+1200,6\n01/01 00:45+1200,7\n"),
+  ]
+
+  expected = """
+    back.log: NO FORMAT FITS
+      4 timestamps
+      closest: %b %d %H:%M:%S (month, day), which breaks on 1 line
+        line 3: Dec 31 23:59:58
+          time runs backward, to 31 Dec 2019 23:59:58 from 1 Jan 2020 00:00:05 on line 2
+      ruled out by line 1: Dec 31 23:00:00
+        %d %b %H:%M:%S: doesn't match
+        464 formats of other shapes (--all lists them)
+
+    zone.log: settled, 1 format fits
+      3 timestamps
+      fits %d/%m %H:%M%z (day, month): 1 Jan 2019 00:30:00 +13:00 to 1 Jan 2019 00:45:00 +12:00
+      ruled out by line 2: 31/12 23:45+1200,6
+        %m/%d %H:%M%z: doesn't match
+      ruled out by line 1: 01/01 00:30+1300,5
+        464 formats of other shapes (--all lists them)
+
+    logs copied to dated: 1 of 2
+      not copied: back.log (no format fits)
+    """
+
+  with_logs(files, () => {
+    expect run_command("--year 2019 --copy-to dated logs")
+      == CommandResult { exit_code: 1, stdout: "{expected}\n" }
+    expect list_disk().filter(name => not name.starts_with("logs/")) == ["dated/zone.log"]
+    expect read_file("dated/zone.log")
+      == "2019-01-01T00:30:00+13:00,01/01 00:30+1300,5\n"
+        + "2018-12-31T23:45:00+12:00,31/12 23:45+1200,6\n"
+        + "2019-01-01T00:45:00+12:00,01/01 00:45+1200,7\n"
+  })
+}
