@@ -512,3 +512,36 @@ test "a given year dates each candidate that has none, and changes nothing in th
     }
   }
 }
+
+// A time within nine hours of New Year, and the zone that it's written in, in hours east of UTC.
+type ZoneHours = Int where -12 <= it <= 14
+data Tick { seconds: i16, zone: ZoneHours }
+
+fn Tick.line(self, date: Str) -> Text {
+  offset = "{if @zone < 0 { "-" } else { "+" }}{@zone.abs().zero_pad(2)}00"
+  write("{date} %H:%M:%S{offset}\n", Moment.from_seconds(start + 86_400 + @seconds + @zone * 3600))
+}
+
+fn try_ticks(ticks: [Tick], date: Str, year: Year? = none) -> Trial {
+  own = formats.candidates.filter(format => format.pattern == "{date} %H:%M:%S%z")
+  text = ticks.map(tick => tick.line(date)).join("")
+  investigate(own, logs.parse(text).records, year).leaders[0]
+}
+
+test "around New Year, a log with no year is judged like the same log with its years" (
+  ticks: [Tick; 4],
+) {
+  for log in [copy ticks[..], ticks.sorted_by(tick => tick.seconds)] {
+    first_year: Year = if log[0].line("%Y").starts_with("2019") { 2019 } else { 2020 }
+    expected = try_ticks(log, "%d/%m/%Y")
+    given = try_ticks(log, "%d/%m", first_year)
+    expect given.readings == expected.readings and given.breaks == expected.breaks
+
+    // With no year at all, a step from December to January is never backward.
+    months = log.map(tick => "{tick.line("%b")[..3]}")
+    expect try_ticks(log, "%d/%m").breaks.map(broken => broken.index)
+      == expected.breaks
+        .map(broken => broken.index)
+        .filter(at => not (months[at - 1] == "Dec" and months[at] == "Jan"))
+  }
+}

@@ -171,7 +171,12 @@ pub fn Reading.is_later_than(self, next: Reading) -> Bool {
   spec has_no_year = not @has_year and not next.has_year
   claim if has_no_year and @date.month == 12 and next.date.month == 1 { not result }
 
-  // But in one zone, a step back within a month always does.
+  // A clock that's put back across New Year, by up to a week on each side, always does.
+  claim if has_no_year and @offset_minutes == next.offset_minutes {
+    if @day_in_leap_year() <= 7 and next.day_in_leap_year() >= 360 { result }
+  }
+
+  // In one zone, so does a step back within a month.
   claim if has_no_year and @offset_minutes == next.offset_minutes {
     if @date.month == next.date.month { result == (@as_written() > next.as_written()) }
   }
