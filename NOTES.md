@@ -1,8 +1,5 @@
 # Notes
 
-## Open questions about the spec
-- What should happen when `--year` puts a timestamp on a date that isn't real: 29 February in a common year, or any day after 2099? The ticket doesn't say. Rule 2 holds, so that line breaks the format, just as if the log had written the year. If it's a logger that has a 29 February every year, its log then has no fit and isn't copied.
-
 ## Rules that must always hold
 1. If two formats fit my log and give different dates, I'm told so, and neither is chosen.
 2. A format that's said to fit has read all of every timestamp, as a real date, and time never runs backward under it.
@@ -19,6 +16,7 @@
 13. `--year` never changes a date's day, month or time, or a year that the log itself gives.
 14. A copy's years are the ones that the report goes by.
 15. If I rewrite a log's midnights as hour 24, in one run of digits, its true format still fits and gives the same dates.
+16. A clock that's put back a few seconds across New Year is caught, with or without `--year`.
 
 ## Other rules
 - Subfolders are searched, in order of name. A name that starts with a dot is listed as hidden and isn't read. A link, a pipe or a device isn't read either, and makes the exit code 2.
@@ -31,8 +29,8 @@
 - Hour 24 can't cross the end of a range of years, despite rule 15. On 31 December 1899 or 2099 it isn't real, and on 31 December `68` it's in 2069, not 1969.
 - Equal times aren't backward. A second of 60 is real in any minute, in a packed clock too.
 - Where a format has a space, the timestamp has to have one too, so `1:05PM` and `13/Apr/2019:13:05` have no fit, and nor has `13APR2019`. A space before an offset doesn't make up for one that's missing.
-- With no year from the log or from `--year`, dates are ordered as in a leap year, so 29 February is real. A step back of more than 183 days is taken for New Year, and a step from January to December is always forward. A change of offset from 1 March back to 28 February looks backward.
-- With `--year`, New Year is found at the same steps as without it, so the 183 days are counted in UTC and through a leap year, whatever N is. A timestamp that a format can't read whole isn't a step. One that's unreal only in its year, such as 29 February 2019, still is.
+- With no year from the log or from `--year`, dates are ordered as in a leap year, so 29 February is real. A step back of more than 183 days is taken for New Year, and is never backward, whatever its offsets. A change of offset from 1 March back to 28 February looks backward.
+- With `--year`, New Year is crossed at the same steps as without it, so the 183 and the 350 days are counted in UTC, without the seconds, and through a leap year, whatever N is. A timestamp that a format can't read whole isn't a step. One that's unreal only in its year, such as 29 February 2019, still is.
 - The dates that `--year` gives are ordered like a log's own. So a change of offset at New Year or at the end of February is backward just if it really is.
 - Times with offsets are compared in UTC, and an offset of more than 14 hours isn't real. A separate word such as -1200 is an offset only if most of the log's timestamps have one, and never after a clock that has its own.
 - A separate zone name such as NZDT, a clock of four bare digits such as 1305, or a comma's fraction as in `12:00:00,900` counts as a measurement. A weekday is read, but isn't checked against the date.

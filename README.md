@@ -33,14 +33,14 @@ It exits with 0 if every log is settled, 1 if one isn't, and 2 if something can'
 **A clock fault can leave only a wrong format standing.** A format that sends time backward is always ruled out. So if a day-first logger's clock jumps back from `01/04/2019` to `02/03/2019`, its log is settled as month-first. Where a report says that "time runs backward" under a rival, look at that line before you trust the dates.
 
 ## Logs with no year
-Some loggers write only `13/04 06:00` or `Dec 31 23:00:00`. With `--year N`, the first timestamp that such a format reads is in year N, and the year goes up by one at each New Year, which is a step back of more than 183 days. So with `--year 2018`, `Dec 31` and then `Jan 1` are in 2018 and 2019. The report and the copies have those years. A format that has a year of its own, even of two digits, takes no notice of N.
+Some loggers write only `13/04 06:00` or `Dec 31 23:00:00`. With `--year N`, the first timestamp that such a format reads is in year N, and the year goes up by one at each New Year, which is a step back of more than 183 days. So with `--year 2018`, `Dec 31` and then `Jan 1` are in 2018 and 2019. The year goes down by one at a step forward of more than 350 days, as from `Jan 1` to `Dec 31`. The report and the copies have those years. A format that has a year of its own, even of two digits, takes no notice of N.
 
 N is a whole number from 1900 to 2099. For anything else, nothing is reported or written, and the exit code is 2. There are two limits:
 
 - **One N serves the whole folder.** Put logs that begin in different years in different folders.
 - **A logger that sleeps for a whole year loses that year unnoticed.** All of its later dates are a year early.
 
-The dates are then judged as if the log had written those years, so `--year` can change a verdict. A line breaks the format if it falls on 29 February of a common year, which may mean that N is wrong, or after 2099. But a reset from `13/07` to `01/01` is still taken for New Year, and a step back from `01/01` to `31/12` for a step forward, so the dates after either are a year late.
+The dates are then judged as if the log had written those years, so `--year` can change a verdict. A line breaks the format if it falls on 29 February of a common year, which may mean that N is wrong, or before 1900 or after 2099. But a reset from `13/07` to `01/01` is still taken for New Year, and a long step back from `01/01` to `16/12` for a step forward, so the dates after either are a year late.
 
 ## Dated copies
 `--copy-to OUT` makes the folder OUT, and copies each settled log whose dates have a year, its own or from `--year`, into it, under the same name and subfolders. A copy has every byte of its log, and a new first column, after any byte order mark:
@@ -91,6 +91,8 @@ After a comma, semicolon, tab or bar, a word from -1000 to -1400 with no colon i
 
 With no year in the log, a step back of more than 183 days is taken for New Year. So a reset from `13/07` to `01/01` goes unnoticed, and a day-first logger that sleeps from `01/10` to `02/04` seems to run backward.
 
+A step forward of more than 350 days is taken to go back into the year before, so it runs backward unless its offsets make up for it. That's a guess too. A logger that really sleeps for 351 days, from `01/01` to `17/12`, has its format ruled out, and a clock that's put back across New Year by 16 days or more goes unnoticed. The days are counted as in a leap year.
+
 | | Candidates |
 |-|-|
 | Order | day, month, year; month, day, year; year, month, day. Never year, day, month |
@@ -116,8 +118,8 @@ The proofs start from the timestamps that were found and from strptime's answers
 - A log is settled only if all the formats that fit give the same date and time for every timestamp. It's ambiguous only if two of them differ, and the line that's named is the first where they do. It has no fit only if every candidate is ruled out.
 - A rival is blamed on the first timestamp that breaks it, for the true reason.
 - The closest fits are those that match some timestamp and break on the fewest lines, and then leave the least unread, where a date that isn't real counts as one more character. No tie is left out, and there's always a closest fit if any format matches any timestamp.
-- "The right shape" is a space between letters or digits for each space in the format, and all of a packed date's digits. "Real" is the Gregorian calendar's rule, from 1900 to 2099, with a second of at most 60 and an offset of at most 14 hours. "Earlier" is in UTC, and with no year in the log, a step back of more than 183 days is New Year.
-- With `--year N`, a format that has no year puts the first timestamp that it reads in year N, and goes up by one at each New Year and nowhere else. Those are the years that have to be real and in order, and the ones that a reason goes by.
+- "The right shape" is a space between letters or digits for each space in the format, and all of a packed date's digits. "Real" is the Gregorian calendar's rule, from 1900 to 2099, with a second of at most 60 and an offset of at most 14 hours. "Earlier" is in UTC, and with no year in the log, a step back of more than 183 days is New Year, and a step forward of more than 350 goes into the year before. So with no year at all, a step in one zone from the first week of January to the last of December is always backward.
+- With `--year N`, a format that has no year puts the first timestamp that it reads in year N, goes up by one at each New Year, goes down by one at each step into the year before, and changes nowhere else. Those are the years that have to be real and in order, and the ones that a reason goes by.
 - `--year` never changes a date's day, month, time or offset, or a year that the format reads. Without it, no year is filled in. But if the log's own year isn't found as part of the timestamp, as in `13/04 06:00 2019`, the one from `--year` is used instead.
 
 **The report**

@@ -1464,7 +1464,7 @@ test "--year may be the last year that's real" with scenarios {
   })
 }
 
-// A plain model of --year. Some of these days are 183 apart, and some 184.
+// A plain model of --year. Some of these days are 183 or 184 apart, and some 350 or 351.
 table Day | logged: Str | iso: Str | in_leap_year: Int {
   jan_1   | "Jan 01"    | "01-01"  | 1
   feb_28  | "Feb 28"    | "02-28"  | 59
@@ -1472,6 +1472,8 @@ table Day | logged: Str | iso: Str | in_leap_year: Int {
   jul_2   | "Jul 02"    | "07-02"  | 184
   jul_3   | "Jul 03"    | "07-03"  | 185
   aug_30  | "Aug 30"    | "08-30"  | 243
+  dec_16  | "Dec 16"    | "12-16"  | 351
+  dec_17  | "Dec 17"    | "12-17"  | 352
   dec_31  | "Dec 31"    | "12-31"  | 366
 }
 
@@ -1487,9 +1489,10 @@ test "with --year, the report and the copy agree with a plain model" (days: Days
   var year = first, copied = "", breaks = List<Text>(), latest: (Int, Day, Int)? = none
   for at, day in days {
     if at > 0 and days[at - 1].in_leap_year - day.in_leap_year > 183 { year += 1 }
+    if at > 0 and day.in_leap_year - days[at - 1].in_leap_year > 350 { year -= 1 }
     copied.add("{year}-{day.iso},{day.logged},5\n")
     cite = "    line {at + 1}: {day.logged},5\n      "
-    if year > 2099 or (day is :feb_29 and (year % 4 != 0 or year == 1900)) {
+    if not 1900 <= year <= 2099 or (day is :feb_29 and (year % 4 != 0 or year == 1900)) {
       breaks.push("{cite}isn't a real date and time from 1900 to 2099\n")
       continue
     }

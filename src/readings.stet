@@ -12,7 +12,11 @@ pub type Year = Int where first_year <= it <= last_year
 // Stands in where a format has no year. It's a leap year, so that 29 February is real.
 const unknown_year = 2000
 
-const half_year_minutes = 183 * 24 * 60
+const leap_year_minutes = 366 * 24 * 60
+
+// With no year, a step that's any longer is taken to cross New Year the other way.
+const max_minutes_back = 183 * 24 * 60
+const max_minutes_forward = 350 * 24 * 60
 
 type Second = Int where 0 <= it <= 60  // 60 is a leap second
 
@@ -144,23 +148,29 @@ spec fn Reading.minute_count(self) -> Int {
 // A place on one line of time, in UTC. Every minute has room for a leap second.
 spec fn Reading.instant(self) -> Int { (@minute_count() * 61 + @second) * 1_000_000_000 + @nanos }
 
-// A step back of more than 183 days, in UTC. It takes no notice of either reading's year.
-pub spec fn is_new_year(from: Reading, to: Reading) -> Bool {
-  days = from.day_in_leap_year() - to.day_in_leap_year()
-  minutes = (days * 24 + from.hour - to.hour) * 60 + from.minute - to.minute
-  minutes - from.offset_minutes + to.offset_minutes > 183 * 1440
+// The year goes up at a step back of more than 183 days, and down at a step forward of more than
+// 350, in UTC. This takes no notice of either reading's year.
+pub spec fn year_change(from: Reading, to: Reading) -> Int {
+  days = to.day_in_leap_year() - from.day_in_leap_year()
+  as_written = (days * 24 + to.hour - from.hour) * 60 + to.minute - from.minute
+  minutes = as_written - to.offset_minutes + from.offset_minutes
+  Int(minutes < -183 * 1440) - Int(minutes > 350 * 1440)
 }
 
 // The order of two readings under one format, written out apart from the code.
 pub spec fn runs_backward(from: Reading, to: Reading) -> Bool {
-  to.instant() < from.instant() and (from.has_year or not is_new_year(from, to))
+  if from.has_year or year_change(from, to) == 0 { return to.instant() < from.instant() }
+  year_change(from, to) == -1 and to.instant() - 366 * 1440 * 61 * 1_000_000_000 < from.instant()
 }
 
-// With no year, the nearer reading of December and then January is that a new year has begun.
-pub fn Reading.ends_year(self, next: Reading) -> Bool {
-  claim if @has_year == next.has_year { result == (not @has_year and is_new_year(self, next)) }
+// With no year, December and then January is a new year, and January and then late December is the
+// old one again.
+pub fn Reading.guess_year_change(self, next: Reading) -> Int {
+  claim if not @has_year and not next.has_year { result == year_change(self, next) }
 
-  not @has_year and @utc_minutes() - next.utc_minutes() > half_year_minutes
+  if @has_year { return 0 }
+  minutes = next.utc_minutes() - @utc_minutes()
+  if minutes < -max_minutes_back { 1 } else if minutes > max_minutes_forward { -1 } else { 0 }
 }
 
 // Whether time runs backward if `next` comes after this. An equal time doesn't.
@@ -186,8 +196,9 @@ pub fn Reading.is_later_than(self, next: Reading) -> Bool {
     result == (@as_written() > next.as_written())
   }
 
-  if @ends_year(next) { return false }
-  minutes_back = @utc_minutes() - next.utc_minutes()
+  years = @guess_year_change(next)
+  if years > 0 { return false }
+  minutes_back = @utc_minutes() - (next.utc_minutes() + years * leap_year_minutes)
   (minutes_back, @second, @nanos) > (0, next.second, next.nanos)
 }
 

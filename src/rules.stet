@@ -2,7 +2,7 @@
 // written apart from the code in trials.stet, so that a slip there can't change both.
 import ./formats { Format }
 import ./logs { Record }
-import ./readings { Reading, Year, day_after, is_new_year, runs_backward }
+import ./readings { Reading, Year, day_after, runs_backward, year_change }
 import ./strptime { Fields }
 import ./trials { Fault }
 
@@ -55,17 +55,17 @@ spec fn logged(format: Format, record: Record, answer: Fields?) -> Reading? {
   if is_hour_24(format, record.stamp) { reading.next_day() } else { reading }
 }
 
-// The last timestamp that would be read whole if no year were given, and how many steps up to it
-// would be taken for New Year.
+// The last timestamp that would be read whole if no year were given, and how far the year has
+// changed by then.
 pub spec fn last_logged(format: Format, log: [Attempt]) -> (Reading?, Int) {
   attempt = log.last() else return (none, 0)
-  (last, new_years) = last_logged(format, log[..log.size - 1])
-  if attempt.answer?.bytes_read != attempt.record.stamp.size { return (last, new_years) }
-  next = logged(format, attempt.record, attempt.answer) else return (last, new_years)
-  (next, new_years + Int(last is some(from) and is_new_year(from, next)))
+  (last, years) = last_logged(format, log[..log.size - 1])
+  if attempt.answer?.bytes_read != attempt.record.stamp.size { return (last, years) }
+  next = logged(format, attempt.record, attempt.answer) else return (last, years)
+  (next, years + if last is some(from) { year_change(from, next) } else { 0 })
 }
 
-// Under a format with no year, a record's is the given one, plus one for each New Year so far.
+// Under a format with no year, a record's is the given one, plus each change so far.
 pub spec fn year_of(
   format: Format,
   given: Year?,
@@ -76,8 +76,8 @@ pub spec fn year_of(
   if format.order.has_year { return none }
   first = try given
   next = try logged(format, record, answer)
-  (last, new_years) = last_logged(format, earlier)
-  first + new_years + Int(last is some(from) and is_new_year(from, next))
+  (last, years) = last_logged(format, earlier)
+  first + years + if last is some(from) { year_change(from, next) } else { 0 }
 }
 
 // What's read of a timestamp, in its year, if that's a real date and time.

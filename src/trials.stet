@@ -1,7 +1,7 @@
 // One format's progress through one log, and the lines that break it.
 import ./formats { Format }
 import ./logs { Record }
-import ./readings { Reading, Year, is_new_year }
+import ./readings { Reading, Year, year_change }
 import ./rules { Attempt }
 import ./strptime { Fields }
 
@@ -19,7 +19,7 @@ pub type Fault = no_match | unread(from: Size) | unreal | backward(to: Reading, 
 data Calendar { year: Int, latest: Reading? = none }
 
 fn Calendar.year_of(self, next: Reading) -> Int {
-  if @latest is some(latest) and latest.ends_year(next) { @year + 1 } else { @year }
+  if @latest is some(latest) { @year + latest.guess_year_change(next) } else { @year }
 }
 
 pub type Trial {
@@ -81,7 +81,7 @@ pub type Trial {
     attempt.year == rules.year_of(@format, @given_year, @seen[..i], attempt.record, attempt.answer)
   }
 
-  // So a fit's dates begin in that year, and their year changes only at New Year, by one.
+  // So a fit's dates begin in that year, and their year changes only across New Year, by one.
   claim every reading in @readings {
     reading.has_year == (@format.order.has_year or @given_year is not none)
   }
@@ -97,11 +97,7 @@ pub type Trial {
 spec fn has_years_from(first: Int, dates: [Reading]) -> Bool {
   every i, date in dates {
     date.date.year
-      == if i == 0 {
-        first
-      } else {
-        dates[i - 1].date.year + Int(is_new_year(dates[i - 1], date))
-      }
+      == if i == 0 { first } else { dates[i - 1].date.year + year_change(dates[i - 1], date) }
   }
 }
 

@@ -102,8 +102,25 @@ test "New Year is at the same steps in a common year as in a leap year" {
     is [Break { index: 1, fault: :backward(_, _) }]
 }
 
+test "so is a step back into the year before, which is counted in UTC" {
+  year: Year = each(2019, 2020)
+  expect try_format("%d/%m %H:%M%z", "01/01 00:00Z\n16/12 01:00+0100", year).dates()
+    == ["{year}-01-01", "{year}-12-16"]
+  [Break { index: 1, fault: :backward(to, _) }] = try_format(
+    "%d/%m %H:%M%z",
+    "01/01 00:00Z\n15/12 23:01-0100",
+    year,
+  ).breaks else panic("no step back")
+  expect "{to.date}" == "{year - 1}-12-15"
+}
+
 test "a date that isn't real in its given year breaks it" {
-  (log, year) = each(("28/02\n29/02", 1900), ("31/12\n29/02", 2020), ("31/12\n01/01", 2099))
+  (log, year) = each(
+    ("28/02\n29/02", 1900),
+    ("31/12\n29/02", 2020),
+    ("31/12\n01/01", 2099),
+    ("01/01\n31/12", 1900),
+  )
   expect try_format("%d/%m", log, Year(year)).breaks == [Break { index: 1, fault: :unreal }]
 }
 
