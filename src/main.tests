@@ -1739,3 +1739,74 @@ test "--year goes down at a step back across New Year" with scenarios {
         + "2019-01-01T00:45:00+12:00,01/01 00:45+1200,7\n"
   })
 }
+
+test "a colon after a timestamp hides neither its year nor its PM" with scenarios {
+  files: List<(Str, [u8])> = [
+    ("logs/depth.log", "1: 13/04/2019 12:00: -1200\n2: 13/04/2019 13:00: -1100\n"),
+    ("logs/door.log", "Apr 13 2019 1:05 PM: door open\nApr 13 2019 2:05 PM:\n"),
+    ("logs/hour.log", "13/04/2019 12: 5\n"),
+    ("logs/reset.log", "Dec 13 12:00:00 2019: door open\nJan 1 00:00:00 2000: door shut\n"),
+  ]
+
+  expected = """
+    depth.log: settled, 1 format fits
+      2 timestamps
+      fits %d/%m/%Y %H:%M (day, month, year): 13 Apr 2019 12:00:00 to 13 Apr 2019 13:00:00
+      ruled out by line 1: 1: 13/04/2019 12:00: -1200
+        %m/%d/%Y %H:%M: doesn't match
+        %Y/%m/%d %H:%M: doesn't match
+        %d/%m/%y %H:%M: doesn't match
+        %m/%d/%y %H:%M: doesn't match
+        %y/%m/%d %H:%M: doesn't match
+        460 formats of other shapes (--all lists them)
+
+    door.log: settled, 1 format fits
+      2 timestamps
+      fits %b %d %Y %I:%M %p (month, day, year): 13 Apr 2019 13:05:00 to 13 Apr 2019 14:05:00
+      ruled out by line 1: Apr 13 2019 1:05 PM: door open
+        %d %b %Y %I:%M %p: doesn't match
+        %Y %b %d %I:%M %p: doesn't match
+        %d %b %y %I:%M %p: doesn't match
+        %b %d %y %I:%M %p: doesn't match
+        %y %b %d %I:%M %p: doesn't match
+        460 formats of other shapes (--all lists them)
+
+    hour.log: NO FORMAT FITS
+      1 timestamp
+      closest: %d/%m/%Y (day, month, year), which breaks on 1 line
+        line 1: 13/04/2019 12: 5
+          leaves " 12:" unread
+      ruled out by line 1: 13/04/2019 12: 5
+        %m/%d/%Y: doesn't match
+        %Y/%m/%d: leaves "19 12:" unread
+        %d/%m/%y: leaves "19 12:" unread
+        %m/%d/%y: doesn't match
+        %y/%m/%d: leaves "19 12:" unread
+        460 formats of other shapes (--all lists them)
+
+    reset.log: NO FORMAT FITS
+      2 timestamps
+      closest: %b %d %H:%M:%S %Y (month, day, year), which breaks on 1 line
+        line 2: Jan 1 00:00:00 2000: door shut
+          time runs backward, to 1 Jan 2000 00:00:00 from 13 Dec 2019 12:00:00 on line 1
+      ruled out by line 1: Dec 13 12:00:00 2019: door open
+        465 formats of other shapes (--all lists them)
+
+    logs copied to dated: 2 of 4
+      not copied: hour.log (no format fits)
+      not copied: reset.log (no format fits)
+    """
+
+  with_logs(files, () => {
+    expect run_command("--year 2015 --copy-to dated logs")
+      == CommandResult { exit_code: 1, stdout: "{expected}\n" }
+    expect list_disk().filter(name => not name.starts_with("logs/"))
+      == ["dated/depth.log", "dated/door.log"]
+    expect read_file("dated/depth.log")
+      == "2019-04-13T12:00:00 1: 13/04/2019 12:00: -1200\n"
+        + "2019-04-13T13:00:00 2: 13/04/2019 13:00: -1100\n"
+    expect read_file("dated/door.log")
+      == "2019-04-13T13:05:00 Apr 13 2019 1:05 PM: door open\n"
+        + "2019-04-13T14:05:00 Apr 13 2019 2:05 PM:\n"
+  })
+}
