@@ -468,7 +468,7 @@ test "cutting any candidate's last timestamp short is the same as leaving its li
   expect misjudged == []
 }
 
-test "so is cutting one that has a fraction, a dash, a separate offset or padding" {
+test "so is cutting one that has a fraction, a dash, a colon, a separate offset or padding" {
   (first, second) = each(
     ("13/04/2019 12:00:00.25", "13/04/2019 12:00:00.75"),
     ("2019-04-13T12:00:00.25Z", "2019-04-13T12:00:00.75Z"),
@@ -479,9 +479,46 @@ test "so is cutting one that has a fraction, a dash, a separate offset or paddin
     ("Dec  9 12:00:00 2019", "Dec 10 12:00:00 2019"),
     ("Dec 31 12:00:00 2019", "Jan  1 12:00:00 2020"),
     ("13  Apr  19", "14  Apr  19"),
+    ("Dec 13: 12:00:00 2019", "Dec 14: 12:00:00 2019"),
+    ("Dec 13: 12:00:00", "Dec 14 12:00:00"),
   )
 
-  expect misjudged_cuts(each("", "7,", "190304,"), first, second) == []
+  expect misjudged_cuts(each("", "7,", "7: ", "190304,"), first, second) == []
+}
+
+// Whether a colon here would come after a day, a month's name and what could be an hour. It's
+// worked out from the format and not from the line.
+fn may_end_with_hour(pattern: Str) -> Bool { pattern is "%d %b %y" | "%b %d %y" | "%y %b %d" }
+
+test "a colon parts any two words of any candidate's line as a semicolon does" (
+  seconds: u32,
+  value: i16,
+) {
+  set_time_limit(120s)
+  moment = Moment.from_seconds(seconds)
+  var changed = List<Text>()
+  for format in formats.candidates {
+    words =
+      "7 {format.pattern} {value}".replace("%z", ["Z", "%z", " %z"][seconds % 3]).split(' ').list()
+    for at in 1..words.size {
+      pattern = words[..at].join(" ")
+      if pattern.ends_with("%a")
+          or pattern.ends_with("%b")
+          or may_end_with_hour(pattern.trim_prefix("7 ")) {
+        continue
+      }
+
+      head = write(pattern.replace("7 %", "7,%"), moment)
+      for tail in [" {write(words[at..].join(" "), moment)}", "", "door", "-1200"] {
+        line = "{head}:{tail}"
+        if timestamps(logs.parse(line)) != timestamps(logs.parse("{head};{tail}")) {
+          changed.push(line)
+        }
+      }
+    }
+  }
+
+  expect changed == []
 }
 
 test "each candidate with a year gives the ISO time that its logger meant, and no more of it" {

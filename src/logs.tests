@@ -125,6 +125,39 @@ test "a dash counts as a space only between spaces, and before a clock that has 
   expect stamps("20190413{rest}") == ["20190413"]
 }
 
+test "a colon parts words only after a digit, AM, PM or Z, and never before a digit" {
+  whole = each("03/04/19", "Apr 3", "2019 Apr 3", "03/04/19 1:05pm", "03/04/19 1:05 P.M.")
+  expect stamps("{whole}: door") == [whole]
+
+  damaged =
+    each("03/04/19:1", "03/04/19 12:00x:", "03/04/19 12:00MEZ:", "03/04/19 12:00Z:5", "3-Apr:")
+  expect stamps("{damaged} door") == [damaged]
+  expect stamps(each(":03/04/19", ": 03/04/19", " : 03/04/19", "PM: 03/04/19")) == []
+  expect stamps("03/04/19:: 12:00") == ["03/04/19"]
+}
+
+test "one or two digits and a colon, just after a date, start a clock" {
+  date = each("13/04/2019", "13 Apr", "Apr 13", "Apr 13 19", "Sat Apr 13", "20190413")
+  clock = each("1:", "12:", "12:xx", "12::00")
+  expect stamps("{date}{each(" ", ",", " - ")}{clock} {each("5", "May")}")
+    == ["{date} {clock}"]
+}
+
+test "they do so after a colon too, but three digits don't" {
+  expect stamps("13/04/2019: 12: 5") == ["13/04/2019 12:"]
+  expect stamps("13/04/2019 123: 5") == ["13/04/2019"]
+}
+
+test "such a clock counts in full toward a last timestamp's length" {
+  expect stamps("13/04/19 12:00\n13/04/19 13:xx") == ["13/04/19 12:00", "13/04/19 13:xx"]
+  expect stamps("13/04/19 12:\n13/04/19 13:") == ["13/04/19 12:", "13/04/19 13:"]
+}
+
+test "a colon doesn't part the words that are passed over" {
+  name = each("AWS3:", "AWS3:north", "7:ok", ":", "PM:x")
+  expect parse("{name} 03/04/19: 5", skip: 1).records.map(record => record.stamp) == ["03/04/19"]
+}
+
 test "a year follows the clock only after spaces alone, and a date of a day and a month's name" {
   whole = each("Dec 13 12:00:00 1900", "13 December 1:00 PM 2099", "Dec 13 12:00 2019 +1200")
   expect stamps("{whole} 5") == [whole]
