@@ -71,6 +71,12 @@ OUT has to be new and outside the folder of logs, and its parent has to exist. O
 ## Timestamps
 A timestamp starts its line, after a record number if there is one. It's a date, and then any clock, AM or PM, and offset from UTC. Spaces, tabs, commas, semicolons, bars, quotes and square brackets all separate words, so the date and the clock may be in different columns. A dash with spaces alone on both sides counts as a space too, between a date and a clock that has a colon, as in `13/04/2019 - 12:00`. A line that starts with other text is skipped, and the report says so. A number with no date after it, as in `2,door open`, counts as a damaged timestamp.
 
+**A colon** separates words as a semicolon does, here and in the rules below, if it's just after a digit or a timestamp's AM, PM or Z, and no digit is just after it. So `1: Apr 13 2019 1:05 PM: door open` is at 13:05. It doesn't part the words that `--skip` passes over, and is never a copy's separator. That's a guess, with these limits:
+
+- One or two digits and a colon, just after a date, start a clock. So `13/04/2019 12: 5` has no fit, and nor has `13 Apr 19: door open`, where 19 is really the year.
+- A colon before a digit parts nothing, so the PM in `1:05 PM:5` and the year in `Dec 13 12:00:00 2019:5` are taken for measurements.
+- A damaged `12:00:??` is read as `12:00`, and a remark such as `Jan 5: new battery` has a timestamp.
+
 Numbering a log's records changes nothing in its report but the lines that it quotes. There are two limits, where a line can't be settled by its looks. If your record numbers are outside them, use `--skip 1`, on a folder of just those logs.
 
 - **Before a month's name** that's a word by itself, a number may be a day or a year. It's a record number only if a comma, semicolon, tab or bar comes between it and the month, and spaces alone join the month to a day of one or two digits. So `1,Apr 13 2019` has a record number, while `13 Apr 99 2019` and `13,Apr,2019` begin with their dates.
@@ -141,7 +147,7 @@ The proofs start from the timestamps that were found and from strptime's answers
 
 ## What's only tested
 - Splitting a log into lines, and finding the timestamps and record numbers. So it's only tested that numbering a log changes nothing, that a measurement stays out of the timestamp, and that a fraction is read only after the seconds.
-- Where a timestamp ends, and whether the last one is cut off. Logs with a year after the clock, a dash or a packed clock are compared with the same times written as `2019-04-13 13:05:00`, and a last line in each candidate is cut at every byte.
+- Where a timestamp ends, and whether the last one is cut off. Logs with a year after the clock, a dash or a packed clock are compared with the same times written as `2019-04-13 13:05:00`, a colon in each gap of each candidate is compared with a semicolon, and a last line in each candidate is cut at every byte.
 - The list of candidates. A log is written in each one and tried on all of them, and any format that fits has to be able to write that same log. It's also only tested that rewriting midnights as hour 24 gives the same dates.
 - strptime and the C code that calls it, and that the shape check is enough to stop it from splitting one number into two fields.
 - The rest of the report: how a date is written, the counts, the dates and text that a reason quotes, the order of its parts, and that it says nothing more.

@@ -30,7 +30,8 @@ pub data Logbook {
 }
 
 const separators = ascii_set(" \t,;|\"[]")
-const column_breaks = ascii_set("\t,;|")
+const separators_and_colon = ascii_set_where(byte => separators.has(byte) or byte == ':')
+const column_breaks = ascii_set("\t,;|:")
 const date_marks = ascii_set("/-")
 const offset_marks = ascii_set("Z+-")
 const digits = ascii_set("0123456789")
@@ -41,17 +42,36 @@ const weekday_names: [Str; 7] = [
   "Monday", "Tuesday", "Wednesday", "Thursday", "Friday", "Saturday", "Sunday",
 ]
 
-// The part of a line that's still to be read.
-type Words { rest: Str }
-
-// Returns the next word, which is empty at the end of the line.
-fn Words.peek(self) -> Str {
-  tail = @rest[@rest.skip(0, separators)..]
-  tail[..tail.find_in(separators) else tail.size]
+// Whether a colon with this on each side parts words, as in 1:05 PM: door open.
+fn is_parting_colon(before: Str, after: Str) -> Bool {
+  if before.is_empty() or starts_with_digit(after) { return false }
+  last_digit = before.bytes.find_last_where(byte => byte.is_digit()) else -1
+  ending = before[last_digit + 1..]
+  ending is "" | "Z" or is_am_or_pm(ending)
 }
 
+// Returns the word that `text` starts with.
+fn first_word(text: Str, follows_date: Bool) -> Str {
+  var rest = text
+  while rest.find_in(separators_and_colon) is some(at) {
+    word = text[..text.size - rest.size + at]
+    if rest[at] != ':' { return word }
+    is_hour = follows_date and word.size <= 2 and is_number(word)  // as in 13/04/2019 12: 5
+    if not is_hour and is_parting_colon(rest[..at], rest[at + 1..]) { return word }
+    rest = rest[at + 1..]
+  }
+
+  text
+}
+
+// The part of a line that's still to be read. A colon at its start is one that parts words.
+type Words { rest: Str, follows_date: Bool = false }
+
+// Returns the next word, which is empty at the end of the line.
+fn Words.peek(self) -> Str { first_word(@rest[@gap().size..], @follows_date) }
+
 // Returns the separators that come before the next word.
-fn Words.gap(self) -> Str { @rest[..@rest.skip(0, separators)] }
+fn Words.gap(self) -> Str { @rest[..@rest.skip(Int(@rest.starts_with(":")), separators)] }
 
 fn Words.is_gap_spaces(self) -> Bool { @gap().bytes.all(byte => byte == ' ') }
 
@@ -59,7 +79,7 @@ fn Words.is_gap_column_break(self) -> Bool { @gap().find_in(column_breaks) is no
 
 fn Words.next(edit self) -> Str {
   word = @peek()
-  @rest = @rest[@rest.skip(0, separators) + word.size..]
+  self = Words { rest: @rest[@gap().size + word.size..] }
   word
 }
 
@@ -84,12 +104,16 @@ fn is_clock(word: Str) -> Bool {
   (starts_with_digit(word) and word.has(':')) or has_three_parts(word, ".")
 }
 
-// Passes over the dash in 13/04/2019 - 12:00, which counts as a space. `self` follows a date.
+// Passes over the dash in 13/04/2019 - 12:00, which counts as a space.
 fn Words.past_dash(self) -> Words {
   var after = self
   is_dash = after.is_gap_spaces() and after.next() == "-" and after.is_gap_spaces()
+  after.follows_date = @follows_date
   if is_dash and is_clock(after.peek()) and after.peek().has(':') { after } else { self }
 }
+
+// Goes from the end of a date to where its clock would be.
+fn Words.at_clock(self) -> Words { Words { rest: @rest, follows_date: true }.past_dash() }
 
 fn is_packed_date(word: Str) -> Bool { word.size is 6 | 8 and is_number(word) }
 
@@ -176,6 +200,7 @@ fn starts_with_record_number(text: Str) -> Bool {
   if is_month(words.peek()) { return is_set_apart_from_month(words) }
 
   has_weekday = is_name(words.peek(), weekday_names)
+  words.follows_date = number.size >= min_packed_digits
   if has_weekday { _ = words.next() }
   first = words.next()
   second = words.peek()
@@ -184,7 +209,7 @@ fn starts_with_record_number(text: Str) -> Bool {
 
   // It may be a packed date, and what follows may be a weekday, a clock or a measurement.
   if has_weekday or not has_year_or_month_name(first) { return false }
-  has_clock = is_clock(words.past_dash().peek())
+  has_clock = is_clock(words.at_clock().peek())
   not (is_packed_date(number) and may_be_dotted_clock(first) and not has_clock)
 }
 
@@ -195,7 +220,7 @@ fn is_measurement(take words: Words, is_month_first: Bool) -> Bool {
   is_prose = is_month_first and words.gap() == ", "  // as in Apr 13, 19
   number = words.next()
   if (is_prose and number.size is 2 | 4) or is_year(number) { return false }
-  not is_clock(words.past_dash().peek())
+  not is_clock(words.at_clock().peek())
 }
 
 // Moves the words of a date to `stamp`. Returns false if there's no date here.
@@ -206,6 +231,7 @@ fn read_date(edit words: Words, edit stamp: List<Str>) -> Bool {
   if (is_number(first) and is_month(second)) or (is_month(first) and is_number(second)) {
     is_one_column = words.is_gap_spaces()  // In 13,Apr,19 each field has a column of its own.
     stamp.push(words.next())
+    words.follows_date = leading_digits(first) <= 2  // 13 Apr is a date, but 2019 Apr isn't.
     if is_number(words.peek()) and not (is_one_column and is_measurement(words, is_month(first))) {
       stamp.push(words.next())
     }
@@ -228,42 +254,53 @@ fn split_fraction(take stamp: Text) -> (Text, Nanos) {
   ("{through_hour}:{minute}:{second}{after[size..]}", nanos)
 }
 
-// Returns a line without its first `skip` words, or none if it has fewer.
+// Returns a line without its first `skip` words, which no colon parts. It's none if the line has
+// fewer, or if what's left starts with a colon, as no timestamp does.
 fn skip_words(line: Str, skip: Size) -> Words? {
-  var words = Words { rest: line }
+  var rest = line
   for _ in 0..skip {
-    if words.next().is_empty() { return none }
+    rest = rest[rest.skip(0, separators)..]
+    if rest.is_empty() { return none }
+    rest = rest[(rest.find_in(separators) else rest.size)..]
   }
 
-  words
+  if rest.starts_with(":") { none } else { Words { rest } }
 }
 
 data Stamp {
   start: Words,  // its line, from its first word on
   words: List<Str>,
+  date_size: Size,  // how many of them come before any clock
   extras: Extras,
 }
 
 // Returns the timestamp that a line starts with. Only the `allowed` extras can be part of it.
 fn find_stamp(line: Str, skip: Size, allowed: Extras) -> Stamp? {
-  var words = try skip_words(line, skip), stamp = List<Str>(), extras = Extras {}
+  var words = try skip_words(line, skip)
   if starts_with_record_number(words.rest) { _ = words.next() }
-  start = words
+  read_stamp(words, allowed)
+}
 
+fn read_stamp(start: Words, allowed: Extras) -> Stamp? {
+  var words = start, stamp = List<Str>(), extras = Extras {}
   has_weekday = is_name(words.peek(), weekday_names)
   if has_weekday { stamp.push(words.next()) }
   if not read_date(edit words, edit stamp) { return none }
-  is_year_last = has_weekday and stamp.size == 3  // as in Mon Mar 4 12:00:00 2019
+  date_size = stamp.size
+  is_year_last = has_weekday and date_size == 3  // as in Mon Mar 4 12:00:00 2019
 
   // A date of two words is a month's name and a number, which is a day if it's short.
-  is_day_and_month = not has_weekday and stamp.size == 2 and stamp.any(word => word.size <= 2)
+  is_day_and_month = not has_weekday and date_size == 2 and stamp.any(word => word.size <= 2)
 
   if not stamp.any(word => word.has(':')) {
-    words = words.past_dash()
+    words = words.at_clock()
     clock = words.peek()
     extras.packed_clock =
       allowed.packed_clock and is_packed_clock(clock) and stamp is [date] and is_packed_date(date)
-    if not (extras.packed_clock or is_clock(clock)) { return Stamp { start, words: stamp, extras } }
+    if not (extras.packed_clock or is_clock(clock)) {
+      return Stamp { start, words: stamp, date_size, extras }
+    }
+
     stamp.push(words.next())
   }
 
@@ -274,7 +311,7 @@ fn find_stamp(line: Str, skip: Size, allowed: Extras) -> Stamp? {
   extras.offset =
     allowed.offset and words.is_offset_next() and not stamp.any(word => has_offset(word))
   if extras.offset { stamp.push(words.next()) }
-  Stamp { start, words: stamp, extras }
+  Stamp { start, words: stamp, date_size, extras }
 }
 
 fn read_record(number: Int, line: Str, skip: Size, allowed: Extras) -> Record? {
@@ -302,14 +339,17 @@ fn usual_extras(records: [Record]) -> Extras {
   usual
 }
 
-// The length of the next words, up to `count` of them. Whatever parts two words counts as one byte.
-// The space that pads Jan  1 counts too, unless the line ends there and may have lost a digit.
-fn length_of(take words: Words, count: Size) -> Int {
+// The length of up to `count` words, from a timestamp's first on. Whatever parts two words counts
+// as one byte. The space that pads Jan  1 counts too, unless the line ends there and may have lost
+// a digit.
+fn length_of(stamp: Stamp, count: Size) -> Int {
+  var words = stamp.start
   var length = words.next().size
-  for _ in 1..count {
+  for at in 1..count {
     // No word counts for more than three times its size, so the sum can't overflow.
-    invariant 0 <= length <= 3 * ((old words).rest.size - words.rest.size)
+    invariant 0 <= length <= 3 * (stamp.start.rest.size - words.rest.size)
 
+    words.follows_date = at == stamp.date_size
     words = words.past_dash()
     is_wide_gap = words.gap().ends_with("  ")
     word = words.next()
@@ -324,7 +364,7 @@ fn length_of(take words: Words, count: Size) -> Int {
 // Unlike the size of `record.stamp`, this counts a fraction of a second.
 fn stamp_length(record: Record, skip: Size, allowed: Extras) -> Int {
   stamp = find_stamp(record.line, skip, allowed) else panic("a record has a date")
-  length_of(stamp.start, stamp.words.size)
+  length_of(stamp, stamp.words.size)
 }
 
 // Whether the last timestamp is shorter than the one before, given records as read with all extras.
@@ -340,7 +380,8 @@ fn is_last_shorter(records: [Record], skip: Size) -> Bool {
   model = skip_words(previous.line, skip) else panic("a record has a date")
   var words = skip_words(last.line, skip) else panic("a record has a date")
   if starts_with_record_number(model.rest) and is_number(words.peek()) { _ = words.next() }
-  length_of(words, last.line.size) < expected or find_stamp(words.rest, 0, usual) is none
+  stamp = read_stamp(words, usual) else return true
+  length_of(stamp, last.line.size) < expected
 }
 
 // Splits text at LF, CR LF or the lone CR that some old loggers write.

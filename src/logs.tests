@@ -137,10 +137,9 @@ test "a colon parts words only after a digit, AM, PM or Z, and never before a di
 }
 
 test "one or two digits and a colon, just after a date, start a clock" {
-  date = each("13/04/2019", "13 Apr", "Apr 13", "Apr 13 19", "Sat Apr 13", "20190413")
+  date = each("13/04/2019", "13 Apr", "Apr 13", "Apr 13 19", "Sat 13 Apr 2019", "20190413")
   clock = each("1:", "12:", "12:xx", "12::00")
-  expect stamps("{date}{each(" ", ",", " - ")}{clock} {each("5", "May")}")
-    == ["{date} {clock}"]
+  expect stamps("{date}{each(" ", ",", " - ")}{clock} {each("5", "May")}") == ["{date} {clock}"]
 }
 
 test "they do so after a colon too, but three digits don't" {
