@@ -1810,3 +1810,84 @@ test "a colon after a timestamp hides neither its year nor its PM" with scenario
         + "2019-04-13T14:05:00 Apr 13 2019 2:05 PM:\n"
   })
 }
+
+test "a packed clock isn't dropped for what's joined to it" with scenarios {
+  files: List<(Str, [u8])> = [
+    ("logs/fraction.csv", "20190413 130500.25,5\n"),
+    ("logs/offset.csv", "20190413,130500+1200,5\n"),
+    ("logs/pm.csv", "20190413 010500PM,5\n"),
+    ("logs/pressure.csv", "20190413,101325.5\n20190414,101280.5\n"),
+    ("logs/zulu.csv", "20190413 130500Z,5\n20190413 120500Z,5\n"),
+  ]
+
+  expected = """
+    fraction.csv: NO FORMAT FITS
+      1 timestamp
+      closest: %Y%m%d %H%M%S (year, month, day), which breaks on 1 line
+        line 1: 20190413 130500.25,5
+          leaves ".25" unread
+      ruled out by line 1: 20190413 130500.25,5
+        %d%m%Y %H%M%S: doesn't match
+        %m%d%Y %H%M%S: leaves "00.25" unread
+        %d%m%y %H%M%S: doesn't match
+        %m%d%y %H%M%S: doesn't match
+        %y%m%d %H%M%S: doesn't match
+        460 formats of other shapes (--all lists them)
+
+    offset.csv: NO FORMAT FITS
+      1 timestamp
+      closest: %Y%m%d %H%M%S (year, month, day), which breaks on 1 line
+        line 1: 20190413,130500+1200,5
+          leaves "+1200" unread
+      ruled out by line 1: 20190413,130500+1200,5
+        %d%m%Y %H%M%S: doesn't match
+        %m%d%Y %H%M%S: leaves "00+1200" unread
+        %d%m%y %H%M%S: doesn't match
+        %m%d%y %H%M%S: doesn't match
+        %y%m%d %H%M%S: doesn't match
+        460 formats of other shapes (--all lists them)
+
+    pm.csv: NO FORMAT FITS
+      1 timestamp
+      closest: %Y%m%d %H%M%S (year, month, day), which breaks on 1 line
+        line 1: 20190413 010500PM,5
+          leaves "PM" unread
+      ruled out by line 1: 20190413 010500PM,5
+        %d%m%Y %H%M%S: doesn't match
+        %m%d%Y %H%M%S: leaves "00PM" unread
+        %d%m%y %H%M%S: doesn't match
+        %m%d%y %H%M%S: doesn't match
+        %y%m%d %H%M%S: doesn't match
+        460 formats of other shapes (--all lists them)
+
+    pressure.csv: settled, 1 format fits
+      2 timestamps
+      fits %Y%m%d (year, month, day): 13 Apr 2019 00:00:00 to 14 Apr 2019 00:00:00
+      ruled out by line 1: 20190413,101325.5
+        %d%m%Y: doesn't match
+        %m%d%Y: leaves "3" unread
+        %d%m%y: doesn't match
+        %m%d%y: doesn't match
+        %y%m%d: doesn't match
+        460 formats of other shapes (--all lists them)
+
+    zulu.csv: NO FORMAT FITS
+      2 timestamps
+      closest: %Y%m%d %H%M%S (year, month, day), which breaks on 2 lines
+        line 1: 20190413 130500Z,5
+          leaves "Z" unread
+        line 2: 20190413 120500Z,5
+          leaves "Z" unread
+      ruled out by line 1: 20190413 130500Z,5
+        %d%m%Y %H%M%S: doesn't match
+        %m%d%Y %H%M%S: leaves "00Z" unread
+        %d%m%y %H%M%S: doesn't match
+        %m%d%y %H%M%S: doesn't match
+        %y%m%d %H%M%S: doesn't match
+        460 formats of other shapes (--all lists them)
+    """
+
+  with_logs(files, () => {
+    expect run_command("logs") == CommandResult { exit_code: 1, stdout: "{expected}\n\n" }
+  })
+}
