@@ -269,6 +269,27 @@ test "a packed clock is judged like any other, whichever field steps back" (
   check_like_iso("{date}{joint.text}%H%M%S", "{date} %H%M%S", walk(steps))
 }
 
+test "a packed clock is kept whole, with any fraction, AM or PM, and zone joined to it" (
+  seconds: u32,
+  fraction: u32,
+  joint: Joint,
+) {
+  for pattern in ["%d%m%Y %H%M%S", "%y%m%d %H%M%S"] {
+    for digits in ["", ".{fraction}"] {
+      for half in ["", "%p", "pm", "a.m."] {
+        for zone in ["", "Z", "+12", "-1000", "+0545", "-03:30"] {
+          stamp = write("{pattern}{digits}{half}{zone}", Moment.from_seconds(seconds))
+          line = "{stamp.replace(" ", joint.text)},5\n"
+          expect logs.parse(line).records[0].stamp == stamp
+
+          // It counts toward nine in ten, so the other line's clock is kept too.
+          expect logs.parse("{line}190413 130500\n").records[1].stamp == "190413 130500"
+        }
+      }
+    }
+  }
+}
+
 test "a clock after a dash is judged like any other, whichever field steps back" (
   steps: [Step; 3],
 ) {

@@ -189,8 +189,22 @@ test "a packed clock is a real time of day in six digits, just after a date of s
   expect stamps("{date},130500") == [date]
 }
 
+test "nothing else that's joined to six digits leaves them a packed clock" {
+  tail = each("Pa", "Zn", ".", ".5hPa", ".Z", "-", "-7890", "-101400", "+15", "Z.5", "PMT", "é")
+  expect stamps("20190413,101325{tail}") == ["20190413"]
+}
+
+test "a packed clock with its own zone ends at a colon, and takes no second offset" {
+  stamp = "20190413 {each("130500Z", "130500.5Z", "130500+1200")}"
+  expect stamps("{stamp}{each(": door", " +1200")}") == [stamp]
+}
+
 test "a year or a packed clock counts if nine timestamps in ten have one, wherever they are" {
-  (plain, extra, other) = each(("Dec 13 12:00", "2019", "2104"), ("20190413", "101325", "101287"))
+  (plain, extra, other) = each(
+    ("Dec 13 12:00", "2019", "2104"),
+    ("20190413", "101325", "101287"),
+    ("20190413", "101325.5", "101287.5"),
+  )
   (having, lacking, counts) = each((9, 1, true), (8, 1, false), (18, 2, true), (26, 3, false))
   before = each(0, 4, having)
   columns =
