@@ -87,9 +87,9 @@ A whole number that's set apart from `13 Apr` or `Apr 13` by more than spaces is
 A measurement can also look like either of these parts. Each belongs to the timestamp only if **at least nine in ten** of the log's timestamps have one, and a line without one then breaks the format. Otherwise they're all measurements.
 
 - **A year after the clock,** as in `Dec 13 12:00:00 2019`, is a number from 1900 to 2099 after spaces alone, where the date is just a day and a month's name. Only that very shape has a candidate, so `13 Dec 12:00 2019` has no fit. A year after a separate zone, as in `Dec 13 12:00:00 NZDT 2019` or `Dec 13 12:00:00 +1300 2019`, is a measurement. So that log has no year, and a reset that shows only there goes unnoticed.
-- **A packed clock,** as in `20190413 130500` or `190413,130500`, is six digits that are a real time of day, just after a packed date of six or eight digits.
+- **A packed clock,** as in `20190413 130500` or `190413,130500`, is six digits that are a real time of day, just after a packed date of six or eight digits. It's still one if Z, an offset, AM, PM, or a dot and digits are joined to it. No candidate reads those, so `20190413 130500Z` has no fit. With anything else joined to it, as in `130500UTC`, it's a measurement.
 
-That's a guess, which can be wrong both ways. A steady measurement, such as a pressure that stays near 101325, is read as a clock. And where more than one line in ten is damaged there, as one line in a log of nine is, the year or the clock is dropped, and a reset in it goes unnoticed.
+That's a guess, which can be wrong both ways. A steady measurement, such as a pressure that stays near 101325, is read as a clock, and one near 101325.5 leaves its log with no fit. And where more than one line in ten is damaged there, as one line in a log of nine is, the year or the clock is dropped, and a reset in it goes unnoticed.
 
 After a comma, semicolon, tab or bar, a word from -1000 to -1400 with no colon is a measurement, such as a depth. So a logger that really writes its zone as `12:00,-1000` loses it, and its times are compared as written. After spaces alone, as in `12:00 -1000`, it's an offset if most of the timestamps have one, even if it's really a depth.
 

@@ -117,13 +117,27 @@ fn Words.at_clock(self) -> Words { Words { rest: @rest, follows_date: true }.pas
 
 fn is_packed_date(word: Str) -> Bool { word.size is 6 | 8 and is_number(word) }
 
-// Whether this is a real time of day in six digits, such as 130500.
+// Whether this is just a fraction, AM or PM, and a zone, in that order. Any of them may be missing.
+fn may_follow_seconds(text: Str) -> Bool {
+  var rest = text
+  if text.strip_prefix(".") is some(fraction) and starts_with_digit(fraction) {
+    rest = fraction[leading_digits(fraction)..]
+  }
+
+  at = rest.find_in(offset_marks) else rest.size
+  zone = rest[at..]
+  is_zone = zone is "" | "Z" or is_offset(zone) or is_offset("{zone}00")  // +12 is +1200.
+  is_zone and (at == 0 or is_am_or_pm(rest[..at]))
+}
+
+// Whether this is a real time of day in six digits, such as 130500 or 130500.25Z.
 fn is_packed_clock(word: Str) -> Bool {
-  word.size == 6
-    and word.parse_digits(10) is some(hhmmss)
+  leading_digits(word) == 6
+    and word[..6].parse_digits(10) is some(hhmmss)
     and hhmmss / 10_000 <= 23
     and hhmmss / 100 % 100 <= 59
     and hhmmss % 100 <= 60
+    and may_follow_seconds(word[6..])
 }
 
 // Whether this is a number from 1900 to 2099.
@@ -153,8 +167,9 @@ fn Words.is_offset_next(self) -> Bool {
   is_offset(word) and not is_depth
 }
 
-// Whether this clock ends with its own offset, as 12:00Z and 2019-03-04T12:00-03:30 do.
+// Whether this clock ends with its own offset, as 120000Z and 2019-03-04T12:00-03:30 do.
 fn has_offset(clock: Str) -> Bool {
+  if is_packed_clock(clock) { return clock.find_in(offset_marks) is not none }
   clock.cut(':').1 is some(rest) and rest.find_in(offset_marks) is not none
 }
 
@@ -208,7 +223,7 @@ fn starts_with_record_number(text: Str) -> Bool {
   if number.size < min_packed_digits { return may_start_date(first) }
 
   // It may be a packed date, and what follows may be a weekday, a clock or a measurement.
-  if has_weekday or not has_year_or_month_name(first) { return false }
+  if has_weekday or not has_year_or_month_name(first) or is_packed_clock(first) { return false }
   has_clock = is_clock(words.at_clock().peek())
   not (is_packed_date(number) and may_be_dotted_clock(first) and not has_clock)
 }

@@ -182,7 +182,7 @@ test "a packed clock is a real time of day in six digits, just after a date of s
   whole = each("190413 000000", "20190413 235960", "20190413 010500 PM", "20190413 130500 +1200")
   expect stamps("{whole} 5") == [whole]
 
-  column = each("240000", "236000", "235961", "1305", "1305000", "130500.5", "+13050", "5,130500")
+  column = each("240000", "236000", "235961", "1305", "1305000", "1305.5", "+13050", "5,130500")
   expect stamps("20190413,{column}") == ["20190413"]
 
   date = each("2019041", "2019041313", "13/04/19", "13 Apr 2019")
