@@ -298,6 +298,40 @@ test "a clock after a dash is judged like any other, whichever field steps back"
   check_like_iso("{date} - %H:%M:%S", "{date} %H:%M:%S", walk(steps))
 }
 
+test "a 12-hour clock is read as its logger meant, or else has no fit, however it's written" (
+  seconds: u32,
+  millis: u8,
+) {
+  set_time_limit(120s)
+  moment = Moment.from_seconds(seconds / 2)  // from 1970 to 2038
+  fraction = Int(millis).zero_pad(3)
+  candidates = formats.candidates.filter(format => format.pattern.starts_with("%Y%m%d "))
+  for clock in [
+    "%I:%M:%S",
+    "%I:%M:%S.{fraction}",
+    "%I:%M:%S,{fraction}",
+    "%I.%M.%S",
+    "%I.%M.%S,{fraction}",
+    "01%M%S",
+    "01%M%S,{fraction}",
+  ] {
+    for spelling in ["?m", "?.m.", "?.m", "?. m."] {
+      lower = spelling.replace("?", if time.time_of_day(moment).hour < 12 { "a" } else { "p" })
+      for rest in [" {lower}", "  {lower.upper_ascii()};5", " {lower}: door"] {
+        finding = find("{write("%Y%m%d {clock}", moment)}{rest}", candidates)
+        if spelling == "?m" and clock.has(':') {
+          expect finding.verdict == :settled
+          reading = finding.leaders[0].readings[0]
+          expect moment_of(reading) == moment
+          expect reading.nanos == if clock.ends_with("%S") { 0 } else { Int(millis) * 1_000_000 }
+        } else {
+          expect finding.verdict == :no_fit
+        }
+      }
+    }
+  }
+}
+
 test "no candidate with a day, a month's name and a clock drops a year that follows them" {
   var dropped = List<Text>()
   for format in formats.candidates {
@@ -493,6 +527,9 @@ test "so is cutting one that has a fraction, a dash, a colon, a separate offset 
   (first, second) = each(
     ("13/04/2019 12:00:00.25", "13/04/2019 12:00:00.75"),
     ("2019-04-13T12:00:00.25Z", "2019-04-13T12:00:00.75Z"),
+    ("04/13/2019 01:05:09,250 PM", "04/13/2019 01:05:09,750 PM"),
+    ("04/13/2019 01:05:09.250 PM", "04/13/2019 01:05:09,750 PM"),
+    ("04/13/2019 1:05 p. m.", "04/13/2019 2:05 p. m."),
     ("13.04.19 - 12:00", "13.04.19 - 13:00"),
     ("13.04.19 - 12:00", "13.04.19 13:00"),
     ("13/04/2019 12:00 +1200", "13/04/2019 13:00 +1200"),

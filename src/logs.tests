@@ -100,6 +100,35 @@ test "each record keeps its own fraction" (millis: List<u8>) {
     == millis.map(milli => Int(milli) * 1_000_000)
 }
 
+test "digits after the seconds are a fraction only between a bare comma and spaces before PM" {
+  rest = each(
+    ",250",
+    ",250,PM",
+    ",250\tPM",
+    ",250PM",
+    ",250 PM10",
+    ",250 p.",
+    ", 250 PM",
+    ";250 PM",
+    ",2.5 PM",
+  )
+  expect parse("03/04/19 01:05:09{rest}").records
+    is [Record { stamp: "03/04/19 01:05:09", nanos: 0, .. }]
+}
+
+test "a comma's fraction follows only the seconds" {
+  stamp = "03/04/19 {each("15:00", "15:00+01:00", "15:00:00Z")}"
+  expect stamps("{stamp},3 PM check") == [stamp]
+  expect parse("03/04/19 15:00:00.5,3 PM check").records
+    is [Record { stamp: "03/04/19 15:00:00", nanos: 500_000_000, .. }]
+}
+
+test "p. m. is part of a timestamp only if it's whole" {
+  stamp = "20190413 {each("1:05 ", "1:05", "010500 ", "010500")}p. m."
+  expect stamps("{stamp} 5") == [stamp]
+  expect stamps("03/04/19 1:05 {each("p. 5", "p.,m.", "m.", "5p. m.")}") == ["03/04/19 1:05"]
+}
+
 test "anything else after a dot stays in the timestamp" {
   stamp = each("03/04/19 12:00.5", "03/04/19 12:00:00.", "03/04/19 12:00:00.1234567890")
   expect stamps(stamp) == [stamp]
