@@ -33,9 +33,9 @@
 - With `--year`, New Year is crossed at the same steps as without it, so the 183 and the 350 days are counted in UTC, without the seconds, and through a leap year, whatever N is. A timestamp that a format can't read whole isn't a step. One that's unreal only in its year, such as 29 February 2019, still is.
 - The dates that `--year` gives are ordered like a log's own. So a change of offset at New Year or at the end of February is backward just if it really is.
 - Times with offsets are compared in UTC, and an offset of more than 14 hours isn't real. A separate word such as -1200 is an offset only if most of the log's timestamps have one, and never after a clock that has its own.
-- A separate zone name such as NZDT, a clock of four bare digits such as 1305, or a comma's fraction as in `12:00:00,900` counts as a measurement. A weekday is read, but isn't checked against the date.
+- A separate zone name such as NZDT, or a clock of four bare digits such as 1305, counts as a measurement. A weekday is read, but isn't checked against the date.
 - AM, PM or an offset after a packed clock is part of the timestamp, and no candidate reads it. Several things may be joined to one, in the order fraction, AM or PM, zone, and an offset there may be just hours, as in `130500.25+12`. After a weekday, as in `Wed Apr 3 13:05:09 2019`, any number that follows the clock is the year, however few lines have one.
-- A fraction of a second is a dot and one to nine digits after hh:mm:ss.
+- A fraction of a second is a dot and one to nine digits after hh:mm:ss. A comma's fraction before AM or PM that's longer, or follows `13.05.09` or `130509`, is left unread like a dot's, and the reason quotes it with a dot.
 - A clock reset is one break, since later lines are compared with the new clock.
 - The closest fit is the format that breaks on the fewest lines. Of those with equally few, it's the one that leaves the least text unread, where a date that isn't real counts as one more character. Ties are all shown. A format that matches no timestamp is never closest.
 - The report gives a closest fit's first ten breaks, the numbers of the first ten skipped lines, and the first 120 bytes of a line.

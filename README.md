@@ -91,6 +91,10 @@ A measurement can also look like either of these parts. Each belongs to the time
 
 That's a guess, which can be wrong both ways. A steady measurement, such as a pressure that stays near 101325, is read as a clock, and one near 101325.5 leaves its log with no fit. And where more than one line in ten is damaged there, as one line in a log of nine is, the year or the clock is dropped, and a reset in it goes unnoticed.
 
+**A comma's fraction** counts as a dot's if it's just after the seconds, and spaces alone and then AM or PM follow it, as in `01:05:09,250 PM`. Otherwise it's a measurement. That's a guess too. `12:00:00,900` loses its fraction, `01:05:09,250,PM` and `1:05,5 PM` lose their PM as well, and the remark in `03:00:00,3 PM check` makes its line 15:00:00.3.
+
+`p.m.`, `p.m` and `p. m.`, and the same with `a`, in either case, are part of the timestamp. No candidate reads them, so their log has no fit. Any other spelling, such as `p. m` or `PM.`, is a measurement, so its times may be twelve hours out.
+
 After a comma, semicolon, tab or bar, a word from -1000 to -1400 with no colon is a measurement, such as a depth. So a logger that really writes its zone as `12:00,-1000` loses it, and its times are compared as written. After spaces alone, as in `12:00 -1000`, it's an offset if most of the timestamps have one, even if it's really a depth.
 
 **A last line is cut off** if it has no line ending, and its timestamp is shorter than the one before. The log is judged without it, and the report counts it among the lines with no timestamp. That too is a guess, which is sure to catch a cut only if the timestamps are all one length. If they vary, `10/4/1` after `9/4/19` is tried as it stands, and a whole `1/1/00` after `13/4/19` is left out, with any reset that it shows. That's so even if a measurement follows it, as in `Jan 1 00:00:00 2000,6` after `Dec 13 12:00:00 2019,5`.

@@ -45,9 +45,8 @@ const weekday_names: [Str; 7] = [
 // Whether a colon with this on each side parts words, as in 1:05 PM: door open.
 fn is_parting_colon(before: Str, after: Str) -> Bool {
   if before.is_empty() or starts_with_digit(after) { return false }
-  last_digit = before.bytes.find_last_where(byte => byte.is_digit()) else -1
-  ending = before[last_digit + 1..]
-  ending is "" | "Z" or is_am_or_pm(ending)
+  ending = after_last_digit(before)
+  ending is "" | "Z" or is_am_or_pm(ending) or is_end_of_am_or_pm(ending)
 }
 
 // Returns the word that `text` starts with.
@@ -86,6 +85,11 @@ fn Words.next(edit self) -> Str {
 pub fn leading_digits(text: Str) -> Int { text.skip(0, digits) }
 fn starts_with_digit(word: Str) -> Bool { leading_digits(word) > 0 }
 fn is_number(word: Str) -> Bool { word.size > 0 and leading_digits(word) == word.size }
+
+fn after_last_digit(word: Str) -> Str {
+  at = word.bytes.find_last_where(byte => byte.is_digit()) else return word
+  word[at + 1..]
+}
 
 fn is_name(word: Str, names: [Str]) -> Bool {
   if word.is_empty() or not word[0].is_letter() { return false }  // This is just for speed.
@@ -127,7 +131,7 @@ fn may_follow_seconds(text: Str) -> Bool {
   at = rest.find_in(offset_marks) else rest.size
   zone = rest[at..]
   is_zone = zone is "" | "Z" or is_offset(zone) or is_offset("{zone}00")  // +12 is +1200.
-  is_zone and (at == 0 or is_am_or_pm(rest[..at]))
+  is_zone and (at == 0 or is_am_or_pm(rest[..at]) or is_start_of_am_or_pm(rest[..at]))
 }
 
 // Whether this is a real time of day in six digits, such as 130500 or 130500.25Z.
@@ -146,7 +150,38 @@ fn is_year(word: Str) -> Bool {
 }
 
 fn is_am_or_pm(word: Str) -> Bool {
-  ["am", "pm", "a.m.", "p.m."].any(name => word.equals_no_case_ascii(name))
+  ["am", "pm", "a.m.", "p.m.", "a.m", "p.m"].any(name => word.equals_no_case_ascii(name))
+}
+
+// These are the two words of a. m. or p. m.
+fn is_start_of_am_or_pm(word: Str) -> Bool { word is "a." | "A." | "p." | "P." }
+fn is_end_of_am_or_pm(word: Str) -> Bool { word is "m." | "M." }
+
+fn Words.completes_am_or_pm(self, start: Str) -> Bool {
+  is_start_of_am_or_pm(start) and @is_gap_spaces() and is_end_of_am_or_pm(@peek())
+}
+
+fn Words.is_am_or_pm_next(self) -> Bool {
+  var after = self
+  word = after.next()
+  is_am_or_pm(word) or after.completes_am_or_pm(word)
+}
+
+// Whether this clock stops at its seconds, as 13:05:09, 13.05.09 and 130509 do.
+fn ends_with_seconds(clock: Str) -> Bool {
+  parts = if clock.has(':') { clock.split(':').list() } else { clock.split('.').list() }
+  is_number(clock) or (parts is [_, minute, second] and is_number(minute) and is_number(second))
+}
+
+// Whether the next word is a fraction of a second, as in 1:05:09,250 PM. With no AM or PM after it,
+// it can't be told from a measurement.
+fn Words.is_fraction_next(self, clock: Str) -> Bool {
+  var after = self
+  after.gap() == ","
+    and is_number(after.next())
+    and after.is_gap_spaces()
+    and after.is_am_or_pm_next()
+    and ends_with_seconds(clock)
 }
 
 // Whether this is written as an offset from UTC that's in use, such as -03:30 or +1200.
@@ -285,8 +320,14 @@ fn skip_words(line: Str, skip: Size) -> Words? {
 data Stamp {
   start: Words,  // its line, from its first word on
   words: List<Str>,
-  date_size: Size,  // how many of them come before any clock
+  date_size: Size,            // how many of them come before any clock
+  fraction_at: Size? = none,  // which of them is a comma's fraction
   extras: Extras,
+} where (fraction_at else 0) <= words.size
+
+fn Stamp.joined(self) -> Text {
+  at = @fraction_at else return @words.join(" ")
+  "{@words[..at].join(" ")}.{@words[at..].join(" ")}"
 }
 
 // Returns the timestamp that a line starts with. Only the `allowed` extras can be part of it.
@@ -319,19 +360,23 @@ fn read_stamp(start: Words, allowed: Extras) -> Stamp? {
     stamp.push(words.next())
   }
 
-  if is_am_or_pm(words.peek()) { stamp.push(words.next()) }
+  clock = stamp[stamp.size - 1]
+  fraction_at: Size? = if words.is_fraction_next(clock) { stamp.size } else { none }
+  if fraction_at is not none { stamp.push(words.next()) }
+  if words.is_am_or_pm_next() { stamp.push(words.next()) }
+  if words.completes_am_or_pm(after_last_digit(stamp[stamp.size - 1])) { stamp.push(words.next()) }
   extras.year =
     allowed.year and is_day_and_month and words.is_gap_spaces() and is_year(words.peek())
   if extras.year or (is_year_last and is_number(words.peek())) { stamp.push(words.next()) }
   extras.offset =
     allowed.offset and words.is_offset_next() and not stamp.any(word => has_offset(word))
   if extras.offset { stamp.push(words.next()) }
-  Stamp { start, words: stamp, date_size, extras }
+  Stamp { start, words: stamp, date_size, fraction_at, extras }
 }
 
 fn read_record(number: Int, line: Str, skip: Size, allowed: Extras) -> Record? {
   found = try find_stamp(line, skip, allowed)
-  (stamp, nanos) = split_fraction(found.words.join(" "))
+  (stamp, nanos) = split_fraction(found.joined())
   Record { number, line, stamp, nanos, extras: found.extras }
 }
 
