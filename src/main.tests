@@ -1942,3 +1942,79 @@ test "PM isn't dropped after a comma's fraction, or for how it's spelled" with s
     expect run_command("logs") == CommandResult { exit_code: 1, stdout: "{expected}\n\n" }
   })
 }
+
+test "a log that's padded after a power cut is settled on its whole lines" with scenarios {
+  padding = "\0".repeat(16)
+  files: List<(Str, [u8])> = [
+    ("logs/cut.csv", "13/04/2019 12:00,5\n13/04/2019 13:00,5\n13/04/2019 14:{padding}"),
+    ("logs/ended.csv", "13/04/2019 12:00,5\n13/04/2019 13:00,5\n{padding}"),
+    ("logs/whole.csv", "13/04/2019 12:00,5\n13/04/2019 13:00,5\n13/04/2019 14:00{padding}"),
+    ("logs/year.csv", "13/04/2019 12:00,5\n13/04/2019 13:00,5\n13/04/20{padding}"),
+  ]
+
+  expected = """
+    cut.csv: settled, 1 format fits
+      2 timestamps, and 1 line with none (line 3)
+      fits %d/%m/%Y %H:%M (day, month, year): 13 Apr 2019 12:00:00 to 13 Apr 2019 13:00:00
+      ruled out by line 1: 13/04/2019 12:00,5
+        %m/%d/%Y %H:%M: doesn't match
+        %Y/%m/%d %H:%M: doesn't match
+        %d/%m/%y %H:%M: doesn't match
+        %m/%d/%y %H:%M: doesn't match
+        %y/%m/%d %H:%M: doesn't match
+        460 formats of other shapes (--all lists them)
+
+    ended.csv: settled, 1 format fits
+      2 timestamps
+      fits %d/%m/%Y %H:%M (day, month, year): 13 Apr 2019 12:00:00 to 13 Apr 2019 13:00:00
+      ruled out by line 1: 13/04/2019 12:00,5
+        %m/%d/%Y %H:%M: doesn't match
+        %Y/%m/%d %H:%M: doesn't match
+        %d/%m/%y %H:%M: doesn't match
+        %m/%d/%y %H:%M: doesn't match
+        %y/%m/%d %H:%M: doesn't match
+        460 formats of other shapes (--all lists them)
+
+    whole.csv: settled, 1 format fits
+      3 timestamps
+      fits %d/%m/%Y %H:%M (day, month, year): 13 Apr 2019 12:00:00 to 13 Apr 2019 14:00:00
+      ruled out by line 1: 13/04/2019 12:00,5
+        %m/%d/%Y %H:%M: doesn't match
+        %Y/%m/%d %H:%M: doesn't match
+        %d/%m/%y %H:%M: doesn't match
+        %m/%d/%y %H:%M: doesn't match
+        %y/%m/%d %H:%M: doesn't match
+        460 formats of other shapes (--all lists them)
+
+    year.csv: settled, 1 format fits
+      2 timestamps, and 1 line with none (line 3)
+      fits %d/%m/%Y %H:%M (day, month, year): 13 Apr 2019 12:00:00 to 13 Apr 2019 13:00:00
+      ruled out by line 1: 13/04/2019 12:00,5
+        %m/%d/%Y %H:%M: doesn't match
+        %Y/%m/%d %H:%M: doesn't match
+        %d/%m/%y %H:%M: doesn't match
+        %m/%d/%y %H:%M: doesn't match
+        %y/%m/%d %H:%M: doesn't match
+        460 formats of other shapes (--all lists them)
+
+    logs copied to dated: 4 of 4
+    """
+
+  with_logs(files, () => {
+    expect run_command("--copy-to dated logs") == CommandResult { stdout: "{expected}\n" }
+    expect list_disk().filter(name => not name.starts_with("logs/"))
+      == ["dated/cut.csv", "dated/ended.csv", "dated/whole.csv", "dated/year.csv"]
+    expect read_file("dated/cut.csv")
+      == "2019-04-13T12:00:00,13/04/2019 12:00,5\n2019-04-13T13:00:00,13/04/2019 13:00,5\n"
+        + "NA,13/04/2019 14:{padding}"
+    expect read_file("dated/ended.csv")
+      == "2019-04-13T12:00:00,13/04/2019 12:00,5\n2019-04-13T13:00:00,13/04/2019 13:00,5\n"
+        + "{padding}"
+    expect read_file("dated/whole.csv")
+      == "2019-04-13T12:00:00,13/04/2019 12:00,5\n2019-04-13T13:00:00,13/04/2019 13:00,5\n"
+        + "2019-04-13T14:00:00,13/04/2019 14:00{padding}"
+    expect read_file("dated/year.csv")
+      == "2019-04-13T12:00:00,13/04/2019 12:00,5\n2019-04-13T13:00:00,13/04/2019 13:00,5\n"
+        + "NA,13/04/20{padding}"
+  })
+}
