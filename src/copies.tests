@@ -46,6 +46,12 @@ test "bytes that aren't UTF-8 are kept" {
     == concat(["iso_time,", odd, "\n2019-04-13,13/04/2019,", odd, "\rNA,", odd])
 }
 
+test "only the bytes 0x00 and 0xFF at the very end are padding" {
+  odd: List<u8> = [0, 0xff, 0]
+  expect dated(concat(["13/04/2019\n", odd, "\n", odd]))
+    == concat(["2019-04-13 13/04/2019\nNA ", odd, "\n", odd])
+}
+
 test "a timestamp after a skipped word that starts with # gets its date" {
   expect dated("#id date\n#7 13/04/2019\n#7 14/0", skip: 1)
     == "#id date\n2019-04-13 #7 13/04/2019\n#7 14/0".bytes

@@ -2018,3 +2018,29 @@ test "a log that's padded after a power cut is settled on its whole lines" with 
         + "NA,13/04/20{padding}"
   })
 }
+
+test "wherever a log is cut, padding changes nothing in its report, and is just added to its copy" (
+  position: u8,
+  is_erased: List<Bool>,
+) with scenarios {
+  set_time_limit(120s)
+  whole = "\u{feff}°C\n1,13/04/2019 12:00,5\0\r\n# iced\n\n2,13/04/2019 13:00,5°\n\0\n"
+  padding = is_erased.map(erased => u8(if erased { 0xff } else { 0 })) + [u8(each(0, 0xff))]
+  var files = List<(Text, List<u8>)>(), sizes = List<Int>()
+  for size in Int(position) % 8..=whole.size by 8 {
+    sizes.push(size)
+    files.push(("plain/{size}", whole.bytes[..size]))
+    files.push(("padded/{size}", concat([whole.bytes[..size], padding])))
+  }
+
+  with_logs(files.map(file => (file.0[..], file.1[..])), () => {
+    expect run_command("padded") == run_command("plain")
+    plain = run_command("--copy-to one plain")
+    expect run_command("--copy-to two padded")
+      == CommandResult { ..plain, stdout: plain.stdout.replace("copied to one", "copied to two") }
+    for size in sizes {
+      expect read_file_bytes("two/{size}")
+        == read_file_bytes("one/{size}").map(dated => concat([dated, padding]))
+    }
+  })
+}

@@ -56,6 +56,15 @@ for megabytes in 60 70 80 90 100; do
   grep -qF 'a: settled' out
 done
 
+# Padding is passed over quickly. Trying it as part of a timestamp would take minutes.
+mkdir padded
+printf '13/04/2019 12:00,5\n13/04/2019 13:00,5\n13/04/2019 14:' > padded/a
+head -c 32M /dev/zero >> padded/a
+head -c 32M /dev/zero | LC_ALL=C tr '\0' '\377' >> padded/a
+timeout 20 "$PROGRAM" padded > out
+timeout 20 "$PROGRAM" --copy-to kept padded > out
+LC_ALL=C sed 's/^[^,]*,//' kept/a | cmp - padded/a
+
 sed -n '863501,864500p' long/a > sample
 for number in $(seq 200); do cp sample "many/$number"; done
 "$PROGRAM" many > out
