@@ -17,6 +17,7 @@
 14. A copy's years are the ones that the report goes by.
 15. If I rewrite a log's midnights as hour 24, in one run of digits, its true format still fits and gives the same dates.
 16. A clock that's put back a few seconds across New Year is caught, with or without `--year`.
+17. Padding never changes a report or a copy's new column.
 
 ## Other rules
 - Subfolders are searched, in order of name. A name that starts with a dot is listed as hidden and isn't read. A link, a pipe or a device isn't read either, and makes the exit code 2.

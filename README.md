@@ -99,6 +99,8 @@ After a comma, semicolon, tab or bar, a word from -1000 to -1400 with no colon i
 
 **A last line is cut off** if it has no line ending, and its timestamp is shorter than the one before. The log is judged without it, and the report counts it among the lines with no timestamp. That too is a guess, which is sure to catch a cut only if the timestamps are all one length. If they vary, `10/4/1` after `9/4/19` is tried as it stands, and a whole `1/1/00` after `13/4/19` is left out, with any reset that it shows. That's so even if a measurement follows it, as in `Jan 1 00:00:00 2000,6` after `Dec 13 12:00:00 2019,5`.
 
+**Padding** is any run of the bytes 0x00 and 0xFF at the very end of a file, as a power cut may leave. The report is as it would be without it. A copy keeps it at its end, with no column for it. If any other byte follows the run, even a line ending, it's part of its line, and megabytes of it in a timestamp can take minutes. The padded file still has to fit in memory.
+
 With no year in the log, a step back of more than 183 days is taken for New Year. So a reset from `13/07` to `01/01` goes unnoticed, and a day-first logger that sleeps from `01/10` to `02/04` seems to run backward.
 
 A step forward of more than 350 days is taken to go back into the year before, so it runs backward unless its offsets make up for it. That's a guess too. A logger that really sleeps for 351 days, from `01/01` to `17/12`, has its format ruled out, and a clock that's put back across New Year by 16 days or more goes unnoticed. The days are counted as in a leap year.
@@ -136,13 +138,14 @@ The proofs start from the timestamps that were found and from strptime's answers
 - The headline's verdict is the log's. The report has each fit with its first and last date, the line where fits differ with the date that each gives it, each closest fit with its first ten breaks, and each rival under the line that it's blamed on. Every rival is named, except that without `--all`, those that the first timestamp ruled out may just be counted.
 - A quoted line has its own number, and no ASCII control character. If it's printable ASCII of up to 120 bytes, it's quoted exactly.
 - Finding a log's timestamps never crashes by reading past the end of a word, or by splitting a character.
+- The text that's examined comes from all of a file's bytes but its padding, and is the same however much padding is added.
 - Once a log is split into lines, each one that isn't blank is either tried or recorded as skipped. A line where a timestamp was found is never skipped, unless it's the last and has no line ending.
 - Every name in the folder and its subfolders gets a section, even if another can't be read. A subfolder is searched instead, unless it's hidden or can't be listed. The report and the exit code agree on which names are NOT READ.
 - A command line that's understood is always carried out. Without `--copy-to`, the exit code is then 2 if something wasn't read or there are no logs, 1 if a log isn't settled, and otherwise 0.
 - Without `--copy-to`, the program only reads files. The runtime also keeps it to reading the folder of logs and changing OUT, and the C code is granted no folder.
 
 **The copies**
-- A copy is all of its log's bytes, in order, with nothing added but the new column's cells. A byte order mark stays first.
+- A copy is all of its log's bytes, in order, with nothing added but the new column's cells. A byte order mark stays first, and padding stays last, with no cell.
 - Each timestamp gets one cell, in order, in front of the text of its own line. That none is left over is checked on every call.
 - The dates that are supplied for the copy are those that every fitting format gives, with the years that the report goes by. That each is written in its own line's cell is only tested.
 - The number of digits that's chosen to follow the seconds is the fewest that lose nothing.

@@ -42,7 +42,7 @@ spec fn are_rows_of(rows: [Row], body: [u8], records: [Record]) -> Bool {
     }
 }
 
-// `body` is a log without its byte order mark.
+// `body` is a log without its byte order mark and its padding.
 fn find_rows(body: [u8], records: [Record]) -> List<Row> {
   claim are_rows_of(result, body, records)
 
@@ -88,15 +88,18 @@ fn add_column(log: [u8], records: [Record], finding: Finding) -> List<u8> {
   // The year that stands in for a missing one is never copied.
   proved require every date in finding.leaders[0].readings { date.has_year }
 
-  // The copy is the log's mark and then its rows, each after its cell. Any fit gives the same
-  // cells.
+  // The copy is the log's mark, its rows, each after its cell, and its padding. Any fit gives the
+  // same cells.
   spec mark = if log.starts_with([0xef, 0xbb, 0xbf]) { 3 } else { 0 }
+  spec end = logs.unpadded_size(log)
   claim any find_rows(_, _) returned rows {
-    are_rows_of(rows, log[mark..], records)
+    are_rows_of(rows, log[mark..end], records)
       and any Column.of(_, given, _) returned layout {
         every fit in finding.leaders { fit.readings == given }
           and result
-            == log[..mark] + rows.flat_map(row => row.cell.text(layout, given).bytes + row.bytes)
+            == log[..mark]
+              + rows.flat_map(row => row.cell.text(layout, given).bytes + row.bytes)
+              + log[end..]
       }
   }
 
@@ -104,7 +107,8 @@ fn add_column(log: [u8], records: [Record], finding: Finding) -> List<u8> {
   column = Column.of(finding.leaders.map(fit => fit.format), dates, records[0].line)
   mark_size = if log.starts_with(byte_order_mark) { byte_order_mark.size } else { 0 }
   var dated = copy log[..mark_size]
-  rows = find_rows(log[mark_size..], records)
+  padding_at = logs.without_padding(log).size
+  rows = find_rows(log[mark_size..padding_at], records)
   for at, row in rows {
     invariant dated
       == log[..mark_size]
@@ -114,6 +118,7 @@ fn add_column(log: [u8], records: [Record], finding: Finding) -> List<u8> {
     dated.extend(row.bytes)
   }
 
+  dated.extend(log[padding_at..])
   dated
 }
 

@@ -78,6 +78,8 @@ fn unreadable(name: Str, reason: Str) -> Section {
   }
 }
 
+fn text_of(log: [u8]) -> Text { logs.without_padding(log).utf8_lossy() }
+
 // `log` is the bytes that `text` came from, if a copy is wanted.
 fn examine(
   name: Str,
@@ -180,11 +182,11 @@ fn look_into(folder: io.Folder, path: Str, edit pending: Pending, options: Optio
 
   claim if succeeds and result?.status == :hidden { path.starts_with(".") or path.contains("/.") }
 
-  // A file's section comes from all of that file's bytes, with the options that were given.
+  // A file's section comes from all of its bytes but the padding, with the options that were given.
   claim if succeeds and result is some(section) and section.status is :settled | :unsettled {
     any io.Folder.read(_, read_path, _) returned contents {
       read_path == path and any examine(_, text, skip, all, year, log) returned examined {
-        text == contents.utf8_lossy()
+        text == contents[..logs.unpadded_size(contents)].utf8_lossy()
           and (skip, all, year) == (options.skip, options.all, options.year)
           and (options.copy_to is none or log == some(contents))
           and examined == section
@@ -201,12 +203,12 @@ fn look_into(folder: io.Folder, path: Str, edit pending: Pending, options: Optio
     // It's isolated so that a file that's too large for memory fails alone.
     :file => tasks.isolated(() => {
       if options.copy_to is none {
-        text = folder.read(path).utf8_lossy()  // The bytes needn't stay in memory.
+        text = text_of(folder.read(path))  // The bytes needn't stay in memory.
         return examine(path, text, options.skip, options.all, options.year)
       }
 
       log = folder.read(path)
-      examine(path, log.utf8_lossy(), options.skip, options.all, options.year, log)
+      examine(path, text_of(log), options.skip, options.all, options.year, log)
     })
     :folder => {
       add_names(edit pending, folder, path)
