@@ -64,13 +64,22 @@ fn first_word(text: Str, follows_date: Bool) -> Str {
 }
 
 // The part of a line that's still to be read. A colon at its start is one that parts words.
-type Words { rest: Str, follows_date: Bool = false }
+type Words { rest: Str, start: Size, end: Size, follows_date: Bool }
+  claim @start <= @end and @rest.bytes.is_boundary(@start) and @rest.bytes.is_boundary(@end)
+
+// Many rules look at the next word, so its start and its end are found just once.
+fn Words.new(rest: Str, follows_date: Bool = false) -> Words {
+  start = rest.skip(Int(rest.starts_with(":")), separators)
+  Words { rest, start, end: start + first_word(rest[start..], follows_date).size, follows_date }
+}
 
 // Returns the next word, which is empty at the end of the line.
-fn Words.peek(self) -> Str { first_word(@rest[@gap().size..], @follows_date) }
+fn Words.peek(self) -> Str { @rest[@start..@end] }
 
 // Returns the separators that come before the next word.
-fn Words.gap(self) -> Str { @rest[..@rest.skip(Int(@rest.starts_with(":")), separators)] }
+fn Words.gap(self) -> Str { @rest[..@start] }
+
+fn Words.after_date(self) -> Words { Words(@rest, follows_date: true) }
 
 fn Words.is_gap_spaces(self) -> Bool { @gap().bytes.all(byte => byte == ' ') }
 
@@ -78,7 +87,7 @@ fn Words.is_gap_column_break(self) -> Bool { @gap().find_in(column_breaks) is no
 
 fn Words.next(edit self) -> Str {
   word = @peek()
-  self = Words { rest: @rest[@gap().size + word.size..] }
+  self = Words(@rest[@end..])
   word
 }
 
@@ -110,14 +119,17 @@ fn is_clock(word: Str) -> Bool {
 
 // Passes over the dash in 13/04/2019 - 12:00, which counts as a space.
 fn Words.past_dash(self) -> Words {
-  var after = self
-  is_dash = after.is_gap_spaces() and after.next() == "-" and after.is_gap_spaces()
-  after.follows_date = @follows_date
-  if is_dash and is_clock(after.peek()) and after.peek().has(':') { after } else { self }
+  if not (@peek() == "-" and @is_gap_spaces()) { return self }
+  after = Words(@rest[@end..], @follows_date)
+  if after.is_gap_spaces() and is_clock(after.peek()) and after.peek().has(':') {
+    after
+  } else {
+    self
+  }
 }
 
 // Goes from the end of a date to where its clock would be.
-fn Words.at_clock(self) -> Words { Words { rest: @rest, follows_date: true }.past_dash() }
+fn Words.at_clock(self) -> Words { @after_date().past_dash() }
 
 fn is_packed_date(word: Str) -> Bool { word.size is 6 | 8 and is_number(word) }
 
@@ -244,13 +256,13 @@ fn is_set_apart_from_month(take words: Words) -> Bool {
 
 // Whether the first word is a plain number that's followed by a date, and isn't part of one.
 fn starts_with_record_number(text: Str) -> Bool {
-  var words = Words { rest: text }
+  var words = Words(text)
   number = words.next()
   if not is_number(number) { return false }
   if is_month(words.peek()) { return is_set_apart_from_month(words) }
 
   has_weekday = is_name(words.peek(), weekday_names)
-  words.follows_date = number.size >= min_packed_digits
+  if number.size >= min_packed_digits { words = words.after_date() }
   if has_weekday { _ = words.next() }
   first = words.next()
   second = words.peek()
@@ -281,7 +293,9 @@ fn read_date(edit words: Words, edit stamp: List<Str>) -> Bool {
   if (is_number(first) and is_month(second)) or (is_month(first) and is_number(second)) {
     is_one_column = words.is_gap_spaces()  // In 13,Apr,19 each field has a column of its own.
     stamp.push(words.next())
-    words.follows_date = leading_digits(first) <= 2  // 13 Apr is a date, but 2019 Apr isn't.
+
+    // 13 Apr is a date, but 2019 Apr isn't.
+    if leading_digits(first) <= 2 { words = words.after_date() }
     if is_number(words.peek()) and not (is_one_column and is_measurement(words, is_month(first))) {
       stamp.push(words.next())
     }
@@ -314,7 +328,7 @@ fn skip_words(line: Str, skip: Size) -> Words? {
     rest = rest[(rest.find_in(separators) else rest.size)..]
   }
 
-  if rest.starts_with(":") { none } else { Words { rest } }
+  if rest.starts_with(":") { none } else { Words(rest) }
 }
 
 data Stamp {
@@ -409,8 +423,7 @@ fn length_of(stamp: Stamp, count: Size) -> Int {
     // No word counts for more than three times its size, so the sum can't overflow.
     invariant 0 <= length <= 3 * (stamp.start.rest.size - words.rest.size)
 
-    words.follows_date = at == stamp.date_size
-    words = words.past_dash()
+    words = if at == stamp.date_size { words.at_clock() } else { words.past_dash() }
     is_wide_gap = words.gap().ends_with("  ")
     word = words.next()
     if word.is_empty() { break }
