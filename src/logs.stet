@@ -262,7 +262,7 @@ fn starts_with_record_number(text: Str) -> Bool {
   if is_month(words.peek()) { return is_set_apart_from_month(words) }
 
   has_weekday = is_name(words.peek(), weekday_names)
-  if number.size >= min_packed_digits { words = words.after_date() }
+  if is_packed_date(number) { words = words.after_date() }  // as in 20190413 12: May be iced
   if has_weekday { _ = words.next() }
   first = words.next()
   second = words.peek()

@@ -176,6 +176,10 @@ test "they do so after a colon too, but three digits don't" {
   expect stamps("13/04/2019 123: 5") == ["13/04/2019"]
 }
 
+test "they don't after a record number, unless it could be a packed date" {
+  expect stamps("{each("", "7,", "1000000,", "1551700800,")}13: Apr 2019") == ["13 Apr 2019"]
+}
+
 test "such a clock counts in full toward a last timestamp's length" {
   expect stamps("13/04/19 12:00\n13/04/19 13:xx") == ["13/04/19 12:00", "13/04/19 13:xx"]
   expect stamps("13/04/19 12:\n13/04/19 13:") == ["13/04/19 12:", "13/04/19 13:"]
