@@ -42,11 +42,12 @@ const weekday_names: [Str; 7] = [
   "Monday", "Tuesday", "Wednesday", "Thursday", "Friday", "Saturday", "Sunday",
 ]
 
-// Whether a colon with this on each side parts words, as in 1:05 PM: door open.
-fn is_parting_colon(before: Str, after: Str) -> Bool {
-  if before.is_empty() or starts_with_digit(after) { return false }
-  ending = after_last_digit(before)
-  ending is "" | "Z" or is_am_or_pm(ending) or is_end_of_am_or_pm(ending)
+// Whether the colon between `word` and `after` parts them, as in 1:05 PM: door open.
+fn is_parting_colon(word: Str, after: Str) -> Bool {
+  if word.is_empty() or starts_with_digit(after) { return false }
+  ending = after_last_digit(word.last_bytes(5))  // That's room for a digit and p.m.
+  is_mark = ending == "Z" or is_am_or_pm(ending) or is_end_of_am_or_pm(ending)
+  ending.is_empty() or (is_mark and (ending == word or is_clock(word) or is_packed_clock(word)))
 }
 
 // Returns the word that `text` starts with.
@@ -56,7 +57,7 @@ fn first_word(text: Str, follows_date: Bool) -> Str {
     word = text[..text.size - rest.size + at]
     if rest[at] != ':' { return word }
     is_hour = follows_date and word.size <= 2 and is_number(word)  // as in 13/04/2019 12: 5
-    if not is_hour and is_parting_colon(rest[..at], rest[at + 1..]) { return word }
+    if not is_hour and is_parting_colon(word, rest[at + 1..]) { return word }
     rest = rest[at + 1..]
   }
 

@@ -165,6 +165,11 @@ test "a colon parts words only after a digit, AM, PM or Z, and never before a di
   expect stamps("03/04/19:: 12:00") == ["03/04/19"]
 }
 
+test "a colon after PM or Z parts nothing if that would drop a clock of an unknown shape" {
+  stamp = each("13/04/2019 5PM:", "20190413 1305Z:")
+  expect stamps("{stamp} door") == [stamp]
+}
+
 test "one or two digits and a colon, just after a date, start a clock" {
   date = each("13/04/2019", "13 Apr", "Apr 13", "Apr 13 19", "Sat 13 Apr 2019", "20190413")
   clock = each("1:", "12:", "12:xx", "12::00")
