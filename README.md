@@ -125,7 +125,7 @@ Each log is held in memory. A million lines take about a second and 240 MB, or 3
 The proofs start from the timestamps that were found and from strptime's answers. So they say nothing of a year, a clock or a PM that was taken for a measurement. They end where text is handed over to be printed or saved, and don't say that a run finishes, or never crashes. [src/rules.stet](src/rules.stet) has the rules for a log, written apart from the code.
 
 **The verdict**
-- Every candidate is tried, and ends up once as a fit, a closest fit or a rival. Each is tried on the log's own timestamps, in order, with the answer that strptime gave for that timestamp under that format. An hour 24 is put to strptime as 00, and its date is the day after the answer's. Both days have to be real. Where a candidate has its hour is only tested.
+- Every candidate is tried, and ends up once as a fit, a closest fit or a rival. Each is tried on the log's own timestamps, in order, with the answer that strptime gave for that timestamp under that format. An hour 24 is put to strptime as 00, and its date is the day after the answer's. Both days have to be real. That each candidate's hour is looked for in the right place is only tested.
 - A format fits exactly when every timestamp has the right shape, is read whole as a real date and time, and isn't earlier than the one before. Its dates are those answers, one for each timestamp, with any year that `--year` gives them.
 - A log is settled only if all the formats that fit give the same date and time for every timestamp. It's ambiguous only if two of them differ, and the line that's named is the first where they do. It has no fit only if every candidate is ruled out.
 - A rival is blamed on the first timestamp that breaks it, for the true reason.
@@ -153,12 +153,12 @@ The proofs start from the timestamps that were found and from strptime's answers
 - Unless OUT is refused or can't be made, the exit code is 2 if a log wasn't read or written or there are no logs, 1 if one isn't settled or has no year, and otherwise 0. If OUT is refused, no log is reported on.
 
 ## What's only tested
-- Splitting a log into lines, and finding the timestamps and record numbers. So it's only tested that numbering a log changes nothing, that a measurement stays out of the timestamp, and that a fraction is read only after the seconds.
+- Splitting a log into lines, and finding the timestamps and record numbers. So it's only tested that numbering a log changes nothing, that a measurement stays out of the timestamp, that a fraction is read only after the seconds, and that AM, PM and a packed clock aren't dropped.
 - Where a timestamp ends, and whether the last one is cut off. Logs with a year after the clock, a dash or a packed clock are compared with the same times written as `2019-04-13 13:05:00`, a colon in each gap of each candidate is compared with a semicolon, and a last line in each candidate is cut at every byte.
 - The list of candidates. A log is written in each one and tried on all of them, and any format that fits has to be able to write that same log. It's also only tested that rewriting midnights as hour 24 gives the same dates.
 - strptime and the C code that calls it, and that the shape check is enough to stop it from splitting one number into two fields.
 - The rest of the report: how a date is written, the counts, the dates and text that a reason quotes, the order of its parts, and that it says nothing more.
-- How the new column is written: which date goes in each cell, its text and its digits after the seconds, the separator, and which lines get `iso_time`, `NA` or nothing. So it's only tested, on generated logs, that taking the column out gives back the log.
+- How the new column is written: which date goes in each cell, its text and its digits after the seconds, the separator, and which lines get `iso_time`, `NA` or nothing. So it's only tested, on generated logs, that taking the column out gives back the log, and that a padded log gets the very same report and column as a plain one.
 - Which OUT is refused, and the words of the summary.
 - That a copy reaches the disk whole, under its log's name, or else leaves no file, whichever change to the disk fails.
 - Reading the command line, and so which N is refused, that a file which can be read is never reported as NOT READ, and that one which is too large for memory doesn't stop the rest.

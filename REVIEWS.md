@@ -1,4 +1,5 @@
 # Reviews
+Of the bugs below, the first review's 1, 2 and 3 and the second's 1 and 2 have since been fixed, and so has the step back over New Year. The others are still open.
 
 ## 2027-01-06, of 46b3b11
 I ran the built program on about 80 odd logs, on bad command lines, on its own copies, on links, deep folders and names that aren't UTF-8, and four times at once with one OUT. I also tried a million lines, 3,000 files and 100 MB of random bytes. Of 3,381 logs generated from known times, with `--year` and `--copy-to`, 3,065 were copied with the right dates and bytes, and the rest were ambiguous. Nothing crashed, and I found no bug in the counting of years or the handling of files.
