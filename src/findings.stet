@@ -132,6 +132,7 @@ fn run_trials(candidates: [Format], records: [Record], year: Year?, batch: Size)
 
   var all = candidates.map(format => Trial.new(format, year))
   loop {
+    // However far each trial has gone, it has seen only this log's records, with their own answers.
     invariant every trial in all { follows(trial, records) and trial.given_year == year }
 
     fewest = fewest_breaks(all)

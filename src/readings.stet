@@ -167,6 +167,7 @@ pub spec fn runs_backward(from: Reading, to: Reading) -> Bool {
 // old one again.
 pub fn Reading.guess_year_change(self, next: Reading) -> Int {
   claim if not @has_year and not next.has_year { result == year_change(self, next) }
+  claim if @has_year { result == 0 }
 
   if @has_year { return 0 }
   minutes = next.utc_minutes() - @utc_minutes()
