@@ -2019,28 +2019,28 @@ test "a log that's padded after a power cut is settled on its whole lines" with 
   })
 }
 
-test "wherever a log is cut, padding changes nothing in its report, and is just added to its copy" (
-  position: u8,
-  is_erased: List<Bool>,
-) with scenarios {
-  set_time_limit(120s)
-  whole = "\u{feff}°C\n1,13/04/2019 12:00,5\0\r\n# iced\n\n2,13/04/2019 13:00,5°\n\0\n"
-  padding = is_erased.map(erased => u8(if erased { 0xff } else { 0 })) + [u8(each(0, 0xff))]
-  var files = List<(Text, List<u8>)>(), sizes = List<Int>()
-  for size in Int(position) % 8..=whole.size by 8 {
-    sizes.push(size)
-    files.push(("plain/{size}", whole.bytes[..size]))
-    files.push(("padded/{size}", concat([whole.bytes[..size], padding])))
-  }
+const uncut = "\u{feff}°C\n1,13/04/2019 12:00,5\0\r\n# iced\n\n2,13/04/2019 13:00,5°\n\0\n"
 
-  with_logs(files.map(file => (file.0[..], file.1[..])), () => {
+// Padding has to change nothing in a log's report, and just be added to its copy.
+fn check_padded(log: [u8], padding: [u8]) {
+  padded = concat([log, padding])
+  with_logs([("plain/a", log), ("padded/a", padded)], () => {
     expect run_command("padded") == run_command("plain")
     plain = run_command("--copy-to one plain")
     expect run_command("--copy-to two padded")
       == CommandResult { ..plain, stdout: plain.stdout.replace("copied to one", "copied to two") }
-    for size in sizes {
-      expect read_file_bytes("two/{size}")
-        == read_file_bytes("one/{size}").map(dated => concat([dated, padding]))
-    }
+    expect read_file_bytes("two/a")
+      == read_file_bytes("one/a").map(dated => concat([dated, padding]))
   })
+}
+
+test "wherever a log is cut, padding changes neither its report nor its new column" with scenarios {
+  check_padded(uncut.bytes[..each(0..=uncut.size)], List.filled(16, u8(each(0, 0xff))))
+}
+
+test "nor does any mix of zeros and erased flash" (position: u8, is_erased: List<Bool>)
+    with scenarios {
+  set_time_limit(120s)
+  padding = is_erased.map(erased => u8(if erased { 0xff } else { 0 })) + [u8(each(0, 0xff))]
+  check_padded(uncut.bytes[..Int(position) % (uncut.size + 1)], padding)
 }
