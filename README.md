@@ -93,7 +93,7 @@ That's a guess, which can be wrong both ways. A steady measurement, such as a pr
 
 **A comma's fraction** counts as a dot's if it's just after the seconds, and spaces alone and then AM or PM follow it, as in `01:05:09,250 PM`. Otherwise it's a measurement. That's a guess too. `12:00:00,900` loses its fraction, `01:05:09,250,PM` and `1:05,5 PM` lose their PM as well, and the remark in `03:00:00,3 PM check` makes its line 15:00:00.3.
 
-`p.m.`, `p.m` and `p. m.`, and the same with `a`, in either case, are part of the timestamp. No candidate reads them, so their log has no fit. Any other spelling, such as `p. m` or `PM.`, is a measurement, so its times may be twelve hours out.
+`p.m.`, `p.m` and `p. m.`, and the same with `a`, in either case, are part of the timestamp. No candidate reads them, so their log has no fit. Any other spelling, such as `p. m` or `PM.`, is a measurement, so its times may be twelve hours out. So is a separate AM, PM or offset where the date and the clock are one run of digits, as in `20190413010500 PM`.
 
 After a comma, semicolon, tab or bar, a word from -1000 to -1400 with no colon is a measurement, such as a depth. So a logger that really writes its zone as `12:00,-1000` loses it, and its times are compared as written. After spaces alone, as in `12:00 -1000`, it's an offset if most of the timestamps have one, even if it's really a depth.
 
