@@ -1,10 +1,5 @@
 # Notes
 
-## Open questions about the spec
-- Is `13 Apr 19: door open` in 2019, or at a damaged 19 o'clock? `13 Apr` is a date, so `19:` starts a clock and the log has no fit. Otherwise a cut `Dec 13 14:` would be in 2014.
-- With no year at all, should offsets be able to make a step from December to January backward, as in `31/12 23:30-0200` and then `01/01 00:30+0000`? It's only caught with `--year`.
-- Should `20190413010500 PM` have no fit, like `20190413 010500 PM`? After one run of digits, a separate AM, PM or offset is a measurement, so it's copied as 01:05.
-
 ## Rules that must always hold
 1. If two formats fit my log and give different dates, I'm told so, and neither is chosen.
 2. A format that's said to fit has read all of every timestamp, as a real date, and time never runs backward under it.

@@ -101,7 +101,7 @@ After a comma, semicolon, tab or bar, a word from -1000 to -1400 with no colon i
 
 **Padding** is any run of the bytes 0x00 and 0xFF at the very end of a file, as a power cut may leave. The report is as it would be without it. A copy keeps it at its end, with no column for it. If any other byte follows the run, even a line ending, it's part of its line, and megabytes of it in a timestamp can take minutes. The padded file still has to fit in memory.
 
-With no year in the log, a step back of more than 183 days is taken for New Year. So a reset from `13/07` to `01/01` goes unnoticed, and a day-first logger that sleeps from `01/10` to `02/04` seems to run backward.
+With no year in the log, a step back of more than 183 days is taken for New Year. So a reset from `13/07` to `01/01` goes unnoticed, and a day-first logger that sleeps from `01/10` to `02/04` seems to run backward. With no year at all, a step from December to January is never backward, even where offsets make it so, as in `31/12 23:30-0200` and then `01/01 00:30+0000`. Only `--year` catches that.
 
 A step forward of more than 350 days is taken to go back into the year before, so it runs backward unless its offsets make up for it. That's a guess too. A logger that really sleeps for 351 days, from `01/01` to `17/12`, has its format ruled out, and a clock that's put back across New Year by 16 days or more goes unnoticed. The days are counted as in a leap year.
 
