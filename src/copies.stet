@@ -4,6 +4,7 @@ import tasks
 import ./columns { Column }
 import ./findings { Finding }
 import ./logs { Record }
+import ./logs/padding
 import ./readings { Reading }
 import ./summary { Omission }
 
@@ -91,7 +92,7 @@ fn add_column(log: [u8], records: [Record], finding: Finding) -> List<u8> {
   // The copy is the log's mark, its rows, each after its cell, and its padding. Any fit gives the
   // same cells.
   spec mark = if log.starts_with([0xef, 0xbb, 0xbf]) { 3 } else { 0 }
-  spec end = logs.unpadded_size(log)
+  spec end = padding.unpadded_size(log)
   claim any find_rows(_, _) returned rows {
     are_rows_of(rows, log[mark..end], records)
       and any Column.of(_, given, _) returned layout {
@@ -107,7 +108,7 @@ fn add_column(log: [u8], records: [Record], finding: Finding) -> List<u8> {
   column = Column.of(finding.leaders.map(fit => fit.format), dates, records[0].line)
   mark_size = if log.starts_with(byte_order_mark) { byte_order_mark.size } else { 0 }
   var dated = copy log[..mark_size]
-  padding_at = logs.without_padding(log).size
+  padding_at = padding.trim(log).size
   rows = find_rows(log[mark_size..padding_at], records)
   for at, row in rows {
     invariant dated

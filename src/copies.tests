@@ -1,7 +1,7 @@
 import ./formats
 
 fn dated(log: [u8], skip: Size = 0) -> List<u8> {
-  text = logs.without_padding(log).utf8_lossy()
+  text = padding.trim(log).utf8_lossy()
   records = logs.parse(text, skip).records
   finding = findings.investigate(formats.candidates, records)
   expect finding.verdict == :settled

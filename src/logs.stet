@@ -2,7 +2,7 @@
 // that a format can't decide for itself how much it has to read.
 must only panic explicitly
 
-import time
+import ./logs/looks { is_clock, is_month, is_number, is_packed_clock, is_packed_date, is_year }
 
 pub type Nanos = Int where 0 <= it < 1_000_000_000
 
@@ -32,21 +32,14 @@ pub data Logbook {
 const separators = ascii_set(" \t,;|\"[]")
 const separators_and_colon = ascii_set_where(byte => separators.has(byte) or byte == ':')
 const column_breaks = ascii_set("\t,;|:")
-const date_marks = ascii_set("/-")
-const offset_marks = ascii_set("Z+-")
-const digits = ascii_set("0123456789")
 
 const min_packed_digits = 6  // as in 190304
 
-const weekday_names: [Str; 7] = [
-  "Monday", "Tuesday", "Wednesday", "Thursday", "Friday", "Saturday", "Sunday",
-]
-
 // Whether the colon between `word` and `after` parts them, as in 1:05 PM: door open.
 fn is_parting_colon(word: Str, after: Str) -> Bool {
-  if word.is_empty() or starts_with_digit(after) { return false }
-  ending = after_last_digit(word.last_bytes(5))  // That's room for a digit and p.m.
-  is_mark = ending == "Z" or is_am_or_pm(ending) or is_end_of_am_or_pm(ending)
+  if word.is_empty() or looks.starts_with_digit(after) { return false }
+  ending = looks.after_last_digit(word.last_bytes(5))  // That's room for a digit and p.m.
+  is_mark = ending == "Z" or looks.is_am_or_pm(ending) or looks.is_end_of_am_or_pm(ending)
   ending.is_empty() or (is_mark and (ending == word or is_clock(word) or is_packed_clock(word)))
 }
 
@@ -92,32 +85,6 @@ fn Words.next(edit self) -> Str {
   word
 }
 
-pub fn leading_digits(text: Str) -> Int { text.skip(0, digits) }
-fn starts_with_digit(word: Str) -> Bool { leading_digits(word) > 0 }
-fn is_number(word: Str) -> Bool { word.size > 0 and leading_digits(word) == word.size }
-
-fn after_last_digit(word: Str) -> Str {
-  at = word.bytes.find_last_where(byte => byte.is_digit()) else return word
-  word[at + 1..]
-}
-
-fn is_name(word: Str, names: [Str]) -> Bool {
-  if word.is_empty() or not word[0].is_letter() { return false }  // This is just for speed.
-  names.any(
-    name => word.equals_no_case_ascii(name) or word.equals_no_case_ascii(name.first_bytes(3))
-  )
-}
-
-fn is_month(word: Str) -> Bool { is_name(word, time.month_names) }
-
-fn has_three_parts(word: Str, mark: Str) -> Bool {
-  starts_with_digit(word) and word.count(mark) == 2
-}
-
-fn is_clock(word: Str) -> Bool {
-  (starts_with_digit(word) and word.has(':')) or has_three_parts(word, ".")
-}
-
 // Passes over the dash in 13/04/2019 - 12:00, which counts as a space.
 fn Words.past_dash(self) -> Words {
   if not (@peek() == "-" and @is_gap_spaces()) { return self }
@@ -132,52 +99,14 @@ fn Words.past_dash(self) -> Words {
 // Goes from the end of a date to where its clock would be.
 fn Words.at_clock(self) -> Words { @after_date().past_dash() }
 
-fn is_packed_date(word: Str) -> Bool { word.size is 6 | 8 and is_number(word) }
-
-// Whether this is just a fraction, AM or PM, and a zone, in that order. Any of them may be missing.
-fn may_follow_seconds(text: Str) -> Bool {
-  var rest = text
-  if text.strip_prefix(".") is some(fraction) and starts_with_digit(fraction) {
-    rest = fraction[leading_digits(fraction)..]
-  }
-
-  at = rest.find_in(offset_marks) else rest.size
-  zone = rest[at..]
-  is_zone = zone is "" | "Z" or is_offset(zone) or is_offset("{zone}00")  // +12 is +1200.
-  is_zone and (at == 0 or is_am_or_pm(rest[..at]) or is_start_of_am_or_pm(rest[..at]))
-}
-
-// Whether this is a real time of day in six digits, such as 130500 or 130500.25Z.
-fn is_packed_clock(word: Str) -> Bool {
-  leading_digits(word) == 6
-    and word[..6].parse_digits(10) is some(hhmmss)
-    and hhmmss / 10_000 <= 23
-    and hhmmss / 100 % 100 <= 59
-    and hhmmss % 100 <= 60
-    and may_follow_seconds(word[6..])
-}
-
-// Whether this is a number from 1900 to 2099.
-fn is_year(word: Str) -> Bool {
-  word.size == 4 and is_number(word) and (word.starts_with("19") or word.starts_with("20"))
-}
-
-fn is_am_or_pm(word: Str) -> Bool {
-  ["am", "pm", "a.m.", "p.m.", "a.m", "p.m"].any(name => word.equals_no_case_ascii(name))
-}
-
-// These are the two words of a. m. or p. m.
-fn is_start_of_am_or_pm(word: Str) -> Bool { word is "a." | "A." | "p." | "P." }
-fn is_end_of_am_or_pm(word: Str) -> Bool { word is "m." | "M." }
-
 fn Words.completes_am_or_pm(self, start: Str) -> Bool {
-  is_start_of_am_or_pm(start) and @is_gap_spaces() and is_end_of_am_or_pm(@peek())
+  looks.is_start_of_am_or_pm(start) and @is_gap_spaces() and looks.is_end_of_am_or_pm(@peek())
 }
 
 fn Words.is_am_or_pm_next(self) -> Bool {
   var after = self
   word = after.next()
-  is_am_or_pm(word) or after.completes_am_or_pm(word)
+  looks.is_am_or_pm(word) or after.completes_am_or_pm(word)
 }
 
 // Whether this clock stops at its seconds, as 13:05:09, 13.05.09 and 130509 do.
@@ -197,53 +126,32 @@ fn Words.is_fraction_next(self, clock: Str) -> Bool {
     and ends_with_seconds(clock)
 }
 
-// Whether this is written as an offset from UTC that's in use, such as -03:30 or +1200.
-fn is_offset(word: Str) -> Bool {
-  if not (word.starts_with("+") or word.starts_with("-")) { return false }
-  if word.has(':') { return starts_with_digit(word[1..]) }
-  word.size == 5
-    and word[1..].parse_digits(10) is some(hhmm)
-    and hhmm <= 1400
-    and hhmm % 100 is 0 | 30 | 45
-}
-
 // Whether the next word is an offset. From -1000 on, one in a column of its own is taken for a
 // depth. Nearer zero, a depth wouldn't have the leading zero of -0300.
 fn Words.is_offset_next(self) -> Bool {
   word = @peek()
   is_depth = word.starts_with("-1") and not word.has(':') and @is_gap_column_break()
-  is_offset(word) and not is_depth
+  looks.is_offset(word) and not is_depth
 }
 
-// Whether this clock ends with its own offset, as 120000Z and 2019-03-04T12:00-03:30 do.
-fn has_offset(clock: Str) -> Bool {
-  if is_packed_clock(clock) { return clock.find_in(offset_marks) is not none }
-  clock.cut(':').1 is some(rest) and rest.find_in(offset_marks) is not none
-}
-
-// Whether a date can start with this word, even a damaged one.
-fn may_start_date(word: Str) -> Bool {
-  starts_with_digit(word) or (word.find_in(date_marks) is some(at) and is_month(word[..at]))
-}
-
-// Whether these are a month's name and a day or a year, in either order.
-fn is_named_date(first: Str, second: Str) -> Bool {
-  (first.size is 1 | 2 | 4 and is_number(first) and is_month(second))
-    or (is_month(first) and is_number(second))
+// It takes more to drop a record number than to read a date, since the 20190413 in 20190413,980,Jan
+// would be lost. So here a number before the month has to have the size of a day or a year.
+fn is_sound_named_date(first: Str, second: Str) -> Bool {
+  looks.is_named_date(first, second) and (first.size is 1 | 2 | 4 or is_month(first))
 }
 
 // Whether this word is a date with a year or a month's name, and so isn't a measurement.
 fn has_year_or_month_name(word: Str) -> Bool {
   date = word.cut(':').0  // A clock may have a dash too, as in 2019-03-04T12:00-03:30.
-  if ["/", "-", "."].any(mark => has_three_parts(date, mark)) { return true }
-  at = date.find_in(date_marks) else return false
+  if ["/", "-", "."].any(mark => looks.has_three_parts(date, mark)) { return true }
+  at = date.find_in(looks.date_marks) else return false
   rest = date[at + 1..]
-  is_named_date(date[..at], rest[..rest.find_in(date_marks) else rest.size])
+  is_sound_named_date(date[..at], rest[..rest.find_in(looks.date_marks) else rest.size])
 }
 
 // Whether this could be the clock in 190304 12.00.00, as 1.4.2019 couldn't.
 fn may_be_dotted_clock(word: Str) -> Bool {
-  word.size <= 8 and has_three_parts(word, ".") and word.split('.').all(part => part.size < 4)
+  word.size <= 8 and looks.has_three_parts(word, ".") and word.split('.').all(part => part.size < 4)
 }
 
 // A number just before a month's name may be a day or a year, unless it's set apart as in 1,Apr 13.
@@ -262,16 +170,17 @@ fn starts_with_record_number(text: Str) -> Bool {
   if not is_number(number) { return false }
   if is_month(words.peek()) { return is_set_apart_from_month(words) }
 
-  has_weekday = is_name(words.peek(), weekday_names)
+  has_weekday = looks.is_weekday(words.peek())
   if is_packed_date(number) { words = words.after_date() }  // as in 20190413 12: May be iced
   if has_weekday { _ = words.next() }
   first = words.next()
   second = words.peek()
-  if is_named_date(first, second) { return true }
-  if number.size < min_packed_digits { return may_start_date(first) }
+  if is_sound_named_date(first, second) { return true }
+  if number.size < min_packed_digits { return looks.may_start_date(first) }
 
   // It may be a packed date, and what follows may be a weekday, a clock or a measurement.
   if has_weekday or not has_year_or_month_name(first) or is_packed_clock(first) { return false }
+
   has_clock = is_clock(words.at_clock().peek())
   not (is_packed_date(number) and may_be_dotted_clock(first) and not has_clock)
 }
@@ -290,13 +199,12 @@ fn is_measurement(take words: Words, is_month_first: Bool) -> Bool {
 fn read_date(edit words: Words, edit stamp: List<Str>) -> Bool {
   first = words.next()
   stamp.push(first)
-  second = words.peek()
-  if (is_number(first) and is_month(second)) or (is_month(first) and is_number(second)) {
+  if looks.is_named_date(first, words.peek()) {
     is_one_column = words.is_gap_spaces()  // In 13,Apr,19 each field has a column of its own.
     stamp.push(words.next())
 
     // 13 Apr is a date, but 2019 Apr isn't.
-    if leading_digits(first) <= 2 { words = words.after_date() }
+    if looks.leading_digits(first) <= 2 { words = words.after_date() }
     if is_number(words.peek()) and not (is_one_column and is_measurement(words, is_month(first))) {
       stamp.push(words.next())
     }
@@ -304,7 +212,7 @@ fn read_date(edit words: Words, edit stamp: List<Str>) -> Bool {
     return true
   }
 
-  may_start_date(first)
+  looks.may_start_date(first)
 }
 
 // Takes the fraction out of a timestamp such as 2019-03-04T12:00:00.25Z.
@@ -312,8 +220,9 @@ fn split_fraction(take stamp: Text) -> (Text, Nanos) {
   (through_hour, some(from_minute)) = stamp.cut(':') else return (stamp, 0)
   (minute, some(from_second)) = from_minute.cut(':') else return (stamp, 0)
   (second, some(after)) = from_second.cut('.') else return (stamp, 0)
-  size = leading_digits(after)
+  size = looks.leading_digits(after)
   if not (is_number(minute) and is_number(second) and 1 <= size <= 9) { return (stamp, 0) }
+
   number = after[..size].pad_end(9, '0').to_int() else panic("these are nine digits")
   nanos = Nanos.of(number) else panic("nine digits are less than a billion")
   ("{through_hour}:{minute}:{second}{after[size..]}", nanos)
@@ -354,7 +263,7 @@ fn find_stamp(line: Str, skip: Size, allowed: Extras) -> Stamp? {
 
 fn read_stamp(start: Words, allowed: Extras) -> Stamp? {
   var words = start, stamp = List<Str>(), extras = Extras {}
-  has_weekday = is_name(words.peek(), weekday_names)
+  has_weekday = looks.is_weekday(words.peek())
   if has_weekday { stamp.push(words.next()) }
   if not read_date(edit words, edit stamp) { return none }
   date_size = stamp.size
@@ -379,12 +288,15 @@ fn read_stamp(start: Words, allowed: Extras) -> Stamp? {
   fraction_at: Size? = if words.is_fraction_next(clock) { stamp.size } else { none }
   if fraction_at is not none { stamp.push(words.next()) }
   if words.is_am_or_pm_next() { stamp.push(words.next()) }
-  if words.completes_am_or_pm(after_last_digit(stamp[stamp.size - 1])) { stamp.push(words.next()) }
+  if words.completes_am_or_pm(looks.after_last_digit(stamp[stamp.size - 1])) {
+    stamp.push(words.next())
+  }
+
   extras.year =
     allowed.year and is_day_and_month and words.is_gap_spaces() and is_year(words.peek())
   if extras.year or (is_year_last and is_number(words.peek())) { stamp.push(words.next()) }
   extras.offset =
-    allowed.offset and words.is_offset_next() and not stamp.any(word => has_offset(word))
+    allowed.offset and words.is_offset_next() and not stamp.any(word => looks.has_offset(word))
   if extras.offset { stamp.push(words.next()) }
   Stamp { start, words: stamp, date_size, fraction_at, extras }
 }
@@ -428,7 +340,7 @@ fn length_of(stamp: Stamp, count: Size) -> Int {
     is_wide_gap = words.gap().ends_with("  ")
     word = words.next()
     if word.is_empty() { break }
-    is_padded = is_wide_gap and leading_digits(word) == 1 and word.size + words.rest.size > 1
+    is_padded = is_wide_gap and looks.leading_digits(word) == 1 and word.size + words.rest.size > 1
     length += 1 + Int(is_padded) + word.size
   }
 
@@ -456,29 +368,6 @@ fn is_last_shorter(records: [Record], skip: Size) -> Bool {
   if starts_with_record_number(model.rest) and is_number(words.peek()) { _ = words.next() }
   stamp = read_stamp(words, usual) else return true
   length_of(stamp, last.line.size) < expected
-}
-
-// The size of a log without its padding, which is any run of 0x00 and 0xFF at its very end.
-pub spec fn unpadded_size(log: [u8]) -> Int {
-  claim 0 <= result <= log.size
-  claim every at in result..log.size { log[at] is 0x00 | 0xff }
-  claim result == 0 or log[result - 1] is not 0x00 | 0xff
-
-  if log.last() is some(0x00 | 0xff) { unpadded_size(log[..log.size - 1]) } else { log.size }
-}
-
-// However much padding a log is given, the same bytes are left.
-pub proof fn padding_changes_nothing(log: [u8], padding: [u8]) {
-  require every byte in padding { byte is 0x00 | 0xff }
-  claim (log + padding)[..unpadded_size(log + padding)] == log[..unpadded_size(log)]
-}
-
-// A power cut may leave the rest of a file as zeros, or as erased flash.
-pub fn without_padding(log: [u8]) -> [u8] {
-  claim result == log[..unpadded_size(log)]
-
-  last = log.find_last_where(byte => byte != 0x00 and byte != 0xff) else return []
-  log[..=last]
 }
 
 // Splits text at LF, CR LF or the lone CR that some old loggers write.

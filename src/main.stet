@@ -9,6 +9,7 @@ import ./copies { Draft }
 import ./findings
 import ./formats
 import ./logs
+import ./logs/padding
 import ./output
 import ./readings { Year }
 import ./report
@@ -78,7 +79,7 @@ fn unreadable(name: Str, reason: Str) -> Section {
   }
 }
 
-fn text_of(log: [u8]) -> Text { logs.without_padding(log).utf8_lossy() }
+fn text_of(log: [u8]) -> Text { padding.trim(log).utf8_lossy() }
 
 // `log` is the bytes that `text` came from, if a copy is wanted.
 fn examine(
@@ -186,7 +187,7 @@ fn look_into(folder: io.Folder, path: Str, edit pending: Pending, options: Optio
   claim if succeeds and result is some(section) and section.status is :settled | :unsettled {
     any io.Folder.read(_, read_path, _) returned contents {
       read_path == path and any examine(_, text, skip, all, year, log) returned examined {
-        text == contents[..logs.unpadded_size(contents)].utf8_lossy()
+        text == contents[..padding.unpadded_size(contents)].utf8_lossy()
           and (skip, all, year) == (options.skip, options.all, options.year)
           and (options.copy_to is none or log == some(contents))
           and examined == section

@@ -1,6 +1,7 @@
 // One format's progress through one log, and the lines that break it.
 import ./formats { Format }
 import ./logs { Record }
+import ./logs/looks
 import ./readings { Reading, Year, year_change }
 import ./rules { Attempt }
 import ./strptime { Fields }
@@ -145,7 +146,7 @@ fn has_right_shape(format: Format, stamp: Str) -> Bool {
   spaces = format.pattern.bytes.count(byte => byte == ' ')
   if count_spaces_between_fields(stamp) < spaces { return false }
   digits = format.digits else return true
-  logs.leading_digits(stamp) == digits
+  looks.leading_digits(stamp) == digits
 }
 
 // Takes the log's next record, and what strptime made of it under this format.
