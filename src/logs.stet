@@ -3,6 +3,7 @@
 must only panic explicitly
 
 import ./logs/looks { is_clock, is_month, is_number, is_packed_clock, is_packed_date, is_year }
+import ./logs/words { Words }
 
 pub type Nanos = Int where 0 <= it < 1_000_000_000
 
@@ -29,84 +30,18 @@ pub data Logbook {
   skipped: List<Int>,  // the numbers of the other lines that aren't blank, even one that's cut off
 }
 
-const separators = ascii_set(" \t,;|\"[]")
-const separators_and_colon = ascii_set_where(byte => separators.has(byte) or byte == ':')
-const column_breaks = ascii_set("\t,;|:")
-
 const min_packed_digits = 6  // as in 190304
 
-// Whether the colon between `word` and `after` parts them, as in 1:05 PM: door open.
-fn is_parting_colon(word: Str, after: Str) -> Bool {
-  if word.is_empty() or looks.starts_with_digit(after) { return false }
-  ending = looks.after_last_digit(word.last_bytes(5))  // That's room for a digit and p.m.
-  is_mark = ending == "Z" or looks.is_am_or_pm(ending) or looks.is_end_of_am_or_pm(ending)
-  ending.is_empty() or (is_mark and (ending == word or is_clock(word) or is_packed_clock(word)))
+fn completes_am_or_pm(words: Words, start: Str) -> Bool {
+  looks.is_start_of_am_or_pm(start)
+    and words.is_gap_spaces()
+    and looks.is_end_of_am_or_pm(words.peek())
 }
 
-// Returns the word that `text` starts with.
-fn first_word(text: Str, follows_date: Bool) -> Str {
-  var rest = text
-  while rest.find_in(separators_and_colon) is some(at) {
-    word = text[..text.size - rest.size + at]
-    if rest[at] != ':' { return word }
-    is_hour = follows_date and word.size <= 2 and is_number(word)  // as in 13/04/2019 12: 5
-    if not is_hour and is_parting_colon(word, rest[at + 1..]) { return word }
-    rest = rest[at + 1..]
-  }
-
-  text
-}
-
-// The part of a line that's still to be read. A colon at its start is one that parts words.
-type Words { rest: Str, start: Size, end: Size, follows_date: Bool }
-  claim @start <= @end and @rest.bytes.is_boundary(@start) and @rest.bytes.is_boundary(@end)
-
-// Many rules look at the next word, so its start and its end are found just once.
-fn Words.new(rest: Str, follows_date: Bool = false) -> Words {
-  start = rest.skip(Int(rest.starts_with(":")), separators)
-  Words { rest, start, end: start + first_word(rest[start..], follows_date).size, follows_date }
-}
-
-// Returns the next word, which is empty at the end of the line.
-fn Words.peek(self) -> Str { @rest[@start..@end] }
-
-// Returns the separators that come before the next word.
-fn Words.gap(self) -> Str { @rest[..@start] }
-
-fn Words.after_date(self) -> Words { Words(@rest, follows_date: true) }
-
-fn Words.is_gap_spaces(self) -> Bool { @gap().bytes.all(byte => byte == ' ') }
-
-fn Words.is_gap_column_break(self) -> Bool { @gap().find_in(column_breaks) is not none }
-
-fn Words.next(edit self) -> Str {
-  word = @peek()
-  self = Words(@rest[@end..])
-  word
-}
-
-// Passes over the dash in 13/04/2019 - 12:00, which counts as a space.
-fn Words.past_dash(self) -> Words {
-  if not (@peek() == "-" and @is_gap_spaces()) { return self }
-  after = Words(@rest[@end..], @follows_date)
-  if after.is_gap_spaces() and is_clock(after.peek()) and after.peek().has(':') {
-    after
-  } else {
-    self
-  }
-}
-
-// Goes from the end of a date to where its clock would be.
-fn Words.at_clock(self) -> Words { @after_date().past_dash() }
-
-fn Words.completes_am_or_pm(self, start: Str) -> Bool {
-  looks.is_start_of_am_or_pm(start) and @is_gap_spaces() and looks.is_end_of_am_or_pm(@peek())
-}
-
-fn Words.is_am_or_pm_next(self) -> Bool {
-  var after = self
+fn is_am_or_pm_next(words: Words) -> Bool {
+  var after = words
   word = after.next()
-  looks.is_am_or_pm(word) or after.completes_am_or_pm(word)
+  looks.is_am_or_pm(word) or completes_am_or_pm(after, word)
 }
 
 // Whether this clock stops at its seconds, as 13:05:09, 13.05.09 and 130509 do.
@@ -117,20 +52,20 @@ fn ends_with_seconds(clock: Str) -> Bool {
 
 // Whether the next word is a fraction of a second, as in 1:05:09,250 PM. With no AM or PM after it,
 // it can't be told from a measurement.
-fn Words.is_fraction_next(self, clock: Str) -> Bool {
-  var after = self
+fn is_fraction_next(words: Words, clock: Str) -> Bool {
+  var after = words
   after.gap() == ","
     and is_number(after.next())
     and after.is_gap_spaces()
-    and after.is_am_or_pm_next()
+    and is_am_or_pm_next(after)
     and ends_with_seconds(clock)
 }
 
 // Whether the next word is an offset. From -1000 on, one in a column of its own is taken for a
 // depth. Nearer zero, a depth wouldn't have the leading zero of -0300.
-fn Words.is_offset_next(self) -> Bool {
-  word = @peek()
-  is_depth = word.starts_with("-1") and not word.has(':') and @is_gap_column_break()
+fn is_offset_next(words: Words) -> Bool {
+  word = words.peek()
+  is_depth = word.starts_with("-1") and not word.has(':') and words.is_gap_column_break()
   looks.is_offset(word) and not is_depth
 }
 
@@ -164,8 +99,7 @@ fn is_set_apart_from_month(take words: Words) -> Bool {
 }
 
 // Whether the first word is a plain number that's followed by a date, and isn't part of one.
-fn starts_with_record_number(text: Str) -> Bool {
-  var words = Words(text)
+fn starts_with_record_number(take words: Words) -> Bool {
   number = words.next()
   if not is_number(number) { return false }
   if is_month(words.peek()) { return is_set_apart_from_month(words) }
@@ -228,19 +162,6 @@ fn split_fraction(take stamp: Text) -> (Text, Nanos) {
   ("{through_hour}:{minute}:{second}{after[size..]}", nanos)
 }
 
-// Returns a line without its first `skip` words, which no colon parts. It's none if the line has
-// fewer, or if what's left starts with a colon, as no timestamp does.
-fn skip_words(line: Str, skip: Size) -> Words? {
-  var rest = line
-  for _ in 0..skip {
-    rest = rest[rest.skip(0, separators)..]
-    if rest.is_empty() { return none }
-    rest = rest[(rest.find_in(separators) else rest.size)..]
-  }
-
-  if rest.starts_with(":") { none } else { Words(rest) }
-}
-
 data Stamp {
   start: Words,  // its line, from its first word on
   words: List<Str>,
@@ -256,8 +177,8 @@ fn Stamp.joined(self) -> Text {
 
 // Returns the timestamp that a line starts with. Only the `allowed` extras can be part of it.
 fn find_stamp(line: Str, skip: Size, allowed: Extras) -> Stamp? {
-  var words = try skip_words(line, skip)
-  if starts_with_record_number(words.rest) { _ = words.next() }
+  var words = try Words.after_skipping(line, skip)
+  if starts_with_record_number(words) { _ = words.next() }
   read_stamp(words, allowed)
 }
 
@@ -285,10 +206,10 @@ fn read_stamp(start: Words, allowed: Extras) -> Stamp? {
   }
 
   clock = stamp[stamp.size - 1]
-  fraction_at: Size? = if words.is_fraction_next(clock) { stamp.size } else { none }
+  fraction_at: Size? = if is_fraction_next(words, clock) { stamp.size } else { none }
   if fraction_at is not none { stamp.push(words.next()) }
-  if words.is_am_or_pm_next() { stamp.push(words.next()) }
-  if words.completes_am_or_pm(looks.after_last_digit(stamp[stamp.size - 1])) {
+  if is_am_or_pm_next(words) { stamp.push(words.next()) }
+  if completes_am_or_pm(words, looks.after_last_digit(stamp[stamp.size - 1])) {
     stamp.push(words.next())
   }
 
@@ -296,7 +217,7 @@ fn read_stamp(start: Words, allowed: Extras) -> Stamp? {
     allowed.year and is_day_and_month and words.is_gap_spaces() and is_year(words.peek())
   if extras.year or (is_year_last and is_number(words.peek())) { stamp.push(words.next()) }
   extras.offset =
-    allowed.offset and words.is_offset_next() and not stamp.any(word => looks.has_offset(word))
+    allowed.offset and is_offset_next(words) and not stamp.any(word => looks.has_offset(word))
   if extras.offset { stamp.push(words.next()) }
   Stamp { start, words: stamp, date_size, fraction_at, extras }
 }
@@ -363,9 +284,9 @@ fn is_last_shorter(records: [Record], skip: Size) -> Bool {
   // date, as in 31,Apr. So the line also needs room, and a date, where the other lines would have
   // its timestamp.
   expected = stamp_length(previous, skip, usual_extras(records[..records.size - 1]))
-  model = skip_words(previous.line, skip) else panic("a record has a date")
-  var words = skip_words(last.line, skip) else panic("a record has a date")
-  if starts_with_record_number(model.rest) and is_number(words.peek()) { _ = words.next() }
+  model = Words.after_skipping(previous.line, skip) else panic("a record has a date")
+  var words = Words.after_skipping(last.line, skip) else panic("a record has a date")
+  if starts_with_record_number(model) and is_number(words.peek()) { _ = words.next() }
   stamp = read_stamp(words, usual) else return true
   length_of(stamp, last.line.size) < expected
 }

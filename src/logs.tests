@@ -1,21 +1,5 @@
-fn stamps(text: Str) -> List<Text> { parse(text).records.map(record => record.stamp) }
-
-test "a timestamp is a date and its clock, whatever separates them from the measurements" {
-  line = each(
-    "03/04/2019 12:00",
-    "03/04/2019 12:00,-23.5",
-    "03/04/2019,12:00,-23.5",
-    "  03/04/2019   12:00 -23.5 980",
-    "03/04/2019\t12:00\t7",
-    "03/04/2019;12:00;-23,5",
-    "\"03/04/2019 12:00\",1",
-    "[03/04/2019 12:00] door open",
-    "17,03/04/2019 12:00,-23.5",
-    "\u{feff}03/04/2019 12:00|OK",
-  )
-
-  expect stamps(line) == ["03/04/2019 12:00"]
-}
+// The timestamps that are found in a log.
+pub fn stamps(text: Str) -> List<Text> { parse(text).records.map(record => record.stamp) }
 
 test "all the words of a timestamp are kept, and no measurement" {
   stamp = each(
@@ -145,54 +129,9 @@ test "an offset that can't be a depth in the next column is still an offset" {
   expect stamps("03/04 12:00{gap}{offset}") == ["03/04 12:00 {offset}"]
 }
 
-test "a dash counts as a space only between spaces, and before a clock that has a colon" {
-  expect stamps("Mon Apr 1 - 12:00:00 2019") == ["Mon Apr 1 12:00:00 2019"]
-  expect stamps("100000,13.04.19 - 12:00") == ["13.04.19 12:00"]
-
-  rest =
-    each(", - 12:00", " -\t12:00", " -12:00", " -- 12:00", " - 12.00.00", " - 120000", " - a:b")
-  expect stamps("20190413{rest}") == ["20190413"]
-}
-
-test "a colon parts words only after a digit, AM, PM or Z, and never before a digit" {
-  whole = each("03/04/19", "Apr 3", "2019 Apr 3", "03/04/19 1:05pm", "03/04/19 1:05 P.M.")
-  expect stamps("{whole}: door") == [whole]
-
-  damaged =
-    each("03/04/19:1", "03/04/19 12:00x:", "03/04/19 12:00MEZ:", "03/04/19 12:00Z:5", "3-Apr:")
-  expect stamps("{damaged} door") == [damaged]
-  expect stamps(each(":03/04/19", ": 03/04/19", " : 03/04/19", "PM: 03/04/19")) == []
-  expect stamps("03/04/19:: 12:00") == ["03/04/19"]
-}
-
-test "a colon after PM or Z parts nothing if that would drop a clock of an unknown shape" {
-  stamp = each("13/04/2019 5PM:", "20190413 1305Z:")
-  expect stamps("{stamp} door") == [stamp]
-}
-
-test "one or two digits and a colon, just after a date, start a clock" {
-  date = each("13/04/2019", "13 Apr", "Apr 13", "Apr 13 19", "Sat 13 Apr 2019", "20190413")
-  clock = each("1:", "12:", "12:xx", "12::00")
-  expect stamps("{date}{each(" ", ",", " - ")}{clock} {each("5", "May")}") == ["{date} {clock}"]
-}
-
-test "they do so after a colon too, but three digits don't" {
-  expect stamps("13/04/2019: 12: 5") == ["13/04/2019 12:"]
-  expect stamps("13/04/2019 123: 5") == ["13/04/2019"]
-}
-
-test "they don't after a record number, unless it could be a packed date" {
-  expect stamps("{each("", "7,", "1000000,", "1551700800,")}13: Apr 2019") == ["13 Apr 2019"]
-}
-
 test "such a clock counts in full toward a last timestamp's length" {
   expect stamps("13/04/19 12:00\n13/04/19 13:xx") == ["13/04/19 12:00", "13/04/19 13:xx"]
   expect stamps("13/04/19 12:\n13/04/19 13:") == ["13/04/19 12:", "13/04/19 13:"]
-}
-
-test "a colon doesn't part the words that are passed over" {
-  name = each("AWS3:", "AWS3:north", "7:ok", ":", "PM:x")
-  expect parse("{name} 03/04/19: 5", skip: 1).records.map(record => record.stamp) == ["03/04/19"]
 }
 
 test "a year follows the clock only after spaces alone, and a date of a day and a month's name" {
@@ -294,11 +233,6 @@ test "a record number changes nothing about a cut, even if the timestamps vary i
   for size in 0..=second.size {
     expect stamps("30,{first},5\n31,{second[..size]}") == stamps("{first},5\n{second[..size]}")
   }
-}
-
-test "words before the timestamp can be passed over" {
-  expect parse("AWS-3,ok,03/04/19,5\nAWS-3", skip: 2).records.map(record => record.stamp)
-    == ["03/04/19"]
 }
 
 table Piece | text: Str {

@@ -40,9 +40,8 @@ pub fn has_three_parts(word: Str, mark: Str) -> Bool {
   starts_with_digit(word) and word.count(mark) == 2
 }
 
-pub fn is_clock(word: Str) -> Bool {
-  (starts_with_digit(word) and word.has(':')) or has_three_parts(word, ".")
-}
+pub fn is_colon_clock(word: Str) -> Bool { starts_with_digit(word) and word.has(':') }
+pub fn is_clock(word: Str) -> Bool { is_colon_clock(word) or has_three_parts(word, ".") }
 
 pub fn is_packed_date(word: Str) -> Bool { word.size is 6 | 8 and is_number(word) }
 
