@@ -3,6 +3,7 @@
 must only panic explicitly
 
 import ./logs/looks { is_clock, is_month, is_number, is_packed_clock, is_packed_date, is_year }
+import ./logs/record_numbers
 import ./logs/words { Words }
 
 pub type Nanos = Int where 0 <= it < 1_000_000_000
@@ -29,8 +30,6 @@ pub data Logbook {
   records: List<Record>,
   skipped: List<Int>,  // the numbers of the other lines that aren't blank, even one that's cut off
 }
-
-const min_packed_digits = 6  // as in 190304
 
 fn completes_am_or_pm(words: Words, start: Str) -> Bool {
   looks.is_start_of_am_or_pm(start)
@@ -67,56 +66,6 @@ fn is_offset_next(words: Words) -> Bool {
   word = words.peek()
   is_depth = word.starts_with("-1") and not word.has(':') and words.is_gap_column_break()
   looks.is_offset(word) and not is_depth
-}
-
-// It takes more to drop a record number than to read a date, since the 20190413 in 20190413,980,Jan
-// would be lost. So here a number before the month has to have the size of a day or a year.
-fn is_sound_named_date(first: Str, second: Str) -> Bool {
-  looks.is_named_date(first, second) and (first.size is 1 | 2 | 4 or is_month(first))
-}
-
-// Whether this word is a date with a year or a month's name, and so isn't a measurement.
-fn has_year_or_month_name(word: Str) -> Bool {
-  date = word.cut(':').0  // A clock may have a dash too, as in 2019-03-04T12:00-03:30.
-  if ["/", "-", "."].any(mark => looks.has_three_parts(date, mark)) { return true }
-  at = date.find_in(looks.date_marks) else return false
-  rest = date[at + 1..]
-  is_sound_named_date(date[..at], rest[..rest.find_in(looks.date_marks) else rest.size])
-}
-
-// Whether this could be the clock in 190304 12.00.00, as 1.4.2019 couldn't.
-fn may_be_dotted_clock(word: Str) -> Bool {
-  word.size <= 8 and looks.has_three_parts(word, ".") and word.split('.').all(part => part.size < 4)
-}
-
-// A number just before a month's name may be a day or a year, unless it's set apart as in 1,Apr 13.
-// `words` starts where the number ends.
-fn is_set_apart_from_month(take words: Words) -> Bool {
-  if not words.is_gap_column_break() { return false }
-  _ = words.next()
-  day = words.peek()
-  words.is_gap_spaces() and is_number(day) and day.size <= 2
-}
-
-// Whether the first word is a plain number that's followed by a date, and isn't part of one.
-fn starts_with_record_number(take words: Words) -> Bool {
-  number = words.next()
-  if not is_number(number) { return false }
-  if is_month(words.peek()) { return is_set_apart_from_month(words) }
-
-  has_weekday = looks.is_weekday(words.peek())
-  if is_packed_date(number) { words = words.after_date() }  // as in 20190413 12: May be iced
-  if has_weekday { _ = words.next() }
-  first = words.next()
-  second = words.peek()
-  if is_sound_named_date(first, second) { return true }
-  if number.size < min_packed_digits { return looks.may_start_date(first) }
-
-  // It may be a packed date, and what follows may be a weekday, a clock or a measurement.
-  if has_weekday or not has_year_or_month_name(first) or is_packed_clock(first) { return false }
-
-  has_clock = is_clock(words.at_clock().peek())
-  not (is_packed_date(number) and may_be_dotted_clock(first) and not has_clock)
 }
 
 // Whether the number after 13 Apr or Apr 13 is a measurement, as in 13 Apr,21, and not a year.
@@ -178,7 +127,7 @@ fn Stamp.joined(self) -> Text {
 // Returns the timestamp that a line starts with. Only the `allowed` extras can be part of it.
 fn find_stamp(line: Str, skip: Size, allowed: Extras) -> Stamp? {
   var words = try Words.after_skipping(line, skip)
-  if starts_with_record_number(words) { _ = words.next() }
+  if record_numbers.is_next(words) { _ = words.next() }
   read_stamp(words, allowed)
 }
 
@@ -286,7 +235,7 @@ fn is_last_shorter(records: [Record], skip: Size) -> Bool {
   expected = stamp_length(previous, skip, usual_extras(records[..records.size - 1]))
   model = Words.after_skipping(previous.line, skip) else panic("a record has a date")
   var words = Words.after_skipping(last.line, skip) else panic("a record has a date")
-  if starts_with_record_number(model) and is_number(words.peek()) { _ = words.next() }
+  if record_numbers.is_next(model) and is_number(words.peek()) { _ = words.next() }
   stamp = read_stamp(words, usual) else return true
   length_of(stamp, last.line.size) < expected
 }
