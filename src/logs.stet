@@ -31,16 +31,19 @@ pub data Logbook {
   skipped: List<Int>,  // the numbers of the other lines that aren't blank, even one that's cut off
 }
 
-fn completes_am_or_pm(words: Words, start: Str) -> Bool {
-  looks.is_start_of_am_or_pm(start)
-    and words.is_gap_spaces()
-    and looks.is_end_of_am_or_pm(words.peek())
-}
-
-fn is_am_or_pm_next(words: Words) -> Bool {
-  var after = words
-  word = after.next()
-  looks.is_am_or_pm(word) or completes_am_or_pm(after, word)
+// How many of the next words spell AM or PM. Its first half may be joined to `clock`, as in
+// 1:05p. m.
+fn count_am_or_pm_words(words: Words, clock: Str) -> Int {
+  match looks.am_or_pm(words.peek()) {
+    some(:whole) => 1
+    some(:first_half) => {
+      after = words.after_next()
+      if after.is_gap_spaces() and looks.am_or_pm(after.peek()) == :second_half { 2 } else { 0 }
+    }
+    some(:second_half) =>
+      Int(words.is_gap_spaces() and looks.am_or_pm(looks.after_last_digit(clock)) == :first_half)
+    none => 0
+  }
 }
 
 // Whether this clock stops at its seconds, as 13:05:09, 13.05.09 and 130509 do.
@@ -56,7 +59,7 @@ fn is_fraction_next(words: Words, clock: Str) -> Bool {
   after.gap() == ","
     and is_number(after.next())
     and after.is_gap_spaces()
-    and is_am_or_pm_next(after)
+    and count_am_or_pm_words(after, clock) > 0
     and ends_with_seconds(clock)
 }
 
@@ -157,11 +160,7 @@ fn read_stamp(start: Words, allowed: Extras) -> Stamp? {
   clock = stamp[stamp.size - 1]
   fraction_at: Size? = if is_fraction_next(words, clock) { stamp.size } else { none }
   if fraction_at is not none { stamp.push(words.next()) }
-  if is_am_or_pm_next(words) { stamp.push(words.next()) }
-  if completes_am_or_pm(words, looks.after_last_digit(stamp[stamp.size - 1])) {
-    stamp.push(words.next())
-  }
-
+  for _ in 0..count_am_or_pm_words(words, clock) { stamp.push(words.next()) }
   extras.year =
     allowed.year and is_day_and_month and words.is_gap_spaces() and is_year(words.peek())
   if extras.year or (is_year_last and is_number(words.peek())) { stamp.push(words.next()) }

@@ -55,7 +55,7 @@ fn may_follow_seconds(text: Str) -> Bool {
   at = rest.find_in(offset_marks) else rest.size
   zone = rest[at..]
   is_zone = zone is "" | "Z" or is_offset(zone) or is_offset("{zone}00")  // +12 is +1200.
-  is_zone and (at == 0 or is_am_or_pm(rest[..at]) or is_start_of_am_or_pm(rest[..at]))
+  is_zone and (at == 0 or am_or_pm(rest[..at]) is some(:whole | :first_half))
 }
 
 // Whether this is a real time of day in six digits, such as 130500 or 130500.25Z.
@@ -73,13 +73,15 @@ pub fn is_year(word: Str) -> Bool {
   word.size == 4 and is_number(word) and (word.starts_with("19") or word.starts_with("20"))
 }
 
-pub fn is_am_or_pm(word: Str) -> Bool {
-  ["am", "pm", "a.m.", "p.m.", "a.m", "p.m"].any(name => word.equals_no_case_ascii(name))
-}
+// AM or PM is usually one word, but p. m. is two.
+pub type AmOrPm = whole | first_half | second_half
 
-// These are the two words of a. m. or p. m.
-pub fn is_start_of_am_or_pm(word: Str) -> Bool { word is "a." | "A." | "p." | "P." }
-pub fn is_end_of_am_or_pm(word: Str) -> Bool { word is "m." | "M." }
+pub fn am_or_pm(word: Str) -> AmOrPm? {
+  if word is "a." | "A." | "p." | "P." { return :first_half }
+  if word is "m." | "M." { return :second_half }
+  spellings = ["am", "pm", "a.m.", "p.m.", "a.m", "p.m"]
+  if spellings.any(spelling => word.equals_no_case_ascii(spelling)) { :whole } else { none }
+}
 
 // Whether this is written as an offset from UTC that's in use, such as -03:30 or +1200.
 pub fn is_offset(word: Str) -> Bool {

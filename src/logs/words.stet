@@ -17,7 +17,7 @@ const column_breaks = ascii_set("\t,;|:")
 fn is_parting_colon(word: Str, after: Str) -> Bool {
   if word.is_empty() or starts_with_digit(after) { return false }
   ending = looks.after_last_digit(word.last_bytes(5))  // That's room for a digit and p.m.
-  is_mark = ending == "Z" or looks.is_am_or_pm(ending) or looks.is_end_of_am_or_pm(ending)
+  is_mark = ending == "Z" or looks.am_or_pm(ending) is some(:whole | :second_half)
   ending.is_empty() or (is_mark and (ending == word or is_clock(word) or is_packed_clock(word)))
 }
 
