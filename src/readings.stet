@@ -1,6 +1,6 @@
 // A timestamp's meaning under one format: a real date and time, and how two of them are ordered.
 import time
-import ./logs { Nanos }
+import ./logs/timestamps { Nanos }
 import ./strptime { Fields }
 
 // %Y takes one to four digits, so without a range it would read 03/04/19 as the year 19.
