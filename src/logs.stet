@@ -2,11 +2,9 @@
 // that a format can't decide for itself how much it has to read.
 must only panic explicitly
 
+import ./logs/cuts
 import ./logs/extras { Extras, all_extras, usual_extras }
-import ./logs/looks { is_number }
-import ./logs/record_numbers
-import ./logs/timestamps { Nanos, Stamp }
-import ./logs/words { Words }
+import ./logs/timestamps { Nanos }
 
 // A line that has a timestamp.
 pub data Record {
@@ -26,50 +24,6 @@ fn read_record(number: Int, line: Str, skip: Size, allowed: Extras) -> Record? {
   found = try timestamps.find(line, skip, allowed)
   (stamp, nanos) = timestamps.split_fraction(found.joined())
   Record { number, line, stamp, nanos, extras: found.extras }
-}
-
-// The length of up to `count` words, from a timestamp's first on. Whatever parts two words counts
-// as one byte. The space that pads Jan  1 counts too, unless the line ends there and may have lost
-// a digit.
-fn length_of(stamp: Stamp, count: Size) -> Int {
-  var words = stamp.start
-  var length = words.next().size
-  for at in 1..count {
-    // No word counts for more than three times its size, so the sum can't overflow.
-    invariant 0 <= length <= 3 * (stamp.start.rest.size - words.rest.size)
-
-    words = if at == stamp.date_size { words.at_clock() } else { words.past_dash() }
-    is_wide_gap = words.gap().ends_with("  ")
-    word = words.next()
-    if word.is_empty() { break }
-    is_padded = is_wide_gap and looks.leading_digits(word) == 1 and word.size + words.rest.size > 1
-    length += 1 + Int(is_padded) + word.size
-  }
-
-  length
-}
-
-// Unlike the size of `record.stamp`, this counts a fraction of a second.
-fn stamp_length(record: Record, skip: Size, allowed: Extras) -> Int {
-  stamp = timestamps.find(record.line, skip, allowed) else panic("a record has a date")
-  length_of(stamp, stamp.words.size)
-}
-
-// Whether the last timestamp is shorter than the one before, given records as read with all extras.
-fn is_last_shorter(records: [Record], skip: Size) -> Bool {
-  [.., previous, last] = records else return false
-  usual = usual_extras(records)
-  if stamp_length(last, skip, usual) < stamp_length(previous, skip, usual) { return true }
-
-  // A cut can hide itself. It may tip the count of an extra, or make a record number look like a
-  // date, as in 31,Apr. So the line also needs room, and a date, where the other lines would have
-  // its timestamp.
-  expected = stamp_length(previous, skip, usual_extras(records[..records.size - 1]))
-  model = Words.after_skipping(previous.line, skip) else panic("a record has a date")
-  var words = Words.after_skipping(last.line, skip) else panic("a record has a date")
-  if record_numbers.is_next(model) and is_number(words.peek()) { _ = words.next() }
-  stamp = timestamps.read(words, usual) else return true
-  length_of(stamp, last.line.size) < expected
 }
 
 // Splits text at LF, CR LF or the lone CR that some old loggers write.
@@ -130,11 +84,11 @@ pub fn parse(text: Str, skip: Size = 0) -> Logbook {
   lines = split_lines(text)
   var logbook = scan(lines, skip)
 
-  // A logger that dies while writing leaves a line with no ending, and only part of a timestamp.
+  // Only a last line that has no ending can be cut off.
   is_open = not (text.ends_with("\n") or text.ends_with("\r"))
   if is_open
       and logbook.records.last()?.number == lines.size
-      and is_last_shorter(logbook.records, skip) {
+      and cuts.is_last_shorter(logbook.records, skip) {
     _ = logbook.records.pop()
     logbook.skipped.push(lines.size)
   }

@@ -10,6 +10,7 @@ pub type Nanos = Int where 0 <= it < 1_000_000_000
 
 pub data Stamp {
   start: Words,  // its line, from its first word on
+  rest: Str,     // its line, after its last word
   words: List<Str>,
   date_size: Size,            // how many of them come before any clock
   fraction_at: Size? = none,  // which of them is a comma's fraction
@@ -104,7 +105,7 @@ pub fn read(start: Words, allowed: Extras) -> Stamp? {
     extras.packed_clock =
       allowed.packed_clock and is_packed_clock(clock) and stamp is [date] and is_packed_date(date)
     if not (extras.packed_clock or is_clock(clock)) {
-      return Stamp { start, words: stamp, date_size, extras }
+      return Stamp { start, rest: words.rest, words: stamp, date_size, extras }
     }
 
     stamp.push(words.next())
@@ -120,7 +121,7 @@ pub fn read(start: Words, allowed: Extras) -> Stamp? {
   extras.offset =
     allowed.offset and is_offset_next(words) and not stamp.any(word => looks.has_offset(word))
   if extras.offset { stamp.push(words.next()) }
-  Stamp { start, words: stamp, date_size, fraction_at, extras }
+  Stamp { start, rest: words.rest, words: stamp, date_size, fraction_at, extras }
 }
 
 // Returns the timestamp that comes after a line's first `skip` words and any record number.
