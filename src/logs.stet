@@ -6,13 +6,13 @@ import ./logs/cuts
 import ./logs/extras { Extras, all_extras, usual_extras }
 import ./logs/timestamps { Nanos }
 
-// A line that has a timestamp.
+// A line that has a timestamp, with that timestamp's text, fraction and extras.
 pub data Record {
   number: Int,
   line: Str,
-  stamp: Text,  // its words, with single spaces between them and no fraction of a second
-  nanos: Nanos = 0,  // that fraction, which strptime has no way to read
-  extras: Extras = Extras {},  // those that are in `stamp`
+  stamp: Text,
+  nanos: Nanos = 0,
+  extras: Extras = Extras {},
 }
 
 pub data Logbook {
@@ -22,8 +22,7 @@ pub data Logbook {
 
 fn read_record(number: Int, line: Str, skip: Size, allowed: Extras) -> Record? {
   found = try timestamps.find(line, skip, allowed)
-  (stamp, nanos) = timestamps.split_fraction(found.joined())
-  Record { number, line, stamp, nanos, extras: found.extras }
+  Record { number, line, stamp: found.text, nanos: found.nanos, extras: found.extras }
 }
 
 // Splits text at LF, CR LF or the lone CR that some old loggers write.

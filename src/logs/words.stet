@@ -64,6 +64,9 @@ pub fn Words.peek(self) -> Str { @rest[@start..@end] }
 
 pub fn Words.after_next(self) -> Words { Words(@rest[@end..], follows_word: true) }
 
+// Returns the next two words as one, with the gap between them.
+pub fn Words.peek_two(self) -> Str { @rest[@start..@end + @after_next().end] }
+
 pub fn Words.next(edit self) -> Str {
   word = @peek()
   self = @after_next()
