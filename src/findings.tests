@@ -426,12 +426,6 @@ test "every candidate's timestamp is the same whatever is measured in the next c
   expect changed == []
 }
 
-fn whole_report(text: Str) -> Text {
-  logbook = logs.parse(text)
-  finding = investigate(formats.candidates, logbook.records)
-  "{report.headline(finding)}\n{report.evidence(finding, logbook, lists_all: true)}"
-}
-
 // A gap may be negative, so some of these logs have no fit.
 test "numbering a log changes nothing in its report but the lines that it quotes" (
   pick: u16,
@@ -452,14 +446,14 @@ test "numbering a log changes nothing in its report but the lines that it quotes
     prefixes.push(prefix.replace("\t", " "))
   }
 
-  var expected = whole_report(plain)
+  var expected = report.on_log(plain, lists_all: true)
   for index, prefix in prefixes {
     for lead in ["by line", "differ on line", "  line"] {
       expected = expected.replace("{lead} {index + 2}: ", "{lead} {index + 2}: {prefix}")
     }
   }
 
-  expect whole_report(numbered) == expected
+  expect report.on_log(numbered, lists_all: true) == expected
 }
 
 // A clock also helps to tell a long record number from a date, and a year from a measurement.

@@ -3,12 +3,29 @@ import file_details
 import system
 import server/scenarios { CommandResult, main_host, read_file, read_file_bytes, run_command }
 
-fn with_logs(files: [(Str, [u8])], scene: fn()) {
+pub fn with_logs(files: [(Str, [u8])], scene: fn()) {
   scenarios.run(main, autostart: false, files: files, scene)
 }
 
-const hut = "Date,Temp\n11/04/2019 12:00,-21.0\n12/04/2019 12:00,-22.4\n13/04/2019 12:00,-23.5\n"
-const mast = "03/04/2019 4.1\n03/05/2019 3.8\n"
+// The files on the disk, and the empty folders with a slash, apart from the machine's own data/.
+pub fn list_disk() -> List<Text> {
+  names =
+    main_host().edit_disk(disk => disk.files.keys() + disk.folders.keys().map(name => "{name}/"))
+  names
+    .filter(name => {
+      is_filled = name.ends_with("/") and names.count(other => other.starts_with(name)) > 1
+      not is_filled and name != "data/"
+    })
+    .sorted()
+}
+
+// All that a run has left outside the folder of logs.
+pub fn list_copies() -> List<Text> { list_disk().filter(name => not name.starts_with("logs/")) }
+
+pub const hut =
+  "Date,Temp\n11/04/2019 12:00,-21.0\n12/04/2019 12:00,-22.4\n13/04/2019 12:00,-23.5\n"
+
+pub const mast = "03/04/2019 4.1\n03/05/2019 3.8\n"
 
 test "a settled log shows the line that ruled out each rival" with scenarios {
   expected = """
@@ -72,30 +89,6 @@ test "after a clock reset, the closest fit is shown with where it broke" with sc
   )
 }
 
-test "a long list of breaks or of skipped lines is cut short, and says so" {
-  section = examine("a", "13/04/2019x\nnote\n".repeat(12), skip: 0, lists_all: false)
-  expect section.evidence.contains(
-    "12 lines with none (line 2, 4, 6, 8, 10, 12, 14, 16, 18, 20, ...)"
-  )
-  expect section.evidence.contains(
-    "line 19: 13/04/2019x\n      leaves \"x\" unread\n    and 2 more\n"
-  )
-}
-
-test "the counts are of the whole log, and not just of the lines that are listed" {
-  count = each(11, 12, 25, 266)
-  evidence = examine("a", "13/04/2019x\nnote\n".repeat(count), skip: 0, lists_all: false).evidence
-  expect evidence.starts_with("  {count} timestamps, and {count} lines with none (")
-  expect evidence.contains(", which breaks on {count} lines\n")
-  expect evidence.contains("\n    and {count - 10} more\n")
-}
-
-test "a long line is quoted in part, and never cut inside a character" {
-  line = "13/04/2019\t{"é".repeat(60)}"
-  expect examine("a", line, skip: 0, lists_all: false).evidence
-    .contains("ruled out by line 1: 13/04/2019 {"é".repeat(54)}...\n")
-}
-
 test "formats that agree are all named, and the log is settled" with scenarios {
   expected = """
     a: settled, 2 formats fit and give the same dates
@@ -111,24 +104,9 @@ test "formats that agree are all named, and the log is settled" with scenarios {
   })
 }
 
-test "formats that are equally close are all shown, each with its own breaks" {
-  expected = """
-      3 timestamps
-      tied for closest: %d/%m/%Y (day, month, year), which breaks on 1 line
-        line 3: 04/14/2019
-          doesn't match
-      tied for closest: %m/%d/%Y (month, day, year), which breaks on 1 line
-        line 2: 13/04/2019
-          doesn't match
-    """
-
-  section = examine("a", "03/04/2019\n13/04/2019\n04/14/2019", skip: 0, lists_all: false)
-  expect section.headline == "NO FORMAT FITS" and section.evidence.starts_with(expected)
-}
-
 test "a month and a year aren't settled as a day" {
-  section = examine("a", "Mar 2019 12:00 +1200\nApr 2019 12:00 +1200", skip: 0, lists_all: false)
-  expect section.headline == "NO FORMAT FITS"
+  shown = report.on_log("Mar 2019 12:00 +1200\nApr 2019 12:00 +1200")
+  expect shown.starts_with("NO FORMAT FITS\n")
 }
 
 test "a measurement in the next column isn't taken for part of the timestamp" {
@@ -142,25 +120,23 @@ test "a measurement in the next column isn't taken for part of the timestamp" {
     ),
   )
 
-  section = examine("a", log, skip: 0, lists_all: false)
-  expect section.headline == "settled, 1 format fits"
-  expect section.evidence.contains("\n  fits {fit}\n")
+  shown = report.on_log(log)
+  expect shown.starts_with("settled, 1 format fits\n")
+  expect shown.contains("\n  fits {fit}\n")
 }
 
 test "a decimal that runs into the clock isn't settled as an offset and a fraction" {
   log = "13/04/2019 12:00:00-11.5\n13/04/2019 13:00:00-12.4"
-  section = examine("a", log, skip: 0, lists_all: false)
-  expect section.headline == "NO FORMAT FITS"
-  expect section.evidence.contains("leaves \".5\" unread")
+  shown = report.on_log(log)
+  expect shown.starts_with("NO FORMAT FITS\n")
+  expect shown.contains("leaves \".5\" unread")
 }
 
 test "an offset that no zone has breaks the format" {
   log = "2019-04-13T12:00-0300\n2019-04-13T13:00-9300"
-  section = examine("a", log, skip: 0, lists_all: false)
-  expect section.headline == "NO FORMAT FITS"
-  expect section.evidence.contains(
-    "line 2: 2019-04-13T13:00-9300\n      isn't a real date and time"
-  )
+  shown = report.on_log(log)
+  expect shown.starts_with("NO FORMAT FITS\n")
+  expect shown.contains("line 2: 2019-04-13T13:00-9300\n      isn't a real date and time")
 }
 
 test "--all names every candidate" with scenarios {
@@ -235,17 +211,6 @@ test "a folder that's missing or has no logs is an error" with scenarios {
       stderr: "date-detective: there are no logs in logs\n",
     }
   })
-}
-
-test "a damaged log is reported on, and can't send codes to the terminal" (
-  position: u16,
-  new_byte: u8?,
-) {
-  var log = copy "n\n1,03/04/19 1:00:00.5 PM\n2,Mon 4 Mar 2019 12:00 +1200 \x1b[2J\n".bytes
-  index = Int(position) % log.size
-  if new_byte is some(byte) { log[index] = byte } else { log.truncate(index) }
-  section = examine("a", log.utf8_lossy(), skip: 0, lists_all: true)
-  expect section.evidence.bytes.all(byte => byte >= ' ' or byte == '\n')
 }
 
 test "a record number isn't taken for a year" with scenarios {
@@ -889,18 +854,6 @@ test "the command agrees with a plain model on the verdict and the lines it blam
   })
 }
 
-// The files on the disk, and the empty folders with a slash, apart from the machine's own data/.
-fn list_disk() -> List<Text> {
-  names =
-    main_host().edit_disk(disk => disk.files.keys() + disk.folders.keys().map(name => "{name}/"))
-  names
-    .filter(name => {
-      is_filled = name.ends_with("/") and names.count(other => other.starts_with(name)) > 1
-      not is_filled and name != "data/"
-    })
-    .sorted()
-}
-
 fn make_links(links: [(Str, Str)]) {
   main_host().run_function(() => {
     for (name, target) in links {
@@ -1073,8 +1026,7 @@ test "each settled log with a year is copied, and the summary lists the others" 
   with_logs(files, () => {
     expect run_command("--copy-to dated logs")
       == CommandResult { exit_code: 1, stdout: "{expected}\n" }
-    expect list_disk().filter(name => not name.starts_with("logs/"))
-      == ["dated/hut.csv", "dated/ridge/snow.txt"]
+    expect list_copies() == ["dated/hut.csv", "dated/ridge/snow.txt"]
     expect read_file("dated/hut.csv")
       == "iso_time,No,Date,Time,Temp\n2019-04-12T23:30:00,1,12/04/2019,11:30 PM,-21.0\n# iced\n\n"
         + "2019-04-13T00:30:00,2,13/04/2019,12:30 AM,-23.5\nNA,battery low\nNA,3,13/04/2"
@@ -1166,8 +1118,7 @@ test "a copy has its log's own clock, fraction, offset and separator" with scena
 
   with_logs(files, () => {
     expect run_command("--copy-to dated logs") == CommandResult { stdout: "{expected}\n" }
-    expect list_disk().filter(name => not name.starts_with("logs/"))
-      == ["dated/daily.txt", "dated/gps.csv", "dated/unix.log"]
+    expect list_copies() == ["dated/daily.txt", "dated/gps.csv", "dated/unix.log"]
     expect read_file("dated/daily.txt")
       == "2019-04-13\tApr 13, 2019\t12\n2019-04-14\tApr 14, 2019\t15\n"
     expect read_file("dated/gps.csv")
@@ -1219,7 +1170,7 @@ test "the new column comes ahead of skipped words" with scenarios {
 
   with_logs(files, () => {
     expect run_command("--skip 1 --copy-to dated logs") == CommandResult { stdout: "{expected}\n" }
-    expect list_disk().filter(name => not name.starts_with("logs/")) == ["dated/aws.dat"]
+    expect list_copies() == ["dated/aws.dat"]
     expect read_file("dated/aws.dat")
       == "iso_time,station,date,time,hPa\n2019-12-31T23:59:60,AWS7,20191231,235960,987.1\n"
         + "2020-01-01T00:10:00,AWS7,20200101,001000,987.3\n"
@@ -1245,7 +1196,7 @@ test "a log that isn't read or written is listed, and doesn't stop the others" w
     expect result.stdout.ends_with(
       "\n\nlogs copied to ./out/: 2 of 4\n  not copied: b\u{fffd}c ({reason})\n  not copied: d (ambiguous)\n"
     )
-    expect list_disk().filter(name => name.starts_with("out/")) == ["out/a", "out/e/f/g"]
+    expect list_copies() == ["out/a", "out/e/f/g"]
   })
 }
 
@@ -1268,7 +1219,7 @@ test "whichever change to the disk fails, the files in OUT are just those said t
     report = run_command("logs").stdout
     main_host().edit_disk(disk => { disk.failing_changes = [passing] })
     result = run_command("--copy-to out logs")
-    files = list_disk().filter(name => not name.starts_with("logs/") and not name.ends_with("/"))
+    files = list_copies().filter(name => not name.ends_with("/"))
     if result.stdout.is_empty() {
       expect result.exit_code == 2 and list_disk() == ["logs/a", "logs/b/c"]
       return
@@ -1435,7 +1386,7 @@ test "with --year, a settled log that has no year is copied" with scenarios {
   with_logs(files, () => {
     expect run_command("--year 2018 --copy-to dated logs")
       == CommandResult { exit_code: 1, stdout: "{expected}\n" }
-    expect list_disk().filter(name => not name.starts_with("logs/")) == ["dated/radio.log"]
+    expect list_copies() == ["dated/radio.log"]
     expect read_file("dated/radio.log")
       == "iso_time;When;Volts\n2018-12-31T23:00:00;Dec 31 23:00:00;12.4\n"
         + "2019-01-01T01:00:00;Jan 1 01:00:00;12.3\nNA;battery low\n"
@@ -1641,8 +1592,7 @@ test "hour 24 is copied as the next day, if it's on the hour and in one run of d
   with_logs(files, () => {
     expect run_command("--copy-to dated logs")
       == CommandResult { exit_code: 1, stdout: "{expected}\n" }
-    expect list_disk().filter(name => not name.starts_with("logs/"))
-      == ["dated/aws.csv", "dated/unix.csv"]
+    expect list_copies() == ["dated/aws.csv", "dated/unix.csv"]
     expect read_file("dated/aws.csv")
       == "2019-12-31T23:00:00,20191231230000,5\n2020-01-01T00:00:00,20191231240000,6\n"
         + "2020-01-01T01:00:00,20200101010000,7\n"
@@ -1732,7 +1682,7 @@ test "--year goes down at a step back across New Year" with scenarios {
   with_logs(files, () => {
     expect run_command("--year 2019 --copy-to dated logs")
       == CommandResult { exit_code: 1, stdout: "{expected}\n" }
-    expect list_disk().filter(name => not name.starts_with("logs/")) == ["dated/zone.log"]
+    expect list_copies() == ["dated/zone.log"]
     expect read_file("dated/zone.log")
       == "2019-01-01T00:30:00+13:00,01/01 00:30+1300,5\n"
         + "2018-12-31T23:45:00+12:00,31/12 23:45+1200,6\n"
@@ -1800,8 +1750,7 @@ test "a colon after a timestamp hides neither its year nor its PM" with scenario
   with_logs(files, () => {
     expect run_command("--year 2015 --copy-to dated logs")
       == CommandResult { exit_code: 1, stdout: "{expected}\n" }
-    expect list_disk().filter(name => not name.starts_with("logs/"))
-      == ["dated/depth.log", "dated/door.log"]
+    expect list_copies() == ["dated/depth.log", "dated/door.log"]
     expect read_file("dated/depth.log")
       == "2019-04-13T12:00:00 1: 13/04/2019 12:00: -1200\n"
         + "2019-04-13T13:00:00 2: 13/04/2019 13:00: -1100\n"
@@ -2002,7 +1951,7 @@ test "a log that's padded after a power cut is settled on its whole lines" with 
 
   with_logs(files, () => {
     expect run_command("--copy-to dated logs") == CommandResult { stdout: "{expected}\n" }
-    expect list_disk().filter(name => not name.starts_with("logs/"))
+    expect list_copies()
       == ["dated/cut.csv", "dated/ended.csv", "dated/whole.csv", "dated/year.csv"]
     expect read_file("dated/cut.csv")
       == "2019-04-13T12:00:00,13/04/2019 12:00,5\n2019-04-13T13:00:00,13/04/2019 13:00,5\n"
