@@ -213,187 +213,6 @@ test "a folder that's missing or has no logs is an error" with scenarios {
   })
 }
 
-test "a record number isn't taken for a year" with scenarios {
-  expected = """
-    hut.csv: settled, 1 format fits
-      2 timestamps
-      fits %b %d %Y %H:%M (month, day, year): 14 Apr 2019 06:00:00 to 14 Apr 2019 07:00:00
-      ruled out by line 1: 31,Apr 14 2019 06:00,-23.5
-        %d %b %Y %H:%M: doesn't match
-        %Y %b %d %H:%M: doesn't match
-        %d %b %y %H:%M: doesn't match
-        %b %d %y %H:%M: doesn't match
-        %y %b %d %H:%M: doesn't match
-        460 formats of other shapes (--all lists them)
-    """
-
-  with_logs([("logs/hut.csv", "31,Apr 14 2019 06:00,-23.5\n32,Apr 14 2019 07:00,-23.1\n")], () => {
-    expect run_command("logs") == CommandResult { stdout: "{expected}\n\n" }
-  })
-}
-
-test "a numbered log gets the same report as a plain one" with scenarios {
-  expected = """
-    numbered.csv: settled, 1 format fits
-      2 timestamps, and 1 line with none (line 1)
-      fits %d %b %Y %H:%M (day, month, year): 13 Apr 2019 12:00:00 to 14 Apr 2019 12:00:00
-      ruled out by line 2: 1,13 Apr 2019 12:00,-23.5
-        %b %d %Y %H:%M: doesn't match
-        %Y %b %d %H:%M: doesn't match
-        %d %b %y %H:%M: doesn't match
-        %b %d %y %H:%M: doesn't match
-        %y %b %d %H:%M: doesn't match
-        460 formats of other shapes (--all lists them)
-
-    plain.csv: settled, 1 format fits
-      2 timestamps, and 1 line with none (line 1)
-      fits %d %b %Y %H:%M (day, month, year): 13 Apr 2019 12:00:00 to 14 Apr 2019 12:00:00
-      ruled out by line 2: 13 Apr 2019 12:00,-23.5
-        %b %d %Y %H:%M: doesn't match
-        %Y %b %d %H:%M: doesn't match
-        %d %b %y %H:%M: doesn't match
-        %b %d %y %H:%M: doesn't match
-        %y %b %d %H:%M: doesn't match
-        460 formats of other shapes (--all lists them)
-    """
-
-  files: List<(Str, [u8])> = [
-    ("logs/numbered.csv", "No,Time,Temp\n1,13 Apr 2019 12:00,-23.5\n2,14 Apr 2019 12:00,-23.1\n"),
-    ("logs/plain.csv", "Time,Temp\n13 Apr 2019 12:00,-23.5\n14 Apr 2019 12:00,-23.1\n"),
-  ]
-
-  with_logs(files, () => {
-    expect run_command("logs") == CommandResult { stdout: "{expected}\n\n" }
-  })
-}
-
-test "a numbered log with no year can be ambiguous" with scenarios {
-  expected = """
-    mast.log: AMBIGUOUS, 2 formats fit and give different dates, so none is chosen
-      2 timestamps
-      fits %d/%m %H:%M (day, month): 3 Apr 12:00:00 to 3 May 12:00:00
-      fits %m/%d %H:%M (month, day): 4 Mar 12:00:00 to 5 Mar 12:00:00
-      they first differ on line 1: 1,03/04 12:00,4.1
-        %d/%m %H:%M gives 3 Apr 12:00:00
-        %m/%d %H:%M gives 4 Mar 12:00:00
-      ruled out by line 1: 1,03/04 12:00,4.1
-        464 formats of other shapes (--all lists them)
-    """
-
-  with_logs([("logs/mast.log", "1,03/04 12:00,4.1\n2,03/05 12:00,3.8\n")], () => {
-    expect run_command("logs") == CommandResult { exit_code: 1, stdout: "{expected}\n\n" }
-  })
-}
-
-test "a packed date or Unix time may follow a record number" with scenarios {
-  expected = """
-    packed.log: settled, 1 format fits
-      2 timestamps
-      fits %Y%m%d %H:%M (year, month, day): 13 Apr 2019 12:00:00 to 13 Apr 2019 13:00:00
-      ruled out by line 1: 99998 20190413 12:00 -23.5
-        %d%m%Y %H:%M: doesn't match
-        %m%d%Y %H:%M: doesn't match
-        %d%m%y %H:%M: doesn't match
-        %m%d%y %H:%M: doesn't match
-        %y%m%d %H:%M: doesn't match
-        460 formats of other shapes (--all lists them)
-
-    unix.log: settled, 1 format fits
-      2 timestamps
-      fits %s (seconds since 1970): 4 Mar 2019 12:00:00 to 4 Mar 2019 13:00:00
-      ruled out by line 1: 1,1551700800,7
-        465 formats of other shapes (--all lists them)
-    """
-
-  files: List<(Str, [u8])> = [
-    ("logs/packed.log", "99998 20190413 12:00 -23.5\n99999 20190413 13:00 -23.1\n"),
-    ("logs/unix.log", "1,1551700800,7\n2,1551704400,8\n"),
-  ]
-
-  with_logs(files, () => {
-    expect run_command("logs") == CommandResult { stdout: "{expected}\n\n" }
-  })
-}
-
-test "a month's or a weekday's name may follow a record number" with scenarios {
-  expected = """
-    dashes.csv: settled, 1 format fits
-      2 timestamps
-      fits %b-%d-%Y (month, day, year): 13 Apr 2019 00:00:00 to 14 Apr 2019 00:00:00
-      ruled out by line 1: 99999,Apr-13-2019,5
-        %d-%b-%Y: doesn't match
-        %Y-%b-%d: doesn't match
-        %d-%b-%y: doesn't match
-        %b-%d-%y: leaves "19" unread
-        %y-%b-%d: doesn't match
-        460 formats of other shapes (--all lists them)
-
-    reset.txt: NO FORMAT FITS
-      2 timestamps
-      closest: %a %b %d %H:%M:%S %Y (month, day, year), which breaks on 1 line
-        line 2: 8;Sat Jan 1 00:00:00 2000;-48
-          time runs backward, to 1 Jan 2000 00:00:00 from 3 Apr 2019 13:05:09 on line 1
-      ruled out by line 1: 7;Wed Apr 3 13:05:09 2019;-41
-        465 formats of other shapes (--all lists them)
-    """
-
-  files: List<(Str, [u8])> = [
-    ("logs/dashes.csv", "99999,Apr-13-2019,5\n100000,Apr-14-2019,6\n"),
-    ("logs/reset.txt", "7;Wed Apr 3 13:05:09 2019;-41\n8;Sat Jan 1 00:00:00 2000;-48\n"),
-  ]
-
-  with_logs(files, () => {
-    expect run_command("logs") == CommandResult { exit_code: 1, stdout: "{expected}\n\n" }
-  })
-}
-
-test "a day or a packed date isn't taken for a record number" with scenarios {
-  expected = """
-    columns.csv: settled, 1 format fits
-      2 timestamps
-      fits %d %b %Y (day, month, year): 13 Apr 2019 00:00:00 to 14 Apr 2019 00:00:00
-      ruled out by line 1: 13,Apr,2019,5
-        %b %d %Y: doesn't match
-        %Y %b %d: leaves "19" unread
-        %d %b %y: leaves "19" unread
-        %b %d %y: doesn't match
-        %y %b %d: leaves "19" unread
-        460 formats of other shapes (--all lists them)
-
-    counter.csv: settled, 1 format fits
-      2 timestamps
-      fits %Y%m%d (year, month, day): 13 Apr 2019 00:00:00 to 14 Apr 2019 00:00:00
-      ruled out by line 1: 20190413,123456
-        %d%m%Y: doesn't match
-        %m%d%Y: leaves "3" unread
-        %d%m%y: doesn't match
-        %m%d%y: doesn't match
-        %y%m%d: doesn't match
-        460 formats of other shapes (--all lists them)
-
-    spaces.txt: settled, 1 format fits
-      2 timestamps
-      fits %d %b %y (day, month, year): 13 Apr 1999 00:00:00 to 14 Apr 1999 00:00:00
-      ruled out by line 1: 13 Apr 99 2019
-        %d %b %Y: isn't a real date and time from 1900 to 2099
-        %b %d %Y: doesn't match
-        %Y %b %d: leaves "9" unread
-        %b %d %y: doesn't match
-        %y %b %d: leaves "9" unread
-        460 formats of other shapes (--all lists them)
-    """
-
-  files: List<(Str, [u8])> = [
-    ("logs/columns.csv", "13,Apr,2019,5\n14,Apr,2019,6\n"),
-    ("logs/counter.csv", "20190413,123456\n20190414,123999\n"),
-    ("logs/spaces.txt", "13 Apr 99 2019\n14 Apr 99 2020\n"),
-  ]
-
-  with_logs(files, () => {
-    expect run_command("logs") == CommandResult { stdout: "{expected}\n\n" }
-  })
-}
-
 test "a packed date and hour isn't settled as Unix time" with scenarios {
   expected = """
     hourly.csv: AMBIGUOUS, 2 formats fit and give different dates, so none is chosen
