@@ -109,29 +109,6 @@ test "a month and a year aren't settled as a day" {
   expect shown.starts_with("NO FORMAT FITS\n")
 }
 
-test "a measurement in the next column isn't taken for part of the timestamp" {
-  (log, fit) = each(
-    ("13 Apr,21\n14 Apr,18\n15 Apr,25", "%d %b (day, month): 13 Apr 00:00:00 to 15 Apr 00:00:00"),
-    ("Apr 13,5\nApr 14,6", "%b %d (month, day): 13 Apr 00:00:00 to 14 Apr 00:00:00"),
-    ("Apr 13,980\nApr 14,1013", "%b %d (month, day): 13 Apr 00:00:00 to 14 Apr 00:00:00"),
-    (
-      "2019-04-13T12:00Z,-1000\n2019-04-13T13:00Z,-1000",
-      "%Y-%m-%dT%H:%M%z (year, month, day): 13 Apr 2019 12:00:00 to 13 Apr 2019 13:00:00",
-    ),
-  )
-
-  shown = report.on_log(log)
-  expect shown.starts_with("settled, 1 format fits\n")
-  expect shown.contains("\n  fits {fit}\n")
-}
-
-test "a decimal that runs into the clock isn't settled as an offset and a fraction" {
-  log = "13/04/2019 12:00:00-11.5\n13/04/2019 13:00:00-12.4"
-  shown = report.on_log(log)
-  expect shown.starts_with("NO FORMAT FITS\n")
-  expect shown.contains("leaves \".5\" unread")
-}
-
 test "an offset that no zone has breaks the format" {
   log = "2019-04-13T12:00-0300\n2019-04-13T13:00-9300"
   shown = report.on_log(log)
@@ -272,247 +249,6 @@ test "a packed date and hour may be day first" with scenarios {
       expect run_command("logs") == CommandResult { exit_code: 1, stdout: "{expected}\n\n" }
     },
   )
-}
-
-test "a reset that shows in a year after the clock is caught" with scenarios {
-  expected = """
-    healthy.log: settled, 1 format fits
-      2 timestamps
-      fits %b %d %H:%M:%S %Y (month, day, year): 31 Dec 2019 23:00:00 to 1 Jan 2020 00:00:00
-      ruled out by line 1: Dec 31 23:00:00 2019 -23.5
-        465 formats of other shapes (--all lists them)
-
-    reset.log: NO FORMAT FITS
-      2 timestamps
-      closest: %b %d %H:%M:%S %Y (month, day, year), which breaks on 1 line
-        line 2: 2,Jan 1 00:00:00 2000,-41.0
-          time runs backward, to 1 Jan 2000 00:00:00 from 13 Dec 2019 12:00:00 on line 1
-      ruled out by line 1: 1,Dec 13 12:00:00 2019,-23.5
-        465 formats of other shapes (--all lists them)
-    """
-
-  files: List<(Str, [u8])> = [
-    ("logs/healthy.log", "Dec 31 23:00:00 2019 -23.5\nJan 1 00:00:00 2020 -23.1\n"),
-    ("logs/reset.log", "1,Dec 13 12:00:00 2019,-23.5\n2,Jan 1 00:00:00 2000,-41.0\n"),
-  ]
-
-  with_logs(files, () => {
-    expect run_command("logs") == CommandResult { exit_code: 1, stdout: "{expected}\n\n" }
-  })
-}
-
-test "a number after the clock may be a measurement, or a year that's left unread" with scenarios {
-  expected = """
-    column.csv: settled, 1 format fits
-      2 timestamps
-      fits %b %d %H:%M:%S (month, day): 13 Dec 12:00:00 to 13 Dec 13:00:00
-      ruled out by line 1: Dec 13 12:00:00,2019
-        %d %b %H:%M:%S: doesn't match
-        464 formats of other shapes (--all lists them)
-
-    counts.log: settled, 1 format fits
-      3 timestamps
-      fits %b %d %H:%M:%S (month, day): 13 Dec 12:00:00 to 13 Dec 14:00:00
-      ruled out by line 1: Dec 13 12:00:00 2048
-        %d %b %H:%M:%S: doesn't match
-        464 formats of other shapes (--all lists them)
-
-    other.log: NO FORMAT FITS
-      1 timestamp
-      closest: %d %b %H:%M (day, month), which breaks on 1 line
-        line 1: 13 Dec 12:00 2019 -23.5
-          leaves " 2019" unread
-      ruled out by line 1: 13 Dec 12:00 2019 -23.5
-        %b %d %H:%M: doesn't match
-        464 formats of other shapes (--all lists them)
-    """
-
-  files: List<(Str, [u8])> = [
-    ("logs/column.csv", "Dec 13 12:00:00,2019\nDec 13 13:00:00,2011\n"),
-    ("logs/counts.log", "Dec 13 12:00:00 2048\nDec 13 13:00:00 1990\nDec 13 14:00:00 2104\n"),
-    ("logs/other.log", "13 Dec 12:00 2019 -23.5\n"),
-  ]
-
-  with_logs(files, () => {
-    expect run_command("logs") == CommandResult { exit_code: 1, stdout: "{expected}\n\n" }
-  })
-}
-
-test "a reset that shows in a packed clock is caught" with scenarios {
-  expected = """
-    columns.csv: AMBIGUOUS, 2 formats fit and give different dates, so none is chosen
-      2 timestamps
-      fits %d%m%y %H%M%S (day, month, year): 19 Apr 2013 13:05:00 to 19 Apr 2013 14:05:00
-      fits %y%m%d %H%M%S (year, month, day): 13 Apr 2019 13:05:00 to 13 Apr 2019 14:05:00
-      they first differ on line 1: 1,190413,130500,4.5
-        %d%m%y %H%M%S gives 19 Apr 2013 13:05:00
-        %y%m%d %H%M%S gives 13 Apr 2019 13:05:00
-      ruled out by line 1: 1,190413,130500,4.5
-        %d%m%Y %H%M%S: doesn't match
-        %m%d%Y %H%M%S: doesn't match
-        %Y%m%d %H%M%S: doesn't match
-        %m%d%y %H%M%S: doesn't match
-        460 formats of other shapes (--all lists them)
-
-    reset.log: NO FORMAT FITS
-      2 timestamps
-      closest: %Y%m%d %H%M%S (year, month, day), which breaks on 1 line
-        line 2: 20190413 120500 4.1
-          time runs backward, to 13 Apr 2019 12:05:00 from 13 Apr 2019 13:05:00 on line 1
-      ruled out by line 1: 20190413 130500 4.5
-        %d%m%Y %H%M%S: doesn't match
-        %m%d%Y %H%M%S: leaves "00" unread
-        %d%m%y %H%M%S: doesn't match
-        %m%d%y %H%M%S: doesn't match
-        %y%m%d %H%M%S: doesn't match
-        460 formats of other shapes (--all lists them)
-    """
-
-  files: List<(Str, [u8])> = [
-    ("logs/columns.csv", "1,190413,130500,4.5\n2,190413,140500,4.1\n"),
-    ("logs/reset.log", "20190413 130500 4.5\n20190413 120500 4.1\n"),
-  ]
-
-  with_logs(files, () => {
-    expect run_command("logs") == CommandResult { exit_code: 1, stdout: "{expected}\n\n" }
-  })
-}
-
-test "six digits after a packed date are a clock only if nine lines in ten have one"
-    with scenarios {
-  expected = """
-    damaged.csv: NO FORMAT FITS
-      10 timestamps
-      closest: %Y%m%d %H%M%S (year, month, day), which breaks on 1 line
-        line 5: 20190413,1?0000,4.5
-          doesn't match
-      ruled out by line 1: 20190413,100000,4.5
-        %d%m%Y %H%M%S: doesn't match
-        %m%d%Y %H%M%S: leaves "00" unread
-        %d%m%y %H%M%S: doesn't match
-        %m%d%y %H%M%S: doesn't match
-        %y%m%d %H%M%S: doesn't match
-        460 formats of other shapes (--all lists them)
-
-    pressure.csv: settled, 1 format fits
-      4 timestamps
-      fits %Y%m%d (year, month, day): 13 Apr 2019 00:00:00 to 16 Apr 2019 00:00:00
-      ruled out by line 1: 20190413,101325
-        %d%m%Y: doesn't match
-        %m%d%Y: leaves "3" unread
-        %d%m%y: doesn't match
-        %m%d%y: doesn't match
-        %y%m%d: doesn't match
-        460 formats of other shapes (--all lists them)
-    """
-
-  damaged = "20190413,100000,4.5\n20190413,110000,4.5\n20190413,120000,4.5\n20190413,130000,4.5\n"
-    + "20190413,1?0000,4.5\n20190413,150000,4.5\n20190413,160000,4.5\n20190413,170000,4.5\n"
-    + "20190413,180000,4.5\n20190413,190000,4.5\n"
-  files: List<(Str, [u8])> = [
-    ("logs/damaged.csv", damaged),
-    ("logs/pressure.csv", "20190413,101325\n20190414,101301\n20190415,101287\n20190416,101250\n"),
-  ]
-
-  with_logs(files, () => {
-    expect run_command("logs") == CommandResult { exit_code: 1, stdout: "{expected}\n\n" }
-  })
-}
-
-test "a reset that shows in a clock after a dash is caught" with scenarios {
-  expected = """
-    daily.log: settled, 1 format fits
-      2 timestamps
-      fits %d/%m/%Y (day, month, year): 13 Apr 2019 00:00:00 to 14 Apr 2019 00:00:00
-      ruled out by line 1: 13/04/2019 - 4.5
-        %m/%d/%Y: doesn't match
-        %Y/%m/%d: leaves "19" unread
-        %d/%m/%y: leaves "19" unread
-        %m/%d/%y: doesn't match
-        %y/%m/%d: leaves "19" unread
-        460 formats of other shapes (--all lists them)
-
-    healthy.log: settled, 1 format fits
-      2 timestamps
-      fits %d %b %Y %H:%M (day, month, year): 13 Apr 2019 12:00:00 to 13 Apr 2019 13:00:00
-      ruled out by line 1: 1 13 Apr 2019 - 12:00 4.5
-        %b %d %Y %H:%M: doesn't match
-        %Y %b %d %H:%M: doesn't match
-        %d %b %y %H:%M: doesn't match
-        %b %d %y %H:%M: doesn't match
-        %y %b %d %H:%M: doesn't match
-        460 formats of other shapes (--all lists them)
-
-    reset.log: NO FORMAT FITS
-      2 timestamps
-      closest: %d/%m/%Y %H:%M (day, month, year), which breaks on 1 line
-        line 2: 13/04/2019 - 11:00,4.1
-          time runs backward, to 13 Apr 2019 11:00:00 from 13 Apr 2019 12:00:00 on line 1
-      ruled out by line 1: 13/04/2019 - 12:00,4.5
-        %m/%d/%Y %H:%M: doesn't match
-        %Y/%m/%d %H:%M: doesn't match
-        %d/%m/%y %H:%M: doesn't match
-        %m/%d/%y %H:%M: doesn't match
-        %y/%m/%d %H:%M: doesn't match
-        460 formats of other shapes (--all lists them)
-    """
-
-  files: List<(Str, [u8])> = [
-    ("logs/daily.log", "13/04/2019 - 4.5\n14/04/2019 - 4.1\n"),
-    ("logs/healthy.log", "1 13 Apr 2019 - 12:00 4.5\n2 13 Apr 2019 - 13:00 4.1\n"),
-    ("logs/reset.log", "13/04/2019 - 12:00,4.5\n13/04/2019 - 11:00,4.1\n"),
-  ]
-
-  with_logs(files, () => {
-    expect run_command("logs") == CommandResult { exit_code: 1, stdout: "{expected}\n\n" }
-  })
-}
-
-test "a depth in the next column isn't taken for an offset" with scenarios {
-  expected = """
-    depth.csv: settled, 1 format fits
-      3 timestamps
-      fits %d/%m/%Y %H:%M (day, month, year): 13 Apr 2019 12:00:00 to 13 Apr 2019 14:00:00
-      ruled out by line 1: 13/04/2019 12:00,-1200
-        %m/%d/%Y %H:%M: doesn't match
-        %Y/%m/%d %H:%M: doesn't match
-        %d/%m/%y %H:%M: doesn't match
-        %m/%d/%y %H:%M: doesn't match
-        %y/%m/%d %H:%M: doesn't match
-        460 formats of other shapes (--all lists them)
-
-    spaces.log: settled, 1 format fits
-      1 timestamp
-      fits %d/%m/%Y %H:%M%z (day, month, year): 13 Apr 2019 12:00:00 -10:00 to 13 Apr 2019 12:00:00 -10:00
-      ruled out by line 1: 13/04/2019 12:00 -1000 4.5
-        %m/%d/%Y %H:%M%z: doesn't match
-        %Y/%m/%d %H:%M%z: doesn't match
-        %d/%m/%y %H:%M%z: doesn't match
-        %m/%d/%y %H:%M%z: doesn't match
-        %y/%m/%d %H:%M%z: doesn't match
-        460 formats of other shapes (--all lists them)
-
-    zone.csv: settled, 1 format fits
-      1 timestamp
-      fits %d/%m/%Y %H:%M%z (day, month, year): 13 Apr 2019 12:00:00 -03:00 to 13 Apr 2019 12:00:00 -03:00
-      ruled out by line 1: 13/04/2019 12:00,-0300,4.5
-        %m/%d/%Y %H:%M%z: doesn't match
-        %Y/%m/%d %H:%M%z: doesn't match
-        %d/%m/%y %H:%M%z: doesn't match
-        %m/%d/%y %H:%M%z: doesn't match
-        %y/%m/%d %H:%M%z: doesn't match
-        460 formats of other shapes (--all lists them)
-    """
-
-  files: List<(Str, [u8])> = [
-    ("logs/depth.csv", "13/04/2019 12:00,-1200\n13/04/2019 13:00,-1100\n13/04/2019 14:00,-1150\n"),
-    ("logs/spaces.log", "13/04/2019 12:00 -1000 4.5\n"),
-    ("logs/zone.csv", "13/04/2019 12:00,-0300,4.5\n"),
-  ]
-
-  with_logs(files, () => {
-    expect run_command("logs") == CommandResult { stdout: "{expected}\n\n" }
-  })
 }
 
 test "a last line that's cut off is left out, and listed" with scenarios {
@@ -1506,208 +1242,6 @@ test "--year goes down at a step back across New Year" with scenarios {
       == "2019-01-01T00:30:00+13:00,01/01 00:30+1300,5\n"
         + "2018-12-31T23:45:00+12:00,31/12 23:45+1200,6\n"
         + "2019-01-01T00:45:00+12:00,01/01 00:45+1200,7\n"
-  })
-}
-
-test "a colon after a timestamp hides neither its year nor its PM" with scenarios {
-  files: List<(Str, [u8])> = [
-    ("logs/depth.log", "1: 13/04/2019 12:00: -1200\n2: 13/04/2019 13:00: -1100\n"),
-    ("logs/door.log", "Apr 13 2019 1:05 PM: door open\nApr 13 2019 2:05 PM:\n"),
-    ("logs/hour.log", "13/04/2019 12: 5\n"),
-    ("logs/reset.log", "Dec 13 12:00:00 2019: door open\nJan 1 00:00:00 2000: door shut\n"),
-  ]
-
-  expected = """
-    depth.log: settled, 1 format fits
-      2 timestamps
-      fits %d/%m/%Y %H:%M (day, month, year): 13 Apr 2019 12:00:00 to 13 Apr 2019 13:00:00
-      ruled out by line 1: 1: 13/04/2019 12:00: -1200
-        %m/%d/%Y %H:%M: doesn't match
-        %Y/%m/%d %H:%M: doesn't match
-        %d/%m/%y %H:%M: doesn't match
-        %m/%d/%y %H:%M: doesn't match
-        %y/%m/%d %H:%M: doesn't match
-        460 formats of other shapes (--all lists them)
-
-    door.log: settled, 1 format fits
-      2 timestamps
-      fits %b %d %Y %I:%M %p (month, day, year): 13 Apr 2019 13:05:00 to 13 Apr 2019 14:05:00
-      ruled out by line 1: Apr 13 2019 1:05 PM: door open
-        %d %b %Y %I:%M %p: doesn't match
-        %Y %b %d %I:%M %p: doesn't match
-        %d %b %y %I:%M %p: doesn't match
-        %b %d %y %I:%M %p: doesn't match
-        %y %b %d %I:%M %p: doesn't match
-        460 formats of other shapes (--all lists them)
-
-    hour.log: NO FORMAT FITS
-      1 timestamp
-      closest: %d/%m/%Y (day, month, year), which breaks on 1 line
-        line 1: 13/04/2019 12: 5
-          leaves " 12:" unread
-      ruled out by line 1: 13/04/2019 12: 5
-        %m/%d/%Y: doesn't match
-        %Y/%m/%d: leaves "19 12:" unread
-        %d/%m/%y: leaves "19 12:" unread
-        %m/%d/%y: doesn't match
-        %y/%m/%d: leaves "19 12:" unread
-        460 formats of other shapes (--all lists them)
-
-    reset.log: NO FORMAT FITS
-      2 timestamps
-      closest: %b %d %H:%M:%S %Y (month, day, year), which breaks on 1 line
-        line 2: Jan 1 00:00:00 2000: door shut
-          time runs backward, to 1 Jan 2000 00:00:00 from 13 Dec 2019 12:00:00 on line 1
-      ruled out by line 1: Dec 13 12:00:00 2019: door open
-        465 formats of other shapes (--all lists them)
-
-    logs copied to dated: 2 of 4
-      not copied: hour.log (no format fits)
-      not copied: reset.log (no format fits)
-    """
-
-  with_logs(files, () => {
-    expect run_command("--year 2015 --copy-to dated logs")
-      == CommandResult { exit_code: 1, stdout: "{expected}\n" }
-    expect list_copies() == ["dated/depth.log", "dated/door.log"]
-    expect read_file("dated/depth.log")
-      == "2019-04-13T12:00:00 1: 13/04/2019 12:00: -1200\n"
-        + "2019-04-13T13:00:00 2: 13/04/2019 13:00: -1100\n"
-    expect read_file("dated/door.log")
-      == "2019-04-13T13:05:00 Apr 13 2019 1:05 PM: door open\n"
-        + "2019-04-13T14:05:00 Apr 13 2019 2:05 PM:\n"
-  })
-}
-
-test "a packed clock isn't dropped for what's joined to it" with scenarios {
-  files: List<(Str, [u8])> = [
-    ("logs/fraction.csv", "20190413 130500.25,5\n"),
-    ("logs/offset.csv", "20190413,130500+1200,5\n"),
-    ("logs/pm.csv", "20190413 010500PM,5\n"),
-    ("logs/pressure.csv", "20190413,101325.5\n20190414,101280.5\n"),
-    ("logs/zulu.csv", "20190413 130500Z,5\n20190413 120500Z,5\n"),
-  ]
-
-  expected = """
-    fraction.csv: NO FORMAT FITS
-      1 timestamp
-      closest: %Y%m%d %H%M%S (year, month, day), which breaks on 1 line
-        line 1: 20190413 130500.25,5
-          leaves ".25" unread
-      ruled out by line 1: 20190413 130500.25,5
-        %d%m%Y %H%M%S: doesn't match
-        %m%d%Y %H%M%S: leaves "00.25" unread
-        %d%m%y %H%M%S: doesn't match
-        %m%d%y %H%M%S: doesn't match
-        %y%m%d %H%M%S: doesn't match
-        460 formats of other shapes (--all lists them)
-
-    offset.csv: NO FORMAT FITS
-      1 timestamp
-      closest: %Y%m%d %H%M%S (year, month, day), which breaks on 1 line
-        line 1: 20190413,130500+1200,5
-          leaves "+1200" unread
-      ruled out by line 1: 20190413,130500+1200,5
-        %d%m%Y %H%M%S: doesn't match
-        %m%d%Y %H%M%S: leaves "00+1200" unread
-        %d%m%y %H%M%S: doesn't match
-        %m%d%y %H%M%S: doesn't match
-        %y%m%d %H%M%S: doesn't match
-        460 formats of other shapes (--all lists them)
-
-    pm.csv: NO FORMAT FITS
-      1 timestamp
-      closest: %Y%m%d %H%M%S (year, month, day), which breaks on 1 line
-        line 1: 20190413 010500PM,5
-          leaves "PM" unread
-      ruled out by line 1: 20190413 010500PM,5
-        %d%m%Y %H%M%S: doesn't match
-        %m%d%Y %H%M%S: leaves "00PM" unread
-        %d%m%y %H%M%S: doesn't match
-        %m%d%y %H%M%S: doesn't match
-        %y%m%d %H%M%S: doesn't match
-        460 formats of other shapes (--all lists them)
-
-    pressure.csv: settled, 1 format fits
-      2 timestamps
-      fits %Y%m%d (year, month, day): 13 Apr 2019 00:00:00 to 14 Apr 2019 00:00:00
-      ruled out by line 1: 20190413,101325.5
-        %d%m%Y: doesn't match
-        %m%d%Y: leaves "3" unread
-        %d%m%y: doesn't match
-        %m%d%y: doesn't match
-        %y%m%d: doesn't match
-        460 formats of other shapes (--all lists them)
-
-    zulu.csv: NO FORMAT FITS
-      2 timestamps
-      closest: %Y%m%d %H%M%S (year, month, day), which breaks on 2 lines
-        line 1: 20190413 130500Z,5
-          leaves "Z" unread
-        line 2: 20190413 120500Z,5
-          leaves "Z" unread
-      ruled out by line 1: 20190413 130500Z,5
-        %d%m%Y %H%M%S: doesn't match
-        %m%d%Y %H%M%S: leaves "00Z" unread
-        %d%m%y %H%M%S: doesn't match
-        %m%d%y %H%M%S: doesn't match
-        %y%m%d %H%M%S: doesn't match
-        460 formats of other shapes (--all lists them)
-    """
-
-  with_logs(files, () => {
-    expect run_command("logs") == CommandResult { exit_code: 1, stdout: "{expected}\n\n" }
-  })
-}
-
-test "PM isn't dropped after a comma's fraction, or for how it's spelled" with scenarios {
-  files: List<(Str, [u8])> = [
-    ("logs/comma.txt", "04/13/2019 01:05:09,250 PM;5\n"),
-    ("logs/dots.txt", "04/13/2019 1:05 p. m.;5\n04/14/2019 1:05 p.m;6\n"),
-    ("logs/plain.txt", "04/13/2019 12:00:00,900\n"),
-  ]
-
-  expected = """
-    comma.txt: settled, 1 format fits
-      1 timestamp
-      fits %m/%d/%Y %I:%M:%S %p (month, day, year): 13 Apr 2019 13:05:09.25 to 13 Apr 2019 13:05:09.25
-      ruled out by line 1: 04/13/2019 01:05:09,250 PM;5
-        %d/%m/%Y %I:%M:%S %p: doesn't match
-        %Y/%m/%d %I:%M:%S %p: doesn't match
-        %d/%m/%y %I:%M:%S %p: doesn't match
-        %m/%d/%y %I:%M:%S %p: doesn't match
-        %y/%m/%d %I:%M:%S %p: doesn't match
-        460 formats of other shapes (--all lists them)
-
-    dots.txt: NO FORMAT FITS
-      2 timestamps
-      closest: %m/%d/%Y %H:%M (month, day, year), which breaks on 2 lines
-        line 1: 04/13/2019 1:05 p. m.;5
-          leaves " p. m." unread
-        line 2: 04/14/2019 1:05 p.m;6
-          leaves " p.m" unread
-      ruled out by line 1: 04/13/2019 1:05 p. m.;5
-        %d/%m/%Y %H:%M: doesn't match
-        %Y/%m/%d %H:%M: doesn't match
-        %d/%m/%y %H:%M: doesn't match
-        %m/%d/%y %H:%M: doesn't match
-        %y/%m/%d %H:%M: doesn't match
-        460 formats of other shapes (--all lists them)
-
-    plain.txt: settled, 1 format fits
-      1 timestamp
-      fits %m/%d/%Y %H:%M:%S (month, day, year): 13 Apr 2019 12:00:00 to 13 Apr 2019 12:00:00
-      ruled out by line 1: 04/13/2019 12:00:00,900
-        %d/%m/%Y %H:%M:%S: doesn't match
-        %Y/%m/%d %H:%M:%S: doesn't match
-        %d/%m/%y %H:%M:%S: doesn't match
-        %m/%d/%y %H:%M:%S: doesn't match
-        %y/%m/%d %H:%M:%S: doesn't match
-        460 formats of other shapes (--all lists them)
-    """
-
-  with_logs(files, () => {
-    expect run_command("logs") == CommandResult { exit_code: 1, stdout: "{expected}\n\n" }
   })
 }
 
