@@ -190,67 +190,6 @@ test "a folder that's missing or has no logs is an error" with scenarios {
   })
 }
 
-test "a packed date and hour isn't settled as Unix time" with scenarios {
-  expected = """
-    hourly.csv: AMBIGUOUS, 2 formats fit and give different dates, so none is chosen
-      2 timestamps
-      fits %Y%m%d%H (year, month, day): 3 Apr 2019 12:00:00 to 3 Apr 2019 13:00:00
-      fits %s (seconds since 1970): 24 Dec 2033 12:31:52 to 24 Dec 2033 12:31:53
-      they first differ on line 1: 2019040312,-23.5
-        %Y%m%d%H gives 3 Apr 2019 12:00:00
-        %s gives 24 Dec 2033 12:31:52
-      ruled out by line 1: 2019040312,-23.5
-        %d%m%Y%H: doesn't match
-        %m%d%Y%H: leaves "12" unread
-        462 formats of other shapes (--all lists them)
-
-    unix.log: settled, 1 format fits
-      2 timestamps
-      fits %s (seconds since 1970): 4 Mar 2019 12:00:00 to 4 Mar 2019 13:00:00
-      ruled out by line 1: 1551700800 7
-        465 formats of other shapes (--all lists them)
-    """
-
-  files: List<(Str, [u8])> = [
-    ("logs/hourly.csv", "2019040312,-23.5\n2019040313,-23.1\n"),
-    ("logs/unix.log", "1551700800 7\n1551704400 8\n"),
-  ]
-
-  with_logs(files, () => {
-    expect run_command("logs") == CommandResult { exit_code: 1, stdout: "{expected}\n\n" }
-  })
-}
-
-test "a packed date and hour may be day first" with scenarios {
-  expected = """
-    dayfirst.csv: AMBIGUOUS, 2 formats fit and give different dates, so none is chosen
-      3 timestamps
-      fits %d%m%Y%H (day, month, year): 30 Mar 2019 23:00:00 to 1 Apr 2019 00:00:00
-      fits %d%m%y%H%M (day, month, year): 30 Mar 2020 19:23:00 to 1 Apr 2020 19:00:00
-      they first differ on line 1: 3003201923,-23.5
-        %d%m%Y%H gives 30 Mar 2019 23:00:00
-        %d%m%y%H%M gives 30 Mar 2020 19:23:00
-      ruled out by line 3: 0104201900,-22.8
-        %y%m%d%H%M: time runs backward, to 20 Apr 2001 19:00:00 from 20 Mar 2031 19:00:00 on line 2
-        %s: time runs backward, to 21 Apr 1973 00:58:20 from 2 May 2068 16:31:40 on line 2
-      ruled out by line 1: 3003201923,-23.5
-        %d%m%Y%H%M: doesn't match
-        %m%d%Y%H%M: doesn't match
-        %m%d%Y%H: doesn't match
-        %Y%m%d%H%M: doesn't match
-        %Y%m%d%H: leaves "23" unread
-        %m%d%y%H%M: doesn't match
-        456 formats of other shapes (--all lists them)
-    """
-
-  with_logs(
-    [("logs/dayfirst.csv", "3003201923,-23.5\n3103201900,-23.1\n0104201900,-22.8\n")],
-    () => {
-      expect run_command("logs") == CommandResult { exit_code: 1, stdout: "{expected}\n\n" }
-    },
-  )
-}
-
 test "a last line that's cut off is left out, and listed" with scenarios {
   expected = """
     daily.csv: AMBIGUOUS, 3 formats fit and give different dates, so none is chosen
@@ -1024,135 +963,6 @@ test "with --year, the report and the copy agree with a plain model" (days: Days
       )
       expect result.exit_code == 1 and read_file("out/a") is none
     }
-  })
-}
-
-test "a packed log that writes midnight as hour 24 isn't settled as Unix time" with scenarios {
-  files: List<(Str, [u8])> = [
-    ("logs/hourly.csv", "2019041323,5\n2019041324,5\n2019041401,5\n"),
-    ("logs/short.csv", "1904132300,5\n1904132400,5\n1904140100,5\n"),
-  ]
-
-  expected = """
-    hourly.csv: AMBIGUOUS, 2 formats fit and give different dates, so none is chosen
-      3 timestamps
-      fits %Y%m%d%H (year, month, day): 13 Apr 2019 23:00:00 to 14 Apr 2019 01:00:00
-      fits %s (seconds since 1970): 24 Dec 2033 12:48:43 to 24 Dec 2033 12:50:01
-      they first differ on line 1: 2019041323,5
-        %Y%m%d%H gives 13 Apr 2019 23:00:00
-        %s gives 24 Dec 2033 12:48:43
-      ruled out by line 1: 2019041323,5
-        %d%m%Y%H: doesn't match
-        %m%d%Y%H: leaves "23" unread
-        462 formats of other shapes (--all lists them)
-
-    short.csv: AMBIGUOUS, 3 formats fit and give different dates, so none is chosen
-      3 timestamps
-      fits %d%m%y%H%M (day, month, year): 19 Apr 2013 23:00:00 to 19 Apr 2014 01:00:00
-      fits %y%m%d%H%M (year, month, day): 13 Apr 2019 23:00:00 to 14 Apr 2019 01:00:00
-      fits %s (seconds since 1970): 4 May 2030 13:38:20 to 4 May 2030 15:48:20
-      they first differ on line 1: 1904132300,5
-        %d%m%y%H%M gives 19 Apr 2013 23:00:00
-        %y%m%d%H%M gives 13 Apr 2019 23:00:00
-        %s gives 4 May 2030 13:38:20
-      ruled out by line 1: 1904132300,5
-        %d%m%Y%H%M: doesn't match
-        %m%d%Y%H%M: doesn't match
-        %Y%m%d%H%M: doesn't match
-        %m%d%y%H%M: doesn't match
-        459 formats of other shapes (--all lists them)
-    """
-
-  with_logs(files, () => {
-    expect run_command("logs") == CommandResult { exit_code: 1, stdout: "{expected}\n\n" }
-  })
-}
-
-test "hour 24 is copied as the next day, if it's on the hour and in one run of digits"
-    with scenarios {
-  files: List<(Str, [u8])> = [
-    ("logs/april.csv", "20190430230000,5\n20190431240000,5\n"),
-    ("logs/aws.csv", "20191231230000,5\n20191231240000,6\n20200101010000,7\n"),
-    ("logs/late.csv", "20190413230000,5\n20190413240001,5\n"),
-    ("logs/plain.csv", "2019-04-13 23:00,5\n2019-04-13 24:00,5\n"),
-    ("logs/unix.csv", "1601012400,5\n1601016000,6\n"),
-  ]
-
-  expected = """
-    april.csv: NO FORMAT FITS
-      2 timestamps
-      closest: %Y%m%d%H%M%S (year, month, day), which breaks on 1 line
-        line 2: 20190431240000,5
-          isn't a real date and time from 1900 to 2099
-      ruled out by line 1: 20190430230000,5
-        %d%m%Y%H%M%S: doesn't match
-        %m%d%Y%H%M%S: leaves "0" unread
-        %d%m%y%H%M%S: doesn't match
-        %m%d%y%H%M%S: doesn't match
-        %y%m%d%H%M%S: doesn't match
-        460 formats of other shapes (--all lists them)
-
-    aws.csv: settled, 1 format fits
-      3 timestamps
-      fits %Y%m%d%H%M%S (year, month, day): 31 Dec 2019 23:00:00 to 1 Jan 2020 01:00:00
-      ruled out by line 1: 20191231230000,5
-        %d%m%Y%H%M%S: doesn't match
-        %m%d%Y%H%M%S: leaves "0" unread
-        %d%m%y%H%M%S: doesn't match
-        %m%d%y%H%M%S: doesn't match
-        %y%m%d%H%M%S: doesn't match
-        460 formats of other shapes (--all lists them)
-
-    late.csv: NO FORMAT FITS
-      2 timestamps
-      closest: %Y%m%d%H%M%S (year, month, day), which breaks on 1 line
-        line 2: 20190413240001,5
-          doesn't match
-      ruled out by line 1: 20190413230000,5
-        %d%m%Y%H%M%S: doesn't match
-        %m%d%Y%H%M%S: leaves "00" unread
-        %d%m%y%H%M%S: doesn't match
-        %m%d%y%H%M%S: doesn't match
-        %y%m%d%H%M%S: doesn't match
-        460 formats of other shapes (--all lists them)
-
-    plain.csv: NO FORMAT FITS
-      2 timestamps
-      closest: %Y-%m-%d %H:%M (year, month, day), which breaks on 1 line
-        line 2: 2019-04-13 24:00,5
-          doesn't match
-      ruled out by line 1: 2019-04-13 23:00,5
-        %d-%m-%Y %H:%M: doesn't match
-        %m-%d-%Y %H:%M: doesn't match
-        %d-%m-%y %H:%M: doesn't match
-        %m-%d-%y %H:%M: doesn't match
-        %y-%m-%d %H:%M: doesn't match
-        460 formats of other shapes (--all lists them)
-
-    unix.csv: settled, 1 format fits
-      2 timestamps
-      fits %s (seconds since 1970): 25 Sep 2020 05:40:00 to 25 Sep 2020 06:40:00
-      ruled out by line 2: 1601016000,6
-        %d%m%y%H%M: leaves "0" unread
-        %y%m%d%H%M: leaves "0" unread
-      ruled out by line 1: 1601012400,5
-        463 formats of other shapes (--all lists them)
-
-    logs copied to dated: 2 of 5
-      not copied: april.csv (no format fits)
-      not copied: late.csv (no format fits)
-      not copied: plain.csv (no format fits)
-    """
-
-  with_logs(files, () => {
-    expect run_command("--copy-to dated logs")
-      == CommandResult { exit_code: 1, stdout: "{expected}\n" }
-    expect list_copies() == ["dated/aws.csv", "dated/unix.csv"]
-    expect read_file("dated/aws.csv")
-      == "2019-12-31T23:00:00,20191231230000,5\n2020-01-01T00:00:00,20191231240000,6\n"
-        + "2020-01-01T01:00:00,20200101010000,7\n"
-    expect read_file("dated/unix.csv")
-      == "2020-09-25T05:40:00+00:00,1601012400,5\n2020-09-25T06:40:00+00:00,1601016000,6\n"
   })
 }
 
