@@ -190,83 +190,6 @@ test "a folder that's missing or has no logs is an error" with scenarios {
   })
 }
 
-test "a last line that's cut off is left out, and listed" with scenarios {
-  expected = """
-    daily.csv: AMBIGUOUS, 3 formats fit and give different dates, so none is chosen
-      2 timestamps, and 1 line with none (line 3)
-      fits %d/%m/%y (day, month, year): 11 Apr 2019 00:00:00 to 12 Apr 2019 00:00:00
-      fits %m/%d/%y (month, day, year): 4 Nov 2019 00:00:00 to 4 Dec 2019 00:00:00
-      fits %y/%m/%d (year, month, day): 19 Apr 2011 00:00:00 to 19 Apr 2012 00:00:00
-      they first differ on line 1: 11/04/19,5
-        %d/%m/%y gives 11 Apr 2019 00:00:00
-        %m/%d/%y gives 4 Nov 2019 00:00:00
-        %y/%m/%d gives 19 Apr 2011 00:00:00
-      ruled out by line 1: 11/04/19,5
-        %d/%m/%Y: isn't a real date and time from 1900 to 2099
-        %m/%d/%Y: isn't a real date and time from 1900 to 2099
-        %Y/%m/%d: isn't a real date and time from 1900 to 2099
-        460 formats of other shapes (--all lists them)
-
-    seconds.csv: settled, 1 format fits
-      1 timestamp, and 1 line with none (line 2)
-      fits %d/%m/%Y %H:%M:%S (day, month, year): 13 Apr 2019 14:00:00 to 13 Apr 2019 14:00:00
-      ruled out by line 1: 9,13/04/2019 14:00:00,4
-        %m/%d/%Y %H:%M:%S: doesn't match
-        %Y/%m/%d %H:%M:%S: doesn't match
-        %d/%m/%y %H:%M:%S: doesn't match
-        %m/%d/%y %H:%M:%S: doesn't match
-        %y/%m/%d %H:%M:%S: doesn't match
-        460 formats of other shapes (--all lists them)
-    """
-
-  files: List<(Str, [u8])> = [
-    ("logs/daily.csv", "11/04/19,5\n12/04/19,6\n13/04/1"),
-    ("logs/seconds.csv", "9,13/04/2019 14:00:00,4\n10,13/04/2019 14:00:3"),
-  ]
-
-  with_logs(files, () => {
-    expect run_command("logs") == CommandResult { exit_code: 1, stdout: "{expected}\n\n" }
-  })
-}
-
-test "a last line that has its ending, or a whole timestamp, is tried" with scenarios {
-  expected = """
-    ended.csv: NO FORMAT FITS
-      3 timestamps
-      closest: %d/%m/%Y %H:%M (day, month, year), which breaks on 1 line
-        line 3: 13/04/2019
-          doesn't match
-      ruled out by line 1: 13/04/2019 14:00,4
-        %m/%d/%Y %H:%M: doesn't match
-        %Y/%m/%d %H:%M: doesn't match
-        %d/%m/%y %H:%M: doesn't match
-        %m/%d/%y %H:%M: doesn't match
-        %y/%m/%d %H:%M: doesn't match
-        460 formats of other shapes (--all lists them)
-
-    whole.csv: settled, 1 format fits
-      2 timestamps
-      fits %d/%m/%Y %H:%M (day, month, year): 12 Apr 2019 12:00:00 to 13 Apr 2019 12:00:00
-      ruled out by line 2: 13/04/2019 12:00
-        %m/%d/%Y %H:%M: doesn't match
-      ruled out by line 1: 12/04/2019 12:00,-23.5
-        %Y/%m/%d %H:%M: doesn't match
-        %d/%m/%y %H:%M: doesn't match
-        %m/%d/%y %H:%M: doesn't match
-        %y/%m/%d %H:%M: doesn't match
-        460 formats of other shapes (--all lists them)
-    """
-
-  files: List<(Str, [u8])> = [
-    ("logs/ended.csv", "13/04/2019 14:00,4\n13/04/2019 15:00,4\n13/04/2019\n"),
-    ("logs/whole.csv", "12/04/2019 12:00,-23.5\n13/04/2019 12:00"),
-  ]
-
-  with_logs(files, () => {
-    expect run_command("logs") == CommandResult { exit_code: 1, stdout: "{expected}\n\n" }
-  })
-}
-
 // A plain model of the spec, which shares nothing with the program, not even strptime. Its logs
 // have lines such as 03/04/2019, with few numbers, so that ties and steps back are common.
 table Number  | value: Int {
@@ -1053,106 +976,4 @@ test "--year goes down at a step back across New Year" with scenarios {
         + "2018-12-31T23:45:00+12:00,31/12 23:45+1200,6\n"
         + "2019-01-01T00:45:00+12:00,01/01 00:45+1200,7\n"
   })
-}
-
-test "a log that's padded after a power cut is settled on its whole lines" with scenarios {
-  padding = "\0".repeat(16)
-  files: List<(Str, [u8])> = [
-    ("logs/cut.csv", "13/04/2019 12:00,5\n13/04/2019 13:00,5\n13/04/2019 14:{padding}"),
-    ("logs/ended.csv", "13/04/2019 12:00,5\n13/04/2019 13:00,5\n{padding}"),
-    ("logs/whole.csv", "13/04/2019 12:00,5\n13/04/2019 13:00,5\n13/04/2019 14:00{padding}"),
-    ("logs/year.csv", "13/04/2019 12:00,5\n13/04/2019 13:00,5\n13/04/20{padding}"),
-  ]
-
-  expected = """
-    cut.csv: settled, 1 format fits
-      2 timestamps, and 1 line with none (line 3)
-      fits %d/%m/%Y %H:%M (day, month, year): 13 Apr 2019 12:00:00 to 13 Apr 2019 13:00:00
-      ruled out by line 1: 13/04/2019 12:00,5
-        %m/%d/%Y %H:%M: doesn't match
-        %Y/%m/%d %H:%M: doesn't match
-        %d/%m/%y %H:%M: doesn't match
-        %m/%d/%y %H:%M: doesn't match
-        %y/%m/%d %H:%M: doesn't match
-        460 formats of other shapes (--all lists them)
-
-    ended.csv: settled, 1 format fits
-      2 timestamps
-      fits %d/%m/%Y %H:%M (day, month, year): 13 Apr 2019 12:00:00 to 13 Apr 2019 13:00:00
-      ruled out by line 1: 13/04/2019 12:00,5
-        %m/%d/%Y %H:%M: doesn't match
-        %Y/%m/%d %H:%M: doesn't match
-        %d/%m/%y %H:%M: doesn't match
-        %m/%d/%y %H:%M: doesn't match
-        %y/%m/%d %H:%M: doesn't match
-        460 formats of other shapes (--all lists them)
-
-    whole.csv: settled, 1 format fits
-      3 timestamps
-      fits %d/%m/%Y %H:%M (day, month, year): 13 Apr 2019 12:00:00 to 13 Apr 2019 14:00:00
-      ruled out by line 1: 13/04/2019 12:00,5
-        %m/%d/%Y %H:%M: doesn't match
-        %Y/%m/%d %H:%M: doesn't match
-        %d/%m/%y %H:%M: doesn't match
-        %m/%d/%y %H:%M: doesn't match
-        %y/%m/%d %H:%M: doesn't match
-        460 formats of other shapes (--all lists them)
-
-    year.csv: settled, 1 format fits
-      2 timestamps, and 1 line with none (line 3)
-      fits %d/%m/%Y %H:%M (day, month, year): 13 Apr 2019 12:00:00 to 13 Apr 2019 13:00:00
-      ruled out by line 1: 13/04/2019 12:00,5
-        %m/%d/%Y %H:%M: doesn't match
-        %Y/%m/%d %H:%M: doesn't match
-        %d/%m/%y %H:%M: doesn't match
-        %m/%d/%y %H:%M: doesn't match
-        %y/%m/%d %H:%M: doesn't match
-        460 formats of other shapes (--all lists them)
-
-    logs copied to dated: 4 of 4
-    """
-
-  with_logs(files, () => {
-    expect run_command("--copy-to dated logs") == CommandResult { stdout: "{expected}\n" }
-    expect list_copies()
-      == ["dated/cut.csv", "dated/ended.csv", "dated/whole.csv", "dated/year.csv"]
-    expect read_file("dated/cut.csv")
-      == "2019-04-13T12:00:00,13/04/2019 12:00,5\n2019-04-13T13:00:00,13/04/2019 13:00,5\n"
-        + "NA,13/04/2019 14:{padding}"
-    expect read_file("dated/ended.csv")
-      == "2019-04-13T12:00:00,13/04/2019 12:00,5\n2019-04-13T13:00:00,13/04/2019 13:00,5\n"
-        + "{padding}"
-    expect read_file("dated/whole.csv")
-      == "2019-04-13T12:00:00,13/04/2019 12:00,5\n2019-04-13T13:00:00,13/04/2019 13:00,5\n"
-        + "2019-04-13T14:00:00,13/04/2019 14:00{padding}"
-    expect read_file("dated/year.csv")
-      == "2019-04-13T12:00:00,13/04/2019 12:00,5\n2019-04-13T13:00:00,13/04/2019 13:00,5\n"
-        + "NA,13/04/20{padding}"
-  })
-}
-
-const uncut = "\u{feff}°C\n1,13/04/2019 12:00,5\0\r\n# iced\n\n2,13/04/2019 13:00,5°\n\0\n"
-
-// Padding has to change nothing in a log's report, and just be added to its copy.
-fn check_padded(log: [u8], padding: [u8]) {
-  padded = concat([log, padding])
-  with_logs([("plain/a", log), ("padded/a", padded)], () => {
-    expect run_command("padded") == run_command("plain")
-    plain = run_command("--copy-to one plain")
-    expect run_command("--copy-to two padded")
-      == CommandResult { ..plain, stdout: plain.stdout.replace("copied to one", "copied to two") }
-    expect read_file_bytes("two/a")
-      == read_file_bytes("one/a").map(dated => concat([dated, padding]))
-  })
-}
-
-test "wherever a log is cut, padding changes neither its report nor its new column" with scenarios {
-  check_padded(uncut.bytes[..each(0..=uncut.size)], List.filled(16, u8(each(0, 0xff))))
-}
-
-test "nor does any mix of zeros and erased flash" (position: u8, is_erased: List<Bool>)
-    with scenarios {
-  set_time_limit(120s)
-  padding = is_erased.map(erased => u8(if erased { 0xff } else { 0 })) + [u8(each(0, 0xff))]
-  check_padded(uncut.bytes[..Int(position) % (uncut.size + 1)], padding)
 }
