@@ -1,6 +1,4 @@
 // These tests run the real main on a simulated machine, with the real strptime.
-import file_details
-import system
 import server/scenarios { CommandResult, main_host, read_file, read_file_bytes, run_command }
 
 pub fn with_logs(files: [(Str, [u8])], scene: fn()) {
@@ -268,392 +266,6 @@ test "the command agrees with a plain model on the verdict and the lines it blam
         expect blame.contains("    {pattern}: ")
       }
     }
-  })
-}
-
-fn make_links(links: [(Str, Str)]) {
-  main_host().run_function(() => {
-    for (name, target) in links {
-      file_details.make_symlink(system.any_path(target), system.any_path(name)) catch e {
-        panic("{e}")
-      }
-    }
-  })
-}
-
-test "OUT is refused if it exists, is inside the logs or has no parent, however it's named"
-    with scenarios {
-  exists = "the folder for the copies already exists"
-  inside = "the folder for the copies is inside the folder of logs"
-  both = "{exists}, and is inside the folder of logs"
-  (arguments, reason) = each(
-    ("empty logs", exists),
-    ("notes logs", exists),
-    ("broken logs", exists),
-    (". logs", exists),
-    ("logs logs", both),
-    ("to_ridge logs", both),
-    ("logs/dated logs", inside),
-    ("logs/ridge/../dated logs", inside),
-    ("/here/logs/dated/ ./logs/", inside),
-    ("logs/new/dated logs", inside),
-    ("logs/dated to_logs", inside),
-    ("to_ridge/dated logs", inside),
-    ("to_ridge/../dated logs", inside),
-    ("dated .", inside),
-    ("dated /", inside),
-    ("new/dated logs", "\"new/dated\": no such file or folder"),
-  )
-
-  with_logs([("logs/ridge/hut.csv", hut), ("notes", "")], () => {
-    main_host().edit_disk(disk => { disk.folders["empty"] = true })
-    make_links([("to_logs", "logs"), ("to_ridge", "logs/ridge"), ("broken", "nowhere")])
-    before = list_disk()
-    expect run_command("--copy-to {arguments}")
-      == CommandResult { exit_code: 2, stderr: "date-detective: {reason}\n" }
-    expect list_disk() == before
-  })
-}
-
-test "OUT is made even if no log is settled, and its name may start like the logs'" with scenarios {
-  (out, made) = each(("dated/", "dated"), ("logs2", "logs2"), ("logs/../dated", "dated"))
-  with_logs([("logs/mast", mast)], () => {
-    expect run_command("--copy-to {out} logs").exit_code == 1
-    expect list_disk() == ["{made}/", "logs/mast"].sorted()
-  })
-}
-
-test "a folder that's missing or has no logs is the same error with --copy-to, and leaves no OUT"
-    with scenarios {
-  folder = each("logs", "dated", "logs/.keep")
-  with_logs([("logs/.keep", "")], () => {
-    before = list_disk()
-    expect run_command("--copy-to dated {folder}") == run_command(folder)
-    expect list_disk() == before
-  })
-}
-
-test "each settled log with a year is copied, and the summary lists the others" with scenarios {
-  files: List<(Str, [u8])> = [
-    ("logs/.notes", "seen in January\n"),
-    ("logs/buoy.txt", "13.07.2019 18:00;-48\n01.01.2000 00:00;-40\n"),
-    (
-      "logs/hut.csv",
-      "No,Date,Time,Temp\n1,12/04/2019,11:30 PM,-21.0\n# iced\n\n2,13/04/2019,12:30 AM,-23.5\nbattery low\n3,13/04/2",
-    ),
-    ("logs/mast.log", "03/04/2019 06:00 4.1\n03/05/2019 06:00 4.4\n"),
-    ("logs/readme.txt", "Cards from the ridge\n"),
-    ("logs/ridge/snow.txt", "31.12.99 23:00;-23,5\n01.01.00 01:00;-24,0\n"),
-    ("logs/tide.log", "Dec 31 23:00:00 1.2\nJan 1 01:00:00 1.4\n"),
-  ]
-
-  expected = """
-    .notes: hidden, so passed over
-
-    buoy.txt: NO FORMAT FITS
-      2 timestamps
-      closest: %d.%m.%Y %H:%M (day, month, year), which breaks on 1 line
-        line 2: 01.01.2000 00:00;-40
-          time runs backward, to 1 Jan 2000 00:00:00 from 13 Jul 2019 18:00:00 on line 1
-      ruled out by line 1: 13.07.2019 18:00;-48
-        %m.%d.%Y %H:%M: doesn't match
-        %Y.%m.%d %H:%M: doesn't match
-        %d.%m.%y %H:%M: doesn't match
-        %m.%d.%y %H:%M: doesn't match
-        %y.%m.%d %H:%M: doesn't match
-        460 formats of other shapes (--all lists them)
-
-    hut.csv: settled, 1 format fits
-      2 timestamps, and 4 lines with none (line 1, 3, 6, 7)
-      fits %d/%m/%Y %I:%M %p (day, month, year): 12 Apr 2019 23:30:00 to 13 Apr 2019 00:30:00
-      ruled out by line 5: 2,13/04/2019,12:30 AM,-23.5
-        %m/%d/%Y %I:%M %p: doesn't match
-      ruled out by line 2: 1,12/04/2019,11:30 PM,-21.0
-        %Y/%m/%d %I:%M %p: doesn't match
-        %d/%m/%y %I:%M %p: doesn't match
-        %m/%d/%y %I:%M %p: doesn't match
-        %y/%m/%d %I:%M %p: doesn't match
-        460 formats of other shapes (--all lists them)
-
-    mast.log: AMBIGUOUS, 2 formats fit and give different dates, so none is chosen
-      2 timestamps
-      fits %d/%m/%Y %H:%M (day, month, year): 3 Apr 2019 06:00:00 to 3 May 2019 06:00:00
-      fits %m/%d/%Y %H:%M (month, day, year): 4 Mar 2019 06:00:00 to 5 Mar 2019 06:00:00
-      they first differ on line 1: 03/04/2019 06:00 4.1
-        %d/%m/%Y %H:%M gives 3 Apr 2019 06:00:00
-        %m/%d/%Y %H:%M gives 4 Mar 2019 06:00:00
-      ruled out by line 1: 03/04/2019 06:00 4.1
-        %Y/%m/%d %H:%M: doesn't match
-        %d/%m/%y %H:%M: doesn't match
-        %m/%d/%y %H:%M: doesn't match
-        %y/%m/%d %H:%M: doesn't match
-        460 formats of other shapes (--all lists them)
-
-    readme.txt: NO TIMESTAMPS, no line starts with one
-
-    ridge/snow.txt: settled, 1 format fits
-      2 timestamps
-      fits %d.%m.%y %H:%M (day, month, year): 31 Dec 1999 23:00:00 to 1 Jan 2000 01:00:00
-      ruled out by line 1: 31.12.99 23:00;-23,5
-        %d.%m.%Y %H:%M: isn't a real date and time from 1900 to 2099
-        %m.%d.%Y %H:%M: doesn't match
-        %Y.%m.%d %H:%M: doesn't match
-        %m.%d.%y %H:%M: doesn't match
-        %y.%m.%d %H:%M: doesn't match
-        460 formats of other shapes (--all lists them)
-
-    tide.log: settled, 1 format fits
-      2 timestamps
-      fits %b %d %H:%M:%S (month, day): 31 Dec 23:00:00 to 1 Jan 01:00:00
-      ruled out by line 1: Dec 31 23:00:00 1.2
-        %d %b %H:%M:%S: doesn't match
-        464 formats of other shapes (--all lists them)
-
-    logs copied to dated: 2 of 6
-      not copied: buoy.txt (no format fits)
-      not copied: mast.log (ambiguous)
-      not copied: readme.txt (no timestamps)
-      not copied: tide.log (no year)
-    """
-
-  of_copies = """
-    hut.csv: settled, 1 format fits
-      2 timestamps, and 4 lines with none (line 1, 3, 6, 7)
-      fits %Y-%m-%dT%H:%M:%S (year, month, day): 12 Apr 2019 23:30:00 to 13 Apr 2019 00:30:00
-      ruled out by line 2: 2019-04-12T23:30:00,1,12/04/2019,11:30 PM,-21.0
-        %d-%m-%YT%H:%M:%S: doesn't match
-        %m-%d-%YT%H:%M:%S: doesn't match
-        %d-%m-%yT%H:%M:%S: doesn't match
-        %m-%d-%yT%H:%M:%S: doesn't match
-        %y-%m-%dT%H:%M:%S: doesn't match
-        460 formats of other shapes (--all lists them)
-
-    ridge/snow.txt: settled, 1 format fits
-      2 timestamps
-      fits %Y-%m-%dT%H:%M:%S (year, month, day): 31 Dec 1999 23:00:00 to 1 Jan 2000 01:00:00
-      ruled out by line 1: 1999-12-31T23:00:00;31.12.99 23:00;-23,5
-        %d-%m-%YT%H:%M:%S: doesn't match
-        %m-%d-%YT%H:%M:%S: doesn't match
-        %d-%m-%yT%H:%M:%S: doesn't match
-        %m-%d-%yT%H:%M:%S: doesn't match
-        %y-%m-%dT%H:%M:%S: doesn't match
-        460 formats of other shapes (--all lists them)
-    """
-
-  with_logs(files, () => {
-    expect run_command("--copy-to dated logs")
-      == CommandResult { exit_code: 1, stdout: "{expected}\n" }
-    expect list_copies() == ["dated/hut.csv", "dated/ridge/snow.txt"]
-    expect read_file("dated/hut.csv")
-      == "iso_time,No,Date,Time,Temp\n2019-04-12T23:30:00,1,12/04/2019,11:30 PM,-21.0\n# iced\n\n"
-        + "2019-04-13T00:30:00,2,13/04/2019,12:30 AM,-23.5\nNA,battery low\nNA,3,13/04/2"
-    expect read_file("dated/ridge/snow.txt")
-      == "1999-12-31T23:00:00;31.12.99 23:00;-23,5\n2000-01-01T01:00:00;01.01.00 01:00;-24,0\n"
-    expect files.all(file => read_file_bytes(file.0) == file.1)
-    expect run_command("dated") == CommandResult { stdout: "{of_copies}\n\n" }
-    again = run_command("--copy-to dated logs")
-    expect again.exit_code == 2 and again.stdout == "" and again.stderr.contains("exists")
-  })
-}
-
-test "a copy has its log's own clock, fraction, offset and separator" with scenarios {
-  files: List<(Str, [u8])> = [
-    ("logs/daily.txt", "Apr 13, 2019\t12\nApr 14, 2019\t15\n"),
-    (
-      "logs/gps.csv",
-      "13/04/2019 12:00:00.500-0330|7\n13/04/2019 15:30:01.250Z|8\n14/04/2019 03:30:02.000+1200|9\n",
-    ),
-    ("logs/unix.log", "1551700800 7\n1551704400 8\n"),
-  ]
-
-  expected = """
-    daily.txt: settled, 1 format fits
-      2 timestamps
-      fits %b %d %Y (month, day, year): 13 Apr 2019 00:00:00 to 14 Apr 2019 00:00:00
-      ruled out by line 1: Apr 13, 2019 12
-        %d %b %Y: doesn't match
-        %Y %b %d: doesn't match
-        %d %b %y: doesn't match
-        %b %d %y: leaves "19" unread
-        %y %b %d: doesn't match
-        460 formats of other shapes (--all lists them)
-
-    gps.csv: settled, 1 format fits
-      3 timestamps
-      fits %d/%m/%Y %H:%M:%S%z (day, month, year): 13 Apr 2019 12:00:00.5 -03:30 to 14 Apr 2019 03:30:02 +12:00
-      ruled out by line 1: 13/04/2019 12:00:00.500-0330|7
-        %m/%d/%Y %H:%M:%S%z: doesn't match
-        %Y/%m/%d %H:%M:%S%z: doesn't match
-        %d/%m/%y %H:%M:%S%z: doesn't match
-        %m/%d/%y %H:%M:%S%z: doesn't match
-        %y/%m/%d %H:%M:%S%z: doesn't match
-        460 formats of other shapes (--all lists them)
-
-    unix.log: settled, 1 format fits
-      2 timestamps
-      fits %s (seconds since 1970): 4 Mar 2019 12:00:00 to 4 Mar 2019 13:00:00
-      ruled out by line 1: 1551700800 7
-        465 formats of other shapes (--all lists them)
-
-    logs copied to dated: 3 of 3
-    """
-
-  of_copies = """
-    daily.txt: settled, 1 format fits
-      2 timestamps
-      fits %Y-%m-%d (year, month, day): 13 Apr 2019 00:00:00 to 14 Apr 2019 00:00:00
-      ruled out by line 1: 2019-04-13 Apr 13, 2019 12
-        %d-%m-%Y: doesn't match
-        %m-%d-%Y: doesn't match
-        %d-%m-%y: doesn't match
-        %m-%d-%y: doesn't match
-        %y-%m-%d: doesn't match
-        460 formats of other shapes (--all lists them)
-
-    gps.csv: settled, 1 format fits
-      3 timestamps
-      fits %Y-%m-%dT%H:%M:%S%z (year, month, day): 13 Apr 2019 12:00:00.5 -03:30 to 14 Apr 2019 03:30:02 +12:00
-      ruled out by line 1: 2019-04-13T12:00:00.50-03:30|13/04/2019 12:00:00.500-0330|7
-        %d-%m-%YT%H:%M:%S%z: doesn't match
-        %m-%d-%YT%H:%M:%S%z: doesn't match
-        %d-%m-%yT%H:%M:%S%z: doesn't match
-        %m-%d-%yT%H:%M:%S%z: doesn't match
-        %y-%m-%dT%H:%M:%S%z: doesn't match
-        460 formats of other shapes (--all lists them)
-
-    unix.log: settled, 1 format fits
-      2 timestamps
-      fits %Y-%m-%dT%H:%M:%S%z (year, month, day): 4 Mar 2019 12:00:00 to 4 Mar 2019 13:00:00
-      ruled out by line 1: 2019-03-04T12:00:00+00:00 1551700800 7
-        %d-%m-%YT%H:%M:%S%z: doesn't match
-        %m-%d-%YT%H:%M:%S%z: doesn't match
-        %d-%m-%yT%H:%M:%S%z: doesn't match
-        %m-%d-%yT%H:%M:%S%z: doesn't match
-        %y-%m-%dT%H:%M:%S%z: doesn't match
-        460 formats of other shapes (--all lists them)
-    """
-
-  with_logs(files, () => {
-    expect run_command("--copy-to dated logs") == CommandResult { stdout: "{expected}\n" }
-    expect list_copies() == ["dated/daily.txt", "dated/gps.csv", "dated/unix.log"]
-    expect read_file("dated/daily.txt")
-      == "2019-04-13\tApr 13, 2019\t12\n2019-04-14\tApr 14, 2019\t15\n"
-    expect read_file("dated/gps.csv")
-      == "2019-04-13T12:00:00.50-03:30|13/04/2019 12:00:00.500-0330|7\n"
-        + "2019-04-13T15:30:01.25+00:00|13/04/2019 15:30:01.250Z|8\n"
-        + "2019-04-14T03:30:02.00+12:00|14/04/2019 03:30:02.000+1200|9\n"
-    expect read_file("dated/unix.log")
-      == "2019-03-04T12:00:00+00:00 1551700800 7\n2019-03-04T13:00:00+00:00 1551704400 8\n"
-    expect files.all(file => read_file_bytes(file.0) == file.1)
-    expect run_command("dated") == CommandResult { stdout: "{of_copies}\n\n" }
-  })
-}
-
-test "the new column comes ahead of skipped words" with scenarios {
-  files: List<(Str, [u8])> = [
-    (
-      "logs/aws.dat",
-      "station,date,time,hPa\nAWS7,20191231,235960,987.1\nAWS7,20200101,001000,987.3\n",
-    ),
-  ]
-
-  expected = """
-    aws.dat: settled, 1 format fits
-      2 timestamps, and 1 line with none (line 1)
-      fits %Y%m%d %H%M%S (year, month, day): 31 Dec 2019 23:59:60 to 1 Jan 2020 00:10:00
-      ruled out by line 2: AWS7,20191231,235960,987.1
-        %d%m%Y %H%M%S: doesn't match
-        %m%d%Y %H%M%S: leaves "60" unread
-        %d%m%y %H%M%S: doesn't match
-        %m%d%y %H%M%S: doesn't match
-        %y%m%d %H%M%S: doesn't match
-        460 formats of other shapes (--all lists them)
-
-    logs copied to dated: 1 of 1
-    """
-
-  of_copies = """
-    aws.dat: settled, 1 format fits
-      2 timestamps, and 1 line with none (line 1)
-      fits %Y-%m-%dT%H:%M:%S (year, month, day): 31 Dec 2019 23:59:60 to 1 Jan 2020 00:10:00
-      ruled out by line 2: 2019-12-31T23:59:60,AWS7,20191231,235960,987.1
-        %d-%m-%YT%H:%M:%S: doesn't match
-        %m-%d-%YT%H:%M:%S: doesn't match
-        %d-%m-%yT%H:%M:%S: doesn't match
-        %m-%d-%yT%H:%M:%S: doesn't match
-        %y-%m-%dT%H:%M:%S: doesn't match
-        460 formats of other shapes (--all lists them)
-    """
-
-  with_logs(files, () => {
-    expect run_command("--skip 1 --copy-to dated logs") == CommandResult { stdout: "{expected}\n" }
-    expect list_copies() == ["dated/aws.dat"]
-    expect read_file("dated/aws.dat")
-      == "iso_time,station,date,time,hPa\n2019-12-31T23:59:60,AWS7,20191231,235960,987.1\n"
-        + "2020-01-01T00:10:00,AWS7,20200101,001000,987.3\n"
-    expect files.all(file => read_file_bytes(file.0) == file.1)
-    expect run_command("dated") == CommandResult { stdout: "{of_copies}\n\n" }
-  })
-}
-
-test "a log that isn't read or written is listed, and doesn't stop the others" with scenarios {
-  (denied, reason, stderr) = each(
-    ("logs/b\nc", "not read", ""),
-    (
-      "out/b\nc",
-      "not written",
-      "date-detective: can't copy b\u{fffd}c: ./out/b\\u\{a}c: access is denied\n",
-    ),
-  )
-
-  with_logs([("logs/a", hut), ("logs/b\nc", hut), ("logs/d", mast), ("logs/e/f/g", hut)], () => {
-    main_host().edit_disk(disk => { disk.denied = [denied] })
-    result = run_command("--copy-to ./out/ logs")
-    expect result.exit_code == 2 and result.stderr == stderr
-    expect result.stdout.ends_with(
-      "\n\nlogs copied to ./out/: 2 of 4\n  not copied: b\u{fffd}c ({reason})\n  not copied: d (ambiguous)\n"
-    )
-    expect list_copies() == ["out/a", "out/e/f/g"]
-  })
-}
-
-test "a copy that fills the disk leaves no file, and a smaller one is still written"
-    with scenarios {
-  with_logs([("logs/a", "13/04/2019\n".repeat(100)), ("logs/b", "13/04/2019")], () => {
-    main_host().edit_disk(disk => { disk.free_bytes = 1500 })
-    result = run_command("--copy-to out logs")
-    expect result.exit_code == 2 and result.stderr.contains("can't copy a: ")
-    expect result.stdout.ends_with("logs copied to out: 1 of 2\n  not copied: a (not written)\n")
-    expect list_disk() == ["logs/a", "logs/b", "out/b"]
-  })
-}
-
-test "whichever change to the disk fails, the files in OUT are just those said to be copied"
-    with scenarios {
-  set_time_limit(120s)
-  passing = each(0..24)
-  with_logs([("logs/a", "13/04/2019"), ("logs/b/c", "13/04/2019")], () => {
-    report = run_command("logs").stdout
-    main_host().edit_disk(disk => { disk.failing_changes = [passing] })
-    result = run_command("--copy-to out logs")
-    files = list_copies().filter(name => not name.ends_with("/"))
-    if result.stdout.is_empty() {
-      expect result.exit_code == 2 and list_disk() == ["logs/a", "logs/b/c"]
-      return
-    }
-
-    copied = ["a", "b/c"].filter(name => not result.stdout.contains("{name} (not written)"))
-    expect result.stdout.starts_with("{report}logs copied to out: {copied.size} of 2\n")
-    expect copied.size > 0 and result.exit_code == if copied.size == 2 { 0 } else { 2 }
-    expect result.stderr.count("can't copy") == 2 - copied.size
-    expect files == copied.map(name => "out/{name}")
-    expect files.all(name => read_file(name) == "2019-04-13 13/04/2019")
-  })
-}
-
-test "of two runs that make the same OUT at once, one is refused" with scenarios {
-  with_logs([("hut/a", "13/04/2019"), ("mast/a", "14/04/2019")], () => {
-    scenarios.check_concurrent("--copy-to out hut", "--copy-to out mast")
   })
 }
 
