@@ -1,4 +1,5 @@
-// These tests run the real main on a simulated machine, with the real strptime.
+// These tests run the real main on a simulated machine, with the real strptime. They're about the
+// folder of logs and the command line. The others, in command/, share the helpers here.
 import server/scenarios { CommandResult, main_host, read_file, read_file_bytes, run_command }
 
 pub fn with_logs(files: [(Str, [u8])], scene: fn()) {

@@ -170,3 +170,40 @@ test "the new column comes ahead of skipped words" with scenarios {
     check_report("dated", of_copies, saved_as: "skipped_words_read_back")
   })
 }
+
+test "a copy keeps its log's brackets, quotes, line endings and byte order mark" with scenarios {
+  files: List<(Str, [u8])> = [
+    (
+      "logs/mail.log",
+      "[Sat, 13 Apr 2019 12:00:00 +1200] up\r\n[Sun, 14 Apr 2019 12:00:00 +1200] down\r\n",
+    ),
+    (
+      "logs/old.csv",
+      "\u{feff}\"Date\",\"Time\",\"Temp\"\r\"13.04.2019\",\"12.00.00\",5\r\"13.04.2019\",\"13.00.00\",6\r",
+    ),
+  ]
+
+  expected = """
+    mail.log: settled, 1 format fits
+      2 timestamps
+      fits %a %d %b %Y %H:%M:%S%z (day, month, year): 13 Apr 2019 12:00:00 +12:00 to 14 Apr 2019 12:00:00 +12:00
+
+    old.csv: settled, 1 format fits
+      2 timestamps, and 1 line with none (line 1)
+      fits %d.%m.%Y %H.%M.%S (day, month, year): 13 Apr 2019 12:00:00 to 13 Apr 2019 13:00:00
+
+    logs copied to dated: 2 of 2
+    """
+
+  with_logs(files, () => {
+    check_report("--copy-to dated logs", expected, saved_as: "brackets_and_quotes")
+    expect list_copies() == ["dated/mail.log", "dated/old.csv"]
+    expect read_file("dated/mail.log")
+      == "2019-04-13T12:00:00+12:00,[Sat, 13 Apr 2019 12:00:00 +1200] up\r\n"
+        + "2019-04-14T12:00:00+12:00,[Sun, 14 Apr 2019 12:00:00 +1200] down\r\n"
+    expect read_file("dated/old.csv")
+      == "\u{feff}iso_time,\"Date\",\"Time\",\"Temp\"\r"
+        + "2019-04-13T12:00:00,\"13.04.2019\",\"12.00.00\",5\r"
+        + "2019-04-13T13:00:00,\"13.04.2019\",\"13.00.00\",6\r"
+  })
+}

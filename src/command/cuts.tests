@@ -54,3 +54,28 @@ test "a last line that has its ending, or a whole timestamp, is tried" with scen
     check_report("logs", expected, saved_as: "not_cut_off", exit_code: 1)
   })
 }
+
+test "a cut is told from a whole line after skipped words, a fraction or a padded day"
+    with scenarios {
+  files: List<(Str, [u8])> = [
+    (
+      "logs/cut.log",
+      "AWS3: 04/13/2019 01:05:09,250 PM: 5\nAWS3: 04/13/2019 01:05:09.750 PM: 6\nAWS3: 04/13/2019 01:05:10,250 P",
+    ),
+    ("logs/whole.log", "AWS3:north Dec  9 12:00:00 2019: 5\nAWS3:north Dec 10 12:00:00 2019"),
+  ]
+
+  expected = """
+    cut.log: settled, 1 format fits
+      2 timestamps, and 1 line with none (line 3)
+      fits %m/%d/%Y %I:%M:%S %p (month, day, year): 13 Apr 2019 13:05:09.25 to 13 Apr 2019 13:05:09.75
+
+    whole.log: settled, 1 format fits
+      2 timestamps
+      fits %b %d %H:%M:%S %Y (month, day, year): 9 Dec 2019 12:00:00 to 10 Dec 2019 12:00:00
+    """
+
+  with_logs(files, () => {
+    check_report("--skip 1 logs", expected, saved_as: "cut_after_skipped_words")
+  })
+}

@@ -56,3 +56,35 @@ test "PM isn't dropped after a comma's fraction, or for how it's spelled" with s
     check_report("logs", expected, saved_as: "am_or_pm", exit_code: 1)
   })
 }
+
+test "README.md's limits hold for 19:, for PM after one run of digits, and for offsets at New Year"
+    with scenarios {
+  files: List<(Str, [u8])> = [
+    ("logs/door.log", "13 Apr 19: door open\n"),
+    ("logs/run.log", "20190413010500 PM\n"),
+    ("logs/zone.log", "31/12 23:30-0200,5\n01/01 00:30+0000,6\n"),
+  ]
+
+  expected = """
+    door.log: NO FORMAT FITS
+      1 timestamp
+      tied for closest: %d %b %y (day, month, year), which breaks on 1 line
+        line 1: 13 Apr 19: door open
+          leaves ":" unread
+      tied for closest: %y %b %d (year, month, day), which breaks on 1 line
+        line 1: 13 Apr 19: door open
+          leaves ":" unread
+
+    run.log: settled, 1 format fits
+      1 timestamp
+      fits %Y%m%d%H%M%S (year, month, day): 13 Apr 2019 01:05:00 to 13 Apr 2019 01:05:00
+
+    zone.log: settled, 1 format fits
+      2 timestamps
+      fits %d/%m %H:%M%z (day, month): 31 Dec 23:30:00 -02:00 to 1 Jan 00:30:00
+    """
+
+  with_logs(files, () => {
+    check_report("logs", expected, saved_as: "limits", exit_code: 1)
+  })
+}

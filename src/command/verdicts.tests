@@ -1,8 +1,10 @@
-// Each verdict, with its evidence. These tests are about the rivals too, so they spell them out.
+// Each verdict, with its evidence. The first tests are about the rivals too, so they spell them
+// out.
 import server/scenarios { CommandResult, run_command }
 import ../formats
 import ../main { hut, mast, with_logs }
 import ../report
+import ./saved_reports { check_report }
 
 test "a settled log shows the line that ruled out each rival" with scenarios {
   expected = """
@@ -98,5 +100,92 @@ test "--all names every candidate" with scenarios {
     stdout = run_command("--all logs").stdout
     unnamed = formats.candidates.filter(format => not stdout.contains("\n    {format.pattern}: "))
     expect unnamed.map(format => format.pattern) == ["%d/%m/%Y %H:%M"]
+  })
+}
+
+test "--all gives each rival its own reason" with scenarios {
+  files: List<(Str, [u8])> = [("logs/hut.csv", "12/04/2019 12:00,-22.4\n13/04/2019 12:00,-23.5\n")]
+
+  expected = """
+    hut.csv: settled, 1 format fits
+      2 timestamps
+      fits %d/%m/%Y %H:%M (day, month, year): 12 Apr 2019 12:00:00 to 13 Apr 2019 12:00:00
+      ruled out by line 2: 13/04/2019 12:00,-23.5
+        %m/%d/%Y %H:%M: doesn't match
+    """
+
+  with_logs(files, () => { check_report("--all logs", expected, saved_as: "all") })
+}
+
+test "a folder may have formats that agree, none that comes close, and a tie" with scenarios {
+  files: List<(Str, [u8])> = [
+    ("logs/agree.csv", "03/03/2019,5\n04/04/2019,6\n"),
+    ("logs/door.csv", "2,door open\n3,door shut\n"),
+    ("logs/tied.csv", "03/04/2019,5\n13/04/2019,6\n04/14/2019,7\n"),
+  ]
+
+  expected = """
+    agree.csv: settled, 2 formats fit and give the same dates
+      2 timestamps
+      fits %d/%m/%Y (day, month, year): 3 Mar 2019 00:00:00 to 4 Apr 2019 00:00:00
+      fits %m/%d/%Y (month, day, year): 3 Mar 2019 00:00:00 to 4 Apr 2019 00:00:00
+
+    door.csv: NO FORMAT FITS
+      2 timestamps
+      no format comes close, since none matches any timestamp
+
+    tied.csv: NO FORMAT FITS
+      3 timestamps
+      tied for closest: %d/%m/%Y (day, month, year), which breaks on 1 line
+        line 3: 04/14/2019,7
+          doesn't match
+      tied for closest: %m/%d/%Y (month, day, year), which breaks on 1 line
+        line 2: 13/04/2019,6
+          doesn't match
+    """
+
+  with_logs(files, () => {
+    check_report("logs", expected, saved_as: "agree_none_and_tie", exit_code: 1)
+  })
+}
+
+test "a report shows ten breaks, ten skipped lines and 120 bytes of a line" with scenarios {
+  many = List.filled_by(12, at => "{13 + at}/04/2019x,5\niced\n").join("")
+  wide = "13/04/2019{"\t-23.5".repeat(21)}\n"
+  files: List<(Str, [u8])> = [("logs/many.csv", many), ("logs/wide.tsv", wide)]
+
+  expected = """
+    many.csv: NO FORMAT FITS
+      12 timestamps, and 12 lines with none (line 2, 4, 6, 8, 10, 12, 14, 16, 18, 20, ...)
+      closest: %d/%m/%Y (day, month, year), which breaks on 12 lines
+        line 1: 13/04/2019x,5
+          leaves "x" unread
+        line 3: 14/04/2019x,5
+          leaves "x" unread
+        line 5: 15/04/2019x,5
+          leaves "x" unread
+        line 7: 16/04/2019x,5
+          leaves "x" unread
+        line 9: 17/04/2019x,5
+          leaves "x" unread
+        line 11: 18/04/2019x,5
+          leaves "x" unread
+        line 13: 19/04/2019x,5
+          leaves "x" unread
+        line 15: 20/04/2019x,5
+          leaves "x" unread
+        line 17: 21/04/2019x,5
+          leaves "x" unread
+        line 19: 22/04/2019x,5
+          leaves "x" unread
+        and 2 more
+
+    wide.tsv: settled, 1 format fits
+      1 timestamp
+      fits %d/%m/%Y (day, month, year): 13 Apr 2019 00:00:00 to 13 Apr 2019 00:00:00
+    """
+
+  with_logs(files, () => {
+    check_report("logs", expected, saved_as: "long_lists", exit_code: 1)
   })
 }

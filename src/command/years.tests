@@ -230,3 +230,37 @@ test "--year may be the last year that's real" with scenarios {
     expect read_file("dated/tide.log") == "2099-04-13T06:00:00,13/04 06:00,1.4\n"
   })
 }
+
+test "the dates from --year have to be real and in order, like a log's own" with scenarios {
+  files: List<(Str, [u8])> = [
+    ("logs/before.log", "01/01 00:00,5\n31/12 23:59,6\n"),
+    ("logs/leap.log", "28/02 06:00,5\n29/02 06:00,6\n01/03 06:00,7\n"),
+    ("logs/zone.log", "31/12 23:30-0200,5\n01/01 00:30+0000,6\n"),
+  ]
+
+  expected = """
+    before.log: NO FORMAT FITS
+      2 timestamps
+      closest: %d/%m %H:%M (day, month), which breaks on 1 line
+        line 2: 31/12 23:59,6
+          isn't a real date and time from 1900 to 2099
+      ruled out by line 2: 31/12 23:59,6
+        %m/%d %H:%M: doesn't match
+
+    leap.log: NO FORMAT FITS
+      3 timestamps
+      closest: %d/%m %H:%M (day, month), which breaks on 1 line
+        line 2: 29/02 06:00,6
+          isn't a real date and time from 1900 to 2099
+
+    zone.log: NO FORMAT FITS
+      2 timestamps
+      closest: %d/%m %H:%M%z (day, month), which breaks on 1 line
+        line 2: 01/01 00:30+0000,6
+          time runs backward, to 1 Jan 1901 00:30:00 from 31 Dec 1900 23:30:00 -02:00 on line 1
+    """
+
+  with_logs(files, () => {
+    check_report("--year 1900 logs", expected, saved_as: "first_year", exit_code: 1)
+  })
+}
