@@ -1,7 +1,7 @@
 import time
 import ./columns { Column }
+import ./loggers { Joint, start, write, write_log }
 import ./readings
-import ./report
 
 fn find(text: Str, candidates: [Format] = formats.candidates) -> Finding {
   investigate(candidates, logs.parse(text).records, batch: 2)
@@ -50,36 +50,6 @@ test "New Year doesn't rule out a format that has no year" {
 
 test "nothing fits after a clock reset" { expect find("13/04/2019\n01/01/2000").verdict == :no_fit }
 
-// Writes a time as a logger would, without the C library.
-fn write(pattern: Str, moment: Moment) -> Text {
-  date = time.date(moment)
-  clock = time.time_of_day(moment)
-  var text = copy pattern
-  for (directive, value) in [
-    ("%Y", "{date.year}"),
-    ("%y", (date.year % 100).zero_pad(2)),
-    ("%m", date.month.zero_pad(2)),
-    ("%b", "{time.month_names[date.month - 1][..3]}"),
-    ("%d", date.day.zero_pad(2)),
-    ("%a", "{["Mon", "Tue", "Wed", "Thu", "Fri", "Sat", "Sun"][date.weekday() - 1]}"),
-    ("%H", clock.hour.zero_pad(2)),
-    ("%I", "{(clock.hour + 11) % 12 + 1}"),
-    ("%p", if clock.hour < 12 { "AM" } else { "PM" }),
-    ("%M", clock.minute.zero_pad(2)),
-    ("%S", clock.second.zero_pad(2)),
-    ("%z", "+0000"),
-    ("%s", moment.seconds().zero_pad(10)),
-  ] {
-    text = text.replace(directive, value)
-  }
-
-  text
-}
-
-fn write_log(pattern: Str, moments: [Moment]) -> Text {
-  moments.map(moment => "{write(pattern, moment)},-23.5\n").join("")
-}
-
 fn moment_of(reading: readings.Reading) -> Moment {
   minutes = (reading.date.day_number() * 24 + reading.hour) * 60 + reading.minute
   Moment.from_seconds((minutes - reading.offset_minutes) * 60 + reading.second)
@@ -101,8 +71,6 @@ fn check_healthy_log(format: Format, moments: [Moment]) -> List<Format> {
 
   finding.leaders.map(fit => fit.format)
 }
-
-const start = 1_577_750_400  // 31 December 2019
 
 test "every candidate is recognized among all the others, and few fit another family's log" {
   set_time_limit(120s)
@@ -269,27 +237,6 @@ test "a packed clock is judged like any other, whichever field steps back" (
   check_like_iso("{date}{joint.text}%H%M%S", "{date} %H%M%S", walk(steps))
 }
 
-test "a packed clock is kept whole, with any fraction, AM or PM, and zone joined to it" (
-  seconds: u32,
-  fraction: u32,
-  joint: Joint,
-) {
-  for pattern in ["%d%m%Y %H%M%S", "%y%m%d %H%M%S"] {
-    for digits in ["", ".{fraction}"] {
-      for half in ["", "%p", "pm", "a.m."] {
-        for zone in ["", "Z", "+12", "-1000", "+0545", "-03:30"] {
-          stamp = write("{pattern}{digits}{half}{zone}", Moment.from_seconds(seconds))
-          line = "{stamp.replace(" ", joint.text)},5\n"
-          expect logs.parse(line).records[0].stamp == stamp
-
-          // It counts toward nine in ten, so the other line's clock is kept too.
-          expect logs.parse("{line}190413 130500\n").records[1].stamp == "190413 130500"
-        }
-      }
-    }
-  }
-}
-
 test "a clock after a dash is judged like any other, whichever field steps back" (
   steps: [Step; 3],
 ) {
@@ -330,247 +277,6 @@ test "a 12-hour clock is read as its logger meant, or else has no fit, however i
       }
     }
   }
-}
-
-test "no candidate with a day, a month's name and a clock drops a year that follows them" {
-  var dropped = List<Text>()
-  for format in formats.candidates {
-    pattern = format.pattern
-    is_named = pattern.starts_with("%b %d ") or pattern.starts_with("%d %b ")
-    if format.order.has_year or not is_named { continue }
-    line = write("{pattern} %Y", Moment.from_seconds(start))
-    if not logs.parse(line).records[0].stamp.ends_with(" 2019") { dropped.push(line) }
-  }
-
-  expect dropped == []
-}
-
-// Other ways to write the same format, as changes to its pattern.
-type Spelling = usual | unpadded | full_names | west | fraction
-
-fn respell(format: Format, spelling: Spelling) -> Text {
-  pattern = format.pattern
-  match spelling {
-    :usual => pattern
-    :unpadded if format.digits is not none => pattern  // A packed date needs all of its digits.
-    :unpadded => pattern.replace("%d", "3").replace("%m", "4")
-    :full_names => pattern.replace("%b", "APRIL").replace("%a", "Wednesday")
-    :west => pattern.replace("%z", "-03:30")
-    :fraction => pattern.replace(":%S", ":%S.25")
-  }
-}
-
-// What comes between a record number and its timestamp.
-table Joint | text: Str | is_column_break: Bool {
-  comma     | ","       | true
-  semicolon | "; "      | true
-  tab       | "\t"      | true
-  bar       | " | "     | true
-  quoted    | ",\""     | true
-  space     | " "       | false
-  bracket   | " ["      | false
-}
-
-// README.md's two limits, which are worked out here from the format and not from the line.
-fn may_be_numbered(format: Format, number: Int, joint: Joint) -> Bool {
-  pattern = format.pattern
-  if pattern.starts_with("%b ") { return joint.is_column_break }
-  if number <= 99_999 or pattern.contains("%b") { return true }
-  looks_like_clock = pattern is "%d.%m.%y" | "%m.%d.%y" | "%y.%m.%d" and "{number}".size is 6 | 8
-  format.digits is none and format.order.has_year and not looks_like_clock
-}
-
-test "every candidate's timestamp is the same after a record number" {
-  number = each(1, 31, 2019, 99_999, 190_304, 1_000_000, 20_190_413, 1_551_700_800)
-  spelling = each(Spelling.all)
-  var lost = List<Text>()
-  for format in formats.candidates {
-    line = "{write(respell(format, spelling), Moment.from_seconds(start))},-23.5"
-    plain = logs.parse(line).records[0]
-    for joint in Joint.all.filter(joint => may_be_numbered(format, number, joint)) {
-      numbered = "{number}{joint.text}{line}"
-      record = logs.parse(numbered).records[0]
-      if (record.stamp, record.nanos) != (plain.stamp, plain.nanos) { lost.push(numbered) }
-    }
-  }
-
-  expect lost == []
-}
-
-// README.md's limits on a measurement, which are worked out here from the format and not the line.
-fn may_be_measured(format: Format, gap: Str, value: Int) -> Bool {
-  pattern = format.pattern
-  if pattern == "%b %d" and gap == ", " and "{value}".size is 2 | 4 and value > 0 { return false }
-  if pattern is "%d %b" | "%b %d" { return not 1900 <= value <= 2099 }
-  if gap != "] " { return true }  // Every other gap has a comma, a semicolon, a tab or a bar.
-  looks_like_offset = 1000 <= -value <= 1400 and -value % 100 is 0 | 30 | 45
-  has_clock = pattern.contains(":") or pattern.ends_with("%H.%M.%S") or pattern.ends_with(" %H%M%S")
-  not (looks_like_offset and has_clock and not pattern.ends_with("%z"))
-}
-
-test "every candidate's timestamp is the same whatever is measured in the next column" (
-  drawn: i16,
-) {
-  var changed = List<Text>()
-  for format in formats.candidates {
-    stamp = write(format.pattern, Moment.from_seconds(start))
-    for gap in [",", ", ", ";", "\t", " | ", "\",\"", "] "] {
-      for value in [Int(drawn), drawn % 100, drawn % 15 * 100, -1000, -1245, -1400] {
-        if not may_be_measured(format, gap, value) { continue }
-        line = "{stamp}{gap}{value}{gap}7"
-        if logs.parse(line).records[0].stamp != stamp { changed.push(line) }
-      }
-    }
-  }
-
-  expect changed == []
-}
-
-// A gap may be negative, so some of these logs have no fit.
-test "numbering a log changes nothing in its report but the lines that it quotes" (
-  pick: u16,
-  first_number: u32,
-  joint: Joint,
-  gaps: [i16; 3],
-) {
-  format = formats.candidates[Int(pick) % formats.candidates.size]
-  var seconds = start, plain = "Time,Temp\n", numbered = "No,Time,Temp\n"
-  var prefixes = List<Text>()
-  for index, gap in gaps {
-    seconds += Int(gap) * 61
-    number = Int(first_number) + index
-    prefix = if may_be_numbered(format, number, joint) { "{number}{joint.text}" } else { "" }
-    line = "{write(format.pattern, Moment.from_seconds(seconds))},-23.5\n"
-    plain.add(line)
-    numbered.add("{prefix}{line}")
-    prefixes.push(prefix.replace("\t", " "))
-  }
-
-  var expected = report.on_log(plain, lists_all: true)
-  for index, prefix in prefixes {
-    for lead in ["by line", "differ on line", "  line"] {
-      expected = expected.replace("{lead} {index + 2}: ", "{lead} {index + 2}: {prefix}")
-    }
-  }
-
-  expect report.on_log(numbered, lists_all: true) == expected
-}
-
-// A clock also helps to tell a long record number from a date, and a year from a measurement.
-test "every candidate's timestamp is the same with a dash before its clock" {
-  number = each("", "7,", "190304,")
-  dash = each(" - ", "  -   ")
-  var changed = List<Text>()
-  for format in formats.candidates {
-    pattern = format.pattern
-    at = pattern.bytes.find_bytes(" %H:") else pattern.bytes.find_bytes(" %I:") else continue
-    for date in ["{pattern[..at]}", pattern[..at].replace(" %y", ",%y")] {
-      plain = write("{number}{date}{pattern[at..]},-23.5", Moment.from_seconds(start))
-      dashed = write("{number}{date}{dash}{pattern[at + 1..]},-23.5", Moment.from_seconds(start))
-      if logs.parse(dashed).records[0].stamp != logs.parse(plain).records[0].stamp {
-        changed.push(dashed)
-      }
-    }
-  }
-
-  expect changed == []
-}
-
-// All that a log's verdict and dates depend on.
-fn timestamps(logbook: logs.Logbook) -> List<(Int, Text, Int)> {
-  logbook.records.map(record => (record.number, record.stamp, Int(record.nanos)))
-}
-
-// Cuts a log's second line at each of its bytes, and returns the logs that are misjudged. A line
-// that lacks any of its timestamp has to be skipped, and one that has it all has to be tried.
-fn misjudged_cuts(number: Str, first: Str, second: Str) -> List<Text> {
-  head = "{number}{first},-23.5\n"
-  line = "{number}{second},-2"
-  without = timestamps(logs.parse(head))
-  whole = timestamps(logs.parse("{head}{line}\n"))
-  var misjudged = List<Text>()
-  for size in 1..=line.size {
-    text = "{head}{line[..size]}"
-    logbook = logs.parse(text)
-    is_right = if size < number.size + second.size {
-      timestamps(logbook) == without and logbook.skipped == [2]
-    } else {
-      timestamps(logbook) == whole and logbook.skipped == []
-    }
-
-    if not is_right { misjudged.push(text) }
-  }
-
-  misjudged
-}
-
-test "cutting any candidate's last timestamp short is the same as leaving its line out" {
-  set_time_limit(120s)
-  number = each(none, 31, 99_999, 190_304, 1_551_700_800)
-  var misjudged = List<Text>()
-  for format in formats.candidates {
-    if number is some(value) and not may_be_numbered(format, value, :comma) { continue }
-    stamp = write(format.pattern, Moment.from_seconds(start))
-    misjudged.append(misjudged_cuts(number.map(value => "{value},") else "", stamp, stamp))
-  }
-
-  expect misjudged == []
-}
-
-test "so is cutting one that has a fraction, a dash, a colon, a separate offset or padding" {
-  (first, second) = each(
-    ("13/04/2019 12:00:00.25", "13/04/2019 12:00:00.75"),
-    ("2019-04-13T12:00:00.25Z", "2019-04-13T12:00:00.75Z"),
-    ("04/13/2019 01:05:09,250 PM", "04/13/2019 01:05:09,750 PM"),
-    ("04/13/2019 01:05:09.250 PM", "04/13/2019 01:05:09,750 PM"),
-    ("04/13/2019 1:05 p. m.", "04/13/2019 2:05 p. m."),
-    ("13.04.19 - 12:00", "13.04.19 - 13:00"),
-    ("13.04.19 - 12:00", "13.04.19 13:00"),
-    ("13/04/2019 12:00 +1200", "13/04/2019 13:00 +1200"),
-    ("13/04/2019,12:00,-03:30", "13/04/2019,13:00,-03:30"),
-    ("Dec  9 12:00:00 2019", "Dec 10 12:00:00 2019"),
-    ("Dec 31 12:00:00 2019", "Jan  1 12:00:00 2020"),
-    ("13  Apr  19", "14  Apr  19"),
-    ("Dec 13: 12:00:00 2019", "Dec 14: 12:00:00 2019"),
-    ("Dec 13: 12:00:00", "Dec 14 12:00:00"),
-  )
-
-  expect misjudged_cuts(each("", "7,", "7: ", "190304,"), first, second) == []
-}
-
-// Whether a colon here would come after a day, a month's name and what could be an hour. It's
-// worked out from the format and not from the line.
-fn may_end_with_hour(pattern: Str) -> Bool { pattern is "%d %b %y" | "%b %d %y" | "%y %b %d" }
-
-test "a colon parts any two words of any candidate's line as a semicolon does" (
-  seconds: u32,
-  value: i16,
-) {
-  set_time_limit(120s)
-  moment = Moment.from_seconds(seconds)
-  var changed = List<Text>()
-  for format in formats.candidates {
-    words =
-      "7 {format.pattern} {value}".replace("%z", ["Z", "%z", " %z"][seconds % 3]).split(' ').list()
-    for at in 1..words.size {
-      pattern = words[..at].join(" ")
-      if pattern.ends_with("%a")
-          or pattern.ends_with("%b")
-          or may_end_with_hour(pattern.trim_prefix("7 ")) {
-        continue
-      }
-
-      head = write(pattern.replace("7 %", "7,%"), moment)
-      for tail in [" {write(words[at..].join(" "), moment)}", "", "door", "-1200"] {
-        line = "{head}:{tail}"
-        if timestamps(logs.parse(line)) != timestamps(logs.parse("{head};{tail}")) {
-          changed.push(line)
-        }
-      }
-    }
-  }
-
-  expect changed == []
 }
 
 test "each candidate with a year gives the ISO time that its logger meant, and no more of it" {

@@ -1,6 +1,11 @@
 // The timestamps that are found in a log.
 pub fn stamps(text: Str) -> List<Text> { parse(text).records.map(record => record.stamp) }
 
+// All that a log's verdict and dates depend on.
+pub fn tried(logbook: Logbook) -> List<(Int, Text, Int)> {
+  logbook.records.map(record => (record.number, record.stamp, Int(record.nanos)))
+}
+
 test "headers and comments are skipped, and lines keep their numbers" {
   ending = each("\n", "\r\n", "\r", "\r\r\n")
   text = ["Date,Temp", "03/04/19,1", "", "# 13/04/19", "May be iced", "04/04/19,2", ""].join(ending)

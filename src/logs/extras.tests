@@ -1,4 +1,6 @@
-import ../logs { stamps }
+import ../formats
+import ../loggers { Joint, start, write }
+import ../logs { parse, stamps }
 
 test "a year follows the clock only after spaces alone, and a date of a day and a month's name" {
   whole = each("Dec 13 12:00:00 1900", "13 December 1:00 PM 2099", "Dec 13 12:00 2019 +1200")
@@ -71,4 +73,38 @@ test "an offset that can't be a depth in the next column is still an offset" {
 test "an offset that follows a measurement doesn't count toward most of the timestamps" {
   text = "Dec 13 12:00 2048 +1200\nDec 13 13:00 1990 +1200\nDec 13 14:00 +1200\n"
   expect stamps(text) == ["Dec 13 12:00", "Dec 13 13:00", "Dec 13 14:00"]
+}
+
+test "a packed clock is kept whole, with any fraction, AM or PM, and zone joined to it" (
+  seconds: u32,
+  fraction: u32,
+  joint: Joint,
+) {
+  for pattern in ["%d%m%Y %H%M%S", "%y%m%d %H%M%S"] {
+    for digits in ["", ".{fraction}"] {
+      for half in ["", "%p", "pm", "a.m."] {
+        for zone in ["", "Z", "+12", "-1000", "+0545", "-03:30"] {
+          stamp = write("{pattern}{digits}{half}{zone}", Moment.from_seconds(seconds))
+          line = "{stamp.replace(" ", joint.text)},5\n"
+          expect parse(line).records[0].stamp == stamp
+
+          // It counts toward nine in ten, so the other line's clock is kept too.
+          expect parse("{line}190413 130500\n").records[1].stamp == "190413 130500"
+        }
+      }
+    }
+  }
+}
+
+test "no candidate with a day, a month's name and a clock drops a year that follows them" {
+  var dropped = List<Text>()
+  for format in formats.candidates {
+    pattern = format.pattern
+    is_named = pattern.starts_with("%b %d ") or pattern.starts_with("%d %b ")
+    if format.order.has_year or not is_named { continue }
+    line = write("{pattern} %Y", Moment.from_seconds(start))
+    if not parse(line).records[0].stamp.ends_with(" 2019") { dropped.push(line) }
+  }
+
+  expect dropped == []
 }

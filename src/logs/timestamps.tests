@@ -1,3 +1,5 @@
+import ../formats { Format }
+import ../loggers { start, write }
 import ../logs { Record, parse, stamps }
 
 test "all the words of a timestamp are kept, and no measurement" {
@@ -83,4 +85,33 @@ test "p. m. is part of a timestamp only if it's whole" {
   stamp = "20190413 {each("1:05 ", "1:05", "010500 ", "010500")}p. m."
   expect stamps("{stamp} 5") == [stamp]
   expect stamps("03/04/19 1:05 {each("p. 5", "p.,m.", "m.", "5p. m.")}") == ["03/04/19 1:05"]
+}
+
+// README.md's limits on a measurement, which are worked out here from the format and not the line.
+fn may_be_measured(format: Format, gap: Str, value: Int) -> Bool {
+  pattern = format.pattern
+  if pattern == "%b %d" and gap == ", " and "{value}".size is 2 | 4 and value > 0 { return false }
+  if pattern is "%d %b" | "%b %d" { return not 1900 <= value <= 2099 }
+  if gap != "] " { return true }  // Every other gap has a comma, a semicolon, a tab or a bar.
+  looks_like_offset = 1000 <= -value <= 1400 and -value % 100 is 0 | 30 | 45
+  has_clock = pattern.contains(":") or pattern.ends_with("%H.%M.%S") or pattern.ends_with(" %H%M%S")
+  not (looks_like_offset and has_clock and not pattern.ends_with("%z"))
+}
+
+test "every candidate's timestamp is the same whatever is measured in the next column" (
+  drawn: i16,
+) {
+  var changed = List<Text>()
+  for format in formats.candidates {
+    stamp = write(format.pattern, Moment.from_seconds(start))
+    for gap in [",", ", ", ";", "\t", " | ", "\",\"", "] "] {
+      for value in [Int(drawn), drawn % 100, drawn % 15 * 100, -1000, -1245, -1400] {
+        if not may_be_measured(format, gap, value) { continue }
+        line = "{stamp}{gap}{value}{gap}7"
+        if parse(line).records[0].stamp != stamp { changed.push(line) }
+      }
+    }
+  }
+
+  expect changed == []
 }

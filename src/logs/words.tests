@@ -1,4 +1,6 @@
-import ../logs { parse, stamps }
+import ../formats
+import ../loggers { start, write }
+import ../logs { parse, stamps, tried }
 
 test "a timestamp is a date and its clock, whatever separates them from the measurements" {
   line = each(
@@ -65,4 +67,55 @@ test "a colon doesn't part the words that are passed over" {
 test "words before the timestamp can be passed over" {
   expect parse("AWS-3,ok,03/04/19,5\nAWS-3", skip: 2).records.map(record => record.stamp)
     == ["03/04/19"]
+}
+
+// A clock also helps to tell a long record number from a date, and a year from a measurement.
+test "every candidate's timestamp is the same with a dash before its clock" {
+  number = each("", "7,", "190304,")
+  dash = each(" - ", "  -   ")
+  var changed = List<Text>()
+  for format in formats.candidates {
+    pattern = format.pattern
+    at = pattern.bytes.find_bytes(" %H:") else pattern.bytes.find_bytes(" %I:") else continue
+    for date in ["{pattern[..at]}", pattern[..at].replace(" %y", ",%y")] {
+      plain = write("{number}{date}{pattern[at..]},-23.5", Moment.from_seconds(start))
+      dashed = write("{number}{date}{dash}{pattern[at + 1..]},-23.5", Moment.from_seconds(start))
+      if parse(dashed).records[0].stamp != parse(plain).records[0].stamp { changed.push(dashed) }
+    }
+  }
+
+  expect changed == []
+}
+
+// Whether a colon here would come after a day, a month's name and what could be an hour. It's
+// worked out from the format and not from the line.
+fn may_end_with_hour(pattern: Str) -> Bool { pattern is "%d %b %y" | "%b %d %y" | "%y %b %d" }
+
+test "a colon parts any two words of any candidate's line as a semicolon does" (
+  seconds: u32,
+  value: i16,
+) {
+  set_time_limit(120s)
+  moment = Moment.from_seconds(seconds)
+  var changed = List<Text>()
+  for format in formats.candidates {
+    words =
+      "7 {format.pattern} {value}".replace("%z", ["Z", "%z", " %z"][seconds % 3]).split(' ').list()
+    for at in 1..words.size {
+      pattern = words[..at].join(" ")
+      if pattern.ends_with("%a")
+          or pattern.ends_with("%b")
+          or may_end_with_hour(pattern.trim_prefix("7 ")) {
+        continue
+      }
+
+      head = write(pattern.replace("7 %", "7,%"), moment)
+      for tail in [" {write(words[at..].join(" "), moment)}", "", "door", "-1200"] {
+        line = "{head}:{tail}"
+        if tried(parse(line)) != tried(parse("{head};{tail}")) { changed.push(line) }
+      }
+    }
+  }
+
+  expect changed == []
 }
