@@ -1,11 +1,9 @@
 import ./findings
-import ./logs
+import ./loggers { start, write }
 
 // The dates of a settled log, as its copy has them.
 fn iso_times(log: Str) -> List<Text> {
-  records = logs.parse(log).records
-  finding = findings.investigate(formats.candidates, records)
-  expect finding.verdict == :settled
+  (records, finding) = findings.settle(log)
   dates = finding.leaders[0].readings
   column = Column.of(finding.leaders.map(fit => fit.format), dates, records[0].line)
   dates.map(date => column.iso_time(date))
@@ -25,6 +23,19 @@ test "a date has a clock and an offset only if its format has them" {
   )
 
   expect iso_times(stamp) == [expected]
+}
+
+test "each candidate with a year gives the ISO time that its logger meant, and no more of it" {
+  (moment, hour_before) = (Moment.from_seconds(start + 46_800), Moment.from_seconds(start + 43_200))
+  for format in formats.candidates.filter(candidate => candidate.order.has_year) {
+    stamp = write(format.pattern, moment)
+    var expected = "2019-12-31"
+    if stamp != write(format.pattern, hour_before) { expected.add("T13:00:00") }
+    if stamp.ends_with("+0000") or stamp == "{moment.seconds()}" { expected.add("+00:00") }
+
+    dates = findings.find(stamp, [format]).leaders[0].readings
+    expect Column.of([format], dates, stamp).iso_time(dates[0]) == expected
+  }
 }
 
 test "all of a log's dates have the fewest digits after the seconds that lose nothing" {

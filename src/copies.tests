@@ -1,10 +1,6 @@
-import ./formats
-
 fn dated(log: [u8], skip: Size = 0) -> List<u8> {
   text = padding.trim(log).utf8_lossy()
-  records = logs.parse(text, skip).records
-  finding = findings.investigate(formats.candidates, records)
-  expect finding.verdict == :settled
+  (records, finding) = findings.settle(text, skip)
   add_column(log, records, finding)
 }
 

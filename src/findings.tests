@@ -1,13 +1,25 @@
 import time
-import ./columns { Column }
 import ./loggers { Joint, start, write, write_log }
 import ./readings
 
-fn find(text: Str, candidates: [Format] = formats.candidates) -> Finding {
+pub fn find(text: Str, candidates: [Format] = formats.candidates) -> Finding {
   investigate(candidates, logs.parse(text).records, batch: 2)
 }
 
+// Returns the records of a log that has to be settled, and what's found of them.
+pub fn settle(text: Str, skip: Size = 0) -> (List<Record>, Finding) {
+  records = logs.parse(text, skip).records
+  finding = investigate(formats.candidates, records)
+  expect finding.verdict == :settled
+  (records, finding)
+}
+
 fn Finding.patterns(self) -> List<Text> { @leaders.map(trial => trial.format.pattern) }
+
+fn Finding.trial_of(self, pattern: Str) -> Trial {
+  format = formats.candidate(pattern)
+  (@leaders + @rivals).first_where(trial => trial.format == format) else panic("it wasn't tried")
+}
 
 fn Finding.first_break(self, pattern: Str) -> trials.Break {
   rival = @rivals.first_where(trial => trial.format.pattern == pattern) else panic("not a rival")
@@ -208,15 +220,14 @@ fn walk(steps: [Step]) -> List<Moment> {
 // just what's made of 2019-04-13 13:05:00. No fit may leave out anything that the logger wrote.
 fn check_like_iso(written: Str, pattern: Str, moments: [Moment]) {
   iso = "%Y-%m-%d %H:%M:%S"
-  expected = find(write_log(iso, moments), formats.candidates.filter(one => one.pattern == iso))
+  expected = find(write_log(iso, moments), [formats.candidate(iso)])
   finding = find(write_log(written, moments))
   for fit in finding.leaders.filter(leader => leader.stands()) {
     expect write_log(fit.format.pattern, fit.readings.map(reading => moment_of(reading)))
       == write_log(pattern, moments)
   }
 
-  own = (finding.leaders + finding.rivals).first_where(trial => trial.format.pattern == pattern)
-    else panic("{pattern} isn't a candidate")
+  own = finding.trial_of(pattern)
   expect own.readings == expected.leaders[0].readings
   expect own.breaks.first() == expected.leaders[0].breaks.first()
 }
@@ -279,19 +290,6 @@ test "a 12-hour clock is read as its logger meant, or else has no fit, however i
   }
 }
 
-test "each candidate with a year gives the ISO time that its logger meant, and no more of it" {
-  (moment, hour_before) = (Moment.from_seconds(start + 46_800), Moment.from_seconds(start + 43_200))
-  for format in formats.candidates.filter(candidate => candidate.order.has_year) {
-    stamp = write(format.pattern, moment)
-    var expected = "2019-12-31"
-    if stamp != write(format.pattern, hour_before) { expected.add("T13:00:00") }
-    if stamp.ends_with("+0000") or stamp == "{moment.seconds()}" { expected.add("+00:00") }
-
-    dates = find(stamp, [format]).leaders[0].readings
-    expect Column.of([format], dates, stamp).iso_time(dates[0]) == expected
-  }
-}
-
 test "a given year dates each candidate that has none, and changes nothing in the others" {
   moments = [0, 90_000].map(seconds => Moment.from_seconds(start + seconds))
   for format in formats.candidates {
@@ -318,9 +316,9 @@ fn Tick.line(self, date: Str) -> Text {
 }
 
 fn try_ticks(ticks: [Tick], date: Str, year: Year? = none) -> Trial {
-  own = formats.candidates.filter(format => format.pattern == "{date} %H:%M:%S%z")
+  own = formats.candidate("{date} %H:%M:%S%z")
   text = ticks.map(tick => tick.line(date)).join("")
-  investigate(own, logs.parse(text).records, year).leaders[0]
+  investigate([own], logs.parse(text).records, year).leaders[0]
 }
 
 test "around New Year, a log with no year is judged like the same log with its years" (

@@ -1,4 +1,4 @@
-fn candidate(pattern: Str) -> Format {
+pub fn candidate(pattern: Str) -> Format {
   candidates.first_where(format => format.pattern == pattern) else panic("no {pattern}")
 }
 

@@ -1,9 +1,7 @@
 import ./strptime { Strptime }
 
 fn try_format(pattern: Str, text: Str, year: Year? = none) -> Trial {
-  format = formats.candidates.first_where(each_one => each_one.pattern == pattern)
-    else panic("{pattern} isn't a candidate")
-
+  format = formats.candidate(pattern)
   var trial = Trial.new(format, year)
   for record in logs.parse(text).records {
     trial.observe(record, Strptime.parse(pattern, [format.for_strptime(record.stamp)])[0])
@@ -102,7 +100,7 @@ test "New Year is at the same steps in a common year as in a leap year" {
     is [Break { index: 1, fault: :backward(_, _) }]
 }
 
-test "so is a step back into the year before, which is counted in UTC" {
+test "a step into the year before is at 350 days in UTC, in a common year as in a leap year" {
   year: Year = each(2019, 2020)
   expect try_format("%d/%m %H:%M%z", "01/01 00:00Z\n16/12 01:00+0100", year).dates()
     == ["{year}-01-01", "{year}-12-16"]
