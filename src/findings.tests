@@ -43,7 +43,7 @@ test "formats that give different dates are both named, however late they part" 
   expect finding.verdict == :ambiguous(3) and finding.patterns() == ["%d/%m/%Y", "%m/%d/%Y"]
 }
 
-test "formats that give the same dates settle it" {
+test "formats that give the same dates settle a log" {
   finding = find("03/03/2019\n04/04/2019")
   expect finding.verdict == :settled and finding.patterns() == ["%d/%m/%Y", "%m/%d/%Y"]
 }

@@ -39,12 +39,12 @@ test "two-digit years run from 1969 to 2068" {
   expect parse_one("%y", "68")?.year == 2068
 }
 
-test "it stops early without complaint, so the caller has to check" {
+test "strptime stops early without complaint, so the caller has to check" {
   expect parse_one("%d/%m/%y", "03/04/2019")?.bytes_read == 8
   expect parse_one("%d/%m/%y", "03/04/19\0x")?.bytes_read == 8
 }
 
-test "it accepts dates that don't exist, so the caller has to check" {
+test "strptime accepts dates that don't exist, so the caller has to check" {
   expect parse_one("%d/%m/%Y", "31/02/2019")
     == Fields { bytes_read: 10, year: 2019, month: 2, day: 31 }
 }

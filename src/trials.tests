@@ -17,18 +17,18 @@ test "a format that reads every timestamp in order stands" {
     == ["2019-04-30", "2019-04-30", "2019-05-01"]
 }
 
-test "a timestamp that doesn't match breaks it" {
+test "a timestamp that doesn't match breaks a format" {
   expect try_format("%m/%d/%Y", "12/04/2019\n13/04/2019").breaks
     == [Break { index: 1, fault: :no_match }]
 }
 
-test "text that's left unread breaks it" {
+test "text that's left unread breaks a format" {
   expect try_format("%d/%m/%y", "03/04/2019").breaks == [Break { index: 0, fault: :unread(8) }]
   expect try_format("%d/%m/%Y %H:%M", "03/04/2019 01:00 PM").breaks
     == [Break { index: 0, fault: :unread(16) }]
 }
 
-test "a date that doesn't exist breaks it" {
+test "a date that doesn't exist breaks a format" {
   expect try_format("%d/%m/%Y", each("29/02/2019", "31/04/2019", "03/04/19")).breaks
     == [Break { index: 0, fault: :unreal }]
 }
@@ -58,7 +58,7 @@ test "a space in the pattern has to be in the timestamp too" {
   expect try_format("%b %d %y", "Mar 20, 19").stands()
 }
 
-test "a space that's somewhere else doesn't stand in for it" {
+test "a space elsewhere in a timestamp doesn't stand in for the pattern's" {
   (pattern, stamp) = each(
     ("%b %d %y %H:%M%z", "Mar 2019 12:00 +1200"),
     ("%d/%b/%y %H:%M:%S%z", "13/Apr/2019:13:05 -03:30"),
@@ -112,7 +112,7 @@ test "a step into the year before is at 350 days in UTC, in a common year as in 
   expect "{to.date}" == "{year - 1}-12-15"
 }
 
-test "a date that isn't real in its given year breaks it" {
+test "a date that isn't real in its given year breaks a format" {
   (log, year) = each(
     ("28/02\n29/02", 1900),
     ("31/12\n29/02", 2020),

@@ -57,7 +57,7 @@ test "PM isn't dropped after a comma's fraction, or for how it's spelled" with s
   })
 }
 
-test "README.md's limits hold for 19:, for PM after one run of digits, and for offsets at New Year"
+test "19: starts a clock, PM after one run of digits is dropped, and New Year is never backward"
     with scenarios {
   files: List<(Str, [u8])> = [
     ("logs/door.log", "13 Apr 19: door open\n"),
