@@ -2,7 +2,7 @@
 import ./formats { Format }
 import ./logs { Record }
 import ./logs/looks
-import ./readings { Reading, Year, year_change }
+import ./readings { Reading, Year, is_same_but_for_year, year_change }
 import ./rules { Attempt }
 import ./strptime { Fields }
 
@@ -19,8 +19,13 @@ pub type Fault = no_match | unread(from: Size) | unreal | backward(to: Reading, 
 // were logged, so New Year is where it would be if no year had been given.
 data Calendar { year: Int, latest: Reading? = none }
 
-fn Calendar.year_of(self, next: Reading) -> Int {
-  if @latest is some(latest) { @year + latest.guess_year_change(next) } else { @year }
+// Returns a reading in the year that it falls in, if it's real there. The calendar moves only for a
+// timestamp that's read whole. Part of a damaged one could be any date, and a false New Year would
+// misdate the rest of the log.
+fn Calendar.date(edit self, logged: Reading, is_whole: Bool) -> Reading? {
+  year = if @latest is some(latest) { @year + latest.guess_year_change(logged) } else { @year }
+  if is_whole { self = Calendar { year, latest: logged } }
+  logged.in_year(year)
 }
 
 pub type Trial {
@@ -36,16 +41,10 @@ pub type Trial {
   latest: Sighting? = none,
   calendar: Calendar? = none,
 }
-  claim (@break_count == 0) == @breaks.is_empty()
-
-  // A format that still stands has a real date for every record, and time never runs backward.
-  claim if @break_count == 0 { @readings.size == @tried }
-  claim every i in 1..@readings.size { not @readings[i - 1].is_later_than(@readings[i]) }
-  claim if @break_count == 0 { @latest?.reading == @readings.last() }
-
   // It stands exactly if it fits what it has seen, and each date is its own record's, in order.
   claim @seen.size == @tried
   claim (@break_count == 0) == rules.fits(@format, @seen)
+  claim @readings.size == if @break_count == 0 { @tried } else { 0 }
   claim if @break_count == 0 {
     every i, attempt in @seen { rules.whole_reading(@format, attempt) == @readings[i] }
   }
@@ -82,7 +81,18 @@ pub type Trial {
     attempt.year == rules.year_of(@format, @given_year, @seen[..i], attempt.record, attempt.answer)
   }
 
-  // So a fit's dates begin in that year, and their year changes only across New Year, by one.
+  // The claims above cover this one, but the proof of `has_years_from` needs it.
+  claim if @break_count == 0 and @calendar is some(calendar) {
+    match @readings.last() {
+      some(last) => calendar.year == last.date.year
+        and calendar.latest is some(logged)
+        and is_same_but_for_year(logged, last)
+      none => calendar.latest is none and calendar.year == @given_year
+    }
+  }
+
+  // A fit's dates begin in the given year, and their year changes only across New Year, by one.
+  // These two don't go by `rules`, so they'd catch a slip in `rules.year_of` too.
   claim every reading in @readings {
     reading.has_year == (@format.order.has_year or @given_year is not none)
   }
@@ -93,6 +103,8 @@ pub type Trial {
   // What decides between formats that break equally often.
   claim @misfit == @seen.sum(attempt => rules.misfit(@format, attempt))
   claim @has_matched == rules.matches_any(@format, @seen)
+
+  // The claims above cover this one, but the proof of `investigate` needs it.
   claim @has_matched or @break_count == @tried
 
 spec fn has_years_from(first: Int, dates: [Reading]) -> Bool {
@@ -104,8 +116,7 @@ spec fn has_years_from(first: Int, dates: [Reading]) -> Bool {
 
 // `year` is the one that the log begins in. A format that has its own takes no notice of it.
 pub fn Trial.new(format: Format, year: Year?) -> Trial {
-  first_year = if format.order.has_year { none } else { year }
-  calendar = first_year.map(first => Calendar { year: first })
+  calendar = if format.order.has_year { none } else { year.map(given => Calendar { year: given }) }
   Trial { format, calendar, given_year: proof_only(year) }
 }
 
@@ -149,60 +160,61 @@ fn has_right_shape(format: Format, stamp: Str) -> Bool {
   looks.leading_digits(stamp) == digits
 }
 
-// Takes the log's next record, and what strptime made of it under this format.
+// Returns the date and time that strptime's fields stand for, if that's real.
+fn interpret(format: Format, edit calendar: Calendar?, record: Record, fields: Fields) -> Reading? {
+  answered = try Reading.of(fields, format.order.has_year, record.nanos)
+
+  // `for_strptime` writes hour 24 as 00, so strptime's answer for it is a day early.
+  logged = if format.has_hour_24(record.stamp) { try answered.next_day() } else { answered }
+  edit years = calendar else return logged
+  years.date(logged, is_whole: fields.bytes_read == record.stamp.size)
+}
+
+// `latest` is the last record that was read whole, as a real date.
+fn find_fault(stamp: Str, matched: Fields?, reading: Reading?, latest: Sighting?) -> Fault? {
+  fields = matched else return :no_match
+  if fields.bytes_read != stamp.size { return :unread(fields.bytes_read) }
+  next = reading else return :unreal
+  last = try latest
+  if last.reading.is_later_than(next) { :backward(next, last) } else { none }
+}
+
+fn measure_misfit(stamp: Str, matched: Fields?, reading: Reading?) -> Int {
+  fields = matched else return stamp.size
+  stamp.size - fields.bytes_read + Int(reading is none)
+}
+
+// Takes the log's next record, and strptime's answer for `@format.for_strptime(record.stamp)`.
 pub fn Trial.observe(edit self, record: Record, answer: Fields?) {
+  // What this does to the verdict is in Trial's own claims, which go by `seen`.
   spec its_year = rules.year_of(old @format, old @given_year, old @seen, record, answer)
   spec attempt = Attempt { record, answer, year: its_year }
   claim @format == old @format and @given_year == old @given_year and @tried == old @tried + 1
   claim @seen == old @seen + [attempt]
 
-  // A format is ruled out exactly when it should be.
-  claim @stands()
-    == (old @stands()
-      and rules.whole_reading(@format, attempt) is some(next)
-      and not ((old @readings).last() is some(last) and last.is_later_than(next)))
-  claim if @stands() and rules.whole_reading(@format, attempt) is some(next) {
-    @readings == old @readings + [next]
-  }
-
-  // The record that's blamed is the first that broke it.
-  claim if old @stands() and not @stands() { @breaks[0].index == old @tried }
-  claim if not old @stands() { @breaks[0] == (old @breaks)[0] }
-
   index = @tried
   @tried += 1
   @seen = proof_only(@seen + [attempt])
-  size = record.stamp.size
-  var fault: Fault? = none
-  if answer is some(fields) and has_right_shape(@format, record.stamp) {
-    @has_matched = true
-    var found = Reading.of(fields, @format.order.has_year, record.nanos)
-    if @format.has_hour_24(record.stamp) and found is some(eve) { found = eve.next_day() }
-    if @calendar is some(calendar) and found is some(logged) {
-      year = calendar.year_of(logged)
-      if fields.bytes_read == size { @calendar = Calendar { year, latest: logged } }
-      found = logged.in_year(year)
-    }
 
-    if found is none { @misfit += 1 }
-    if fields.bytes_read != size {
-      fault = :unread(fields.bytes_read)
-      @misfit += size - fields.bytes_read
-    } else if found is some(reading) {
-      if @latest is some(latest) and latest.reading.is_later_than(reading) {
-        fault = :backward(reading, latest)
-      } else if @break_count == 0 {
-        @readings.push(reading)
-      }
-
-      // After a clock reset, time is measured from the new clock, so that it counts as one break.
-      @latest = Sighting { index, reading }
-    } else {
-      fault = :unreal
-    }
+  stamp = record.stamp
+  matched = if answer is not none and has_right_shape(@format, stamp) { answer } else { none }
+  reading = if matched is some(fields) {
+    interpret(@format, edit @calendar, record, fields)
   } else {
-    fault = :no_match
-    @misfit += size
+    none
+  }
+
+  whole = if matched?.bytes_read == stamp.size { reading } else { none }
+  prove whole == rules.whole_reading(@format, attempt)
+  fault = find_fault(stamp, matched, reading, @latest)
+  prove (fault is not none) == rules.is_break(@format, old @seen, attempt)
+  if matched is not none { @has_matched = true }
+  @misfit += measure_misfit(stamp, matched, reading)
+
+  // After a clock reset, time is measured from the new clock, so that it counts as one break.
+  if whole is some(next) {
+    @latest = Sighting { index, reading: next }
+    if @break_count == 0 { @readings.push(next) }
   }
 
   if fault is some(reason) {
