@@ -6,7 +6,6 @@ import ./findings { Finding }
 import ./logs { Record }
 import ./logs/padding
 import ./readings { Reading }
-import ./summary { Omission }
 
 const byte_order_mark = "\u{feff}"
 const line_ends = ascii_set("\r\n")
@@ -123,30 +122,23 @@ fn add_column(log: [u8], records: [Record], finding: Finding) -> List<u8> {
   dated
 }
 
-// A log's copy before it's saved, or why it has none. It's frozen so that it takes no more memory
-// to leave the task that made it.
-pub type Draft = ready(Frozen<List<u8>>) | omitted(Omission) | stopped(reason: Text)
+// A settled log's copy before it's saved, or why it has none. It's frozen so that it takes no more
+// memory to leave the task that made it.
+pub type Draft = ready(Frozen<List<u8>>) | no_year | stopped(reason: Text)
 
 pub fn draft(log: [u8], records: [Record], finding: Finding) -> Draft {
-  claim (result == :omitted(:ambiguous)) == (finding.verdict is :ambiguous(_))
-  claim (result == :omitted(:no_fit)) == (finding.verdict is :no_fit)
-  claim (result is :ready(_) | :stopped(_))
-    == (finding.verdict is :settled and finding.leaders[0].has_year())
+  proved require finding.verdict is :settled
+  claim (result is :no_year) == not finding.leaders[0].has_year()
   claim if result is :ready(contents) {
     any add_column(bytes, lines, found) returned dated {
       bytes == log and lines == records and found == finding and contents == Frozen.of(dated)
     }
   }
 
-  match finding.verdict {
-    :ambiguous(_) => :omitted(:ambiguous)
-    :no_fit => :omitted(:no_fit)
-    :settled if not finding.leaders[0].has_year() => :omitted(:no_year)
-    // It's isolated so that a copy that's too large for memory doesn't cost the log its report.
-    :settled => tasks.isolated(
-      () => Draft.ready(Frozen.of(add_column(log, records, finding)))
-    ) catch stop {
-      :stopped("{stop}")
-    }
+  if not finding.leaders[0].has_year() { return :no_year }
+
+  // It's isolated so that a copy that's too large for memory doesn't cost the log its report.
+  tasks.isolated(() => Draft.ready(Frozen.of(add_column(log, records, finding)))) catch stop {
+    :stopped("{stop}")
   }
 }

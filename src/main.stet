@@ -33,33 +33,29 @@ Options is cli.Cli {
   folder as "FOLDER", skip as "--skip N", year as "--year N", copy_to as "--copy-to OUT"
 }
 
-table Status | exit_code: u8 {
-  hidden     | 0
-  settled    | 0
-  unsettled  | 1
-  unreadable | 2
+// What's found of one name in the folder.
+type Status =
+  | hidden
+  | unreadable
+  | no_timestamps
+  | no_fit
+  | ambiguous
+  | settled(draft: Draft?)  // It has a draft just if copies are wanted.
+
+// What keeps a log from being settled.
+table omission_for(status: Status) -> Omission? {
+  :hidden or :settled(_) => none
+  :unreadable            => :not_read
+  :no_timestamps         => :no_timestamps
+  :no_fit                => :no_fit
+  :ambiguous             => :ambiguous
 }
 
-// What's printed about one name in the folder.
-data Section {
-  name: Text,
-  status: Status,
-  headline: Text,
-  evidence: Text = "",
-  draft: Draft? = none,  // when copies are wanted, only a hidden name has none
-}
+// A name's status, and what's printed about it.
+data Section { name: Text, status: Status, headline: Text, evidence: Text = "" }
 
-// Only a settled log has a copy to save.
-spec fn has_right_draft(section: Section, is_copying: Bool) -> Bool {
-  match section.status {
-    :hidden => section.draft is none
-    :unreadable => section.draft is some(:omitted(:not_read))
-    :unsettled => section.draft is some(:omitted(:ambiguous | :no_fit | :no_timestamps))
-      or (section.draft is none and not is_copying)
-    :settled => section.draft is some(:ready(_) | :stopped(_) | :omitted(:no_year))
-      or (section.draft is none and not is_copying)
-  }
-}
+spec fn is_unsettled(status: Status) -> Bool { status is :no_timestamps | :no_fit | :ambiguous }
+spec fn is_examined(status: Status) -> Bool { status is :settled(_) or is_unsettled(status) }
 
 fn Section.text(self) -> Text {
   claim result.ends_with("\n{@evidence}")
@@ -71,66 +67,58 @@ fn Section.text(self) -> Text {
 }
 
 fn unreadable(name: Str, reason: Str) -> Section {
-  Section {
-    name,
-    status: :unreadable,
-    headline: "NOT READ, {reason}",
-    draft: Draft.omitted(:not_read),
-  }
+  Section { name, status: :unreadable, headline: "NOT READ, {reason}" }
 }
 
-fn text_of(log: [u8]) -> Text { padding.trim(log).utf8_lossy() }
+spec fn text_of(log: [u8]) -> Text { log[..padding.unpadded_size(log)].utf8_lossy() }
 
-// `log` is the bytes that `text` came from, if a copy is wanted.
-fn examine(
-  name: Str,
-  text: Str,
-  skip: Size,
-  lists_all: Bool,
-  year: Year? = none,
-  log: [u8]? = none,
-) -> Section {
-  // The status and the words both come from trying all the candidates on this log.
-  claim result.name == name and result.status is :settled | :unsettled
-  claim if logs.parse(text, skip) returns found {
+fn examine(name: Str, take log: List<u8>, options: Options) -> Section {
+  // The status and the words both come from trying all the candidates on this log, which is all of
+  // its bytes but the padding.
+  claim result.name == name and is_examined(result.status)
+  claim if logs.parse(text_of(old log), options.skip) returns found {
     if found.records.is_empty() {
-      result.status is :unsettled and result.headline.starts_with("NO TIMESTAMPS")
+      omission_for(result.status) == :no_timestamps and result.headline.starts_with("NO TIMESTAMPS")
     } else {
-      any findings.investigate(candidates, records, given, _) returned finding {
+      any findings.investigate(candidates, records, year, _) returned finding {
         candidates == formats.candidates
           and records == found.records
-          and given == year
-          and (result.status is :settled) == (finding.verdict is :settled)
+          and year == options.year
+          and (result.status is :settled(_)) == (finding.verdict is :settled)
+          and (omission_for(result.status) == :ambiguous) == (finding.verdict is :ambiguous(_))
+          and (omission_for(result.status) == :no_fit) == (finding.verdict is :no_fit)
           and result.headline == report.headline(finding)
-          and result.evidence == report.evidence(finding, found, lists_all)
-          and if log is some(bytes) {
+          and result.evidence == report.evidence(finding, found, options.all)
+          and if result.status is :settled(some(kept)) {
             any copies.draft(copied, lines, judged) returned draft {
-              copied == bytes and lines == records and judged == finding and result.draft == draft
+              copied == old log and lines == records and judged == finding and kept == draft
             }
           }
       }
     }
   }
 
-  claim has_right_draft(result, log is not none)
+  claim if result.status is :settled(draft) { (draft is none) == (options.copy_to is none) }
 
-  logbook = logs.parse(text, skip)
+  text = padding.trim(log).utf8_lossy()
+  if options.copy_to is none { log = [] }  // Only a copy needs the bytes to stay in memory.
+  logbook = logs.parse(text, options.skip)
   if logbook.records.is_empty() {
-    return Section {
-      name,
-      status: :unsettled,
-      headline: "NO TIMESTAMPS, no line starts with one",
-      draft: Draft.omitted(:no_timestamps),
-    }
+    headline = "NO TIMESTAMPS, no line starts with one"
+    return Section { name, status: :no_timestamps, headline }
   }
 
-  finding = findings.investigate(formats.candidates, logbook.records, year)
+  finding = findings.investigate(formats.candidates, logbook.records, options.year)
   Section {
     name,
-    status: if finding.verdict is :settled { :settled } else { :unsettled },
     headline: report.headline(finding),
-    evidence: report.evidence(finding, logbook, lists_all),
-    draft: if log is some(bytes) { copies.draft(bytes, logbook.records, finding) } else { none },
+    evidence: report.evidence(finding, logbook, options.all),
+    status: match finding.verdict {
+      :no_fit => :no_fit
+      :ambiguous(_) => :ambiguous
+      :settled if options.copy_to is none => :settled(none)
+      :settled => :settled(copies.draft(log, logbook.records, finding))
+    },
   }
 }
 
@@ -168,11 +156,8 @@ fn add_names(edit pending: Pending, folder: io.Folder, path: Str) {
 // Returns none for a subfolder, whose names are added to `pending`.
 fn look_into(folder: io.Folder, path: Str, edit pending: Pending, options: Options) -> Section? {
   claim if succeeds and result is some(section) {
-    section.name == path and (section.status is :settled) == section.headline.starts_with("settled")
-  }
-
-  claim if succeeds and result is some(section) {
-    has_right_draft(section, options.copy_to is not none)
+    section.name == path
+      and (section.status is :settled(_)) == section.headline.starts_with("settled")
   }
 
   // Only a name that starts with a dot, or a folder whose names are added, is passed over.
@@ -183,14 +168,11 @@ fn look_into(folder: io.Folder, path: Str, edit pending: Pending, options: Optio
 
   claim if succeeds and result?.status == :hidden { path.starts_with(".") or path.contains("/.") }
 
-  // A file's section comes from all of its bytes but the padding, with the options that were given.
-  claim if succeeds and result is some(section) and section.status is :settled | :unsettled {
+  // A file's section comes from all of its bytes, with the options that were given.
+  claim if succeeds and result is some(section) and is_examined(section.status) {
     any io.Folder.read(_, read_path, _) returned contents {
-      read_path == path and any examine(_, text, skip, all, year, log) returned examined {
-        text == contents[..padding.unpadded_size(contents)].utf8_lossy()
-          and (skip, all, year) == (options.skip, options.all, options.year)
-          and (options.copy_to is none or log == some(contents))
-          and examined == section
+      read_path == path and any examine(_, log, given) returned examined {
+        log == contents and given == options and examined == section
       }
     }
   }
@@ -202,15 +184,7 @@ fn look_into(folder: io.Folder, path: Str, edit pending: Pending, options: Optio
   stat = folder.stat(path) else fail folder.error(path, :missing)
   match stat.kind {
     // It's isolated so that a file that's too large for memory fails alone.
-    :file => tasks.isolated(() => {
-      if options.copy_to is none {
-        text = text_of(folder.read(path))  // The bytes needn't stay in memory.
-        return examine(path, text, options.skip, options.all, options.year)
-      }
-
-      log = folder.read(path)
-      examine(path, text_of(log), options.skip, options.all, options.year, log)
-    })
+    :file => tasks.isolated(() => examine(path, folder.read(path), options))
     :folder => {
       add_names(edit pending, folder, path)
       none
@@ -226,7 +200,7 @@ fn visit(folder: io.Folder, path: Str, edit pending: Pending, options: Options) 
     (section.status is :unreadable) == section.headline.starts_with("NOT READ")
   }
 
-  claim if result is some(section) { has_right_draft(section, options.copy_to is not none) }
+  claim if result?.status is some(:settled(draft)) { (draft is none) == (options.copy_to is none) }
 
   claim (result is some(section) and section.name == path and section.status is :unreadable)
     or any look_into(_, asked, _, given) returned found {
@@ -250,7 +224,7 @@ fn not_written(name: Str, reason: Str) -> Omission {
 fn save_copy(out: io.Folder, name: Str, draft: Draft) -> Omission? {
   claim result == match draft {
     :ready(_) => if output.save returned _ { none } else { some(Omission.not_written) }
-    :omitted(omission) => some(omission)
+    :no_year => some(Omission.no_year)
     :stopped(_) => some(Omission.not_written)
   }
 
@@ -263,13 +237,13 @@ fn save_copy(out: io.Folder, name: Str, draft: Draft) -> Omission? {
       output.save(out, name, contents) catch e { return not_written(name, e.unquoted()) }
       none
     }
-    :omitted(omission) => omission
+    :no_year => :no_year
     :stopped(reason) => not_written(name, reason)
   }
 }
 
-spec fn has_seen(status: Status) -> Bool {
-  any visit(_, _, _, _) returned found { found is some(section) and section.status == status }
+spec fn has_seen_log() -> Bool {
+  any visit(_, _, _, _) returned found { found is some(section) and section.status is not :hidden }
 }
 
 spec fn was_visited(path: [u8]) -> Bool {
@@ -284,48 +258,33 @@ spec fn was_printed(section: Section) -> Bool {
   any Console.print(text) returned _ { text == section.text() }
 }
 
-spec fn has_lost_copy() -> Bool {
-  has_seen(:unreadable)
+// Whether a log wasn't read, or its copy wasn't written.
+spec fn has_lost_log() -> Bool {
+  any visit(_, _, _, _) returned found { found is some(section) and section.status is :unreadable }
     or any save_copy(_, _, _) returned omission { omission is some(:not_written) }
 }
 
+// Whether a log isn't settled, or has no year for its copy.
 spec fn has_undated_log() -> Bool {
-  has_seen(:unsettled) or any save_copy(_, _, _) returned omission { omission is some(:no_year) }
+  any visit(_, _, _, _) returned found { found is some(section) and is_unsettled(section.status) }
+    or any save_copy(_, _, _) returned omission { omission is some(:no_year) }
 }
 
 spec fn was_dealt_with(section: Section) -> Bool {
-  any save_copy(_, name, draft) returned _ { name == section.name and section.draft == draft }
+  if section.status is :settled(kept) {
+    any save_copy(_, name, draft) returned _ { name == section.name and kept == draft }
+  }
 }
 
 fn run(options: Options) -> u8 {
-  // It's 0 only if there's a log, and every log was read and settled.
-  claim if succeeds and options.copy_to is none {
+  // It's 0 only if there's a log, and every log was read and settled, and copied if that's wanted.
+  claim if succeeds {
     result
-      == if has_seen(:unreadable) or not (has_seen(:settled) or has_seen(:unsettled)) {
-        2
-      } else if has_seen(:unsettled) {
-        1
-      } else {
-        0
-      }
-  }
-
-  // With --copy-to, every log has to be copied too.
-  claim if succeeds and options.copy_to is not none {
-    result
-      == if has_lost_copy() or not (has_seen(:settled) or has_seen(:unsettled)) {
-        2
-      } else if has_undated_log() {
-        1
-      } else {
-        0
-      }
+      == if has_lost_log() or not has_seen_log() { 2 } else if has_undated_log() { 1 } else { 0 }
   }
 
   claim if succeeds and options.copy_to is not none {
-    every each: Section {
-      not was_found(each) or each.status is :hidden or was_dealt_with(each)
-    }
+    every each: Section { not was_found(each) or was_dealt_with(each) }
   }
 
   // All that's saved is a settled log's own copy, under its name, in the folder that was made.
@@ -333,15 +292,17 @@ fn run(options: Options) -> u8 {
     any output.create(_, _) returned made { identical(made, target) }
       and any visit(_, _, _, _) returned found {
         found is some(section)
-          and section.status is :settled
           and section.name == name
-          and section.draft is some(:ready(dated))
+          and section.status is :settled(some(:ready(dated)))
           and contents == dated[..]
       }
   }
 
   claim if options.copy_to is none {
-    output.create never called and output.save never called and output.discard never called
+    output.create never called
+      and save_copy never called
+      and output.save never called
+      and output.discard never called
   }
 
   // Every name that's listed is visited, and what's found is printed.
@@ -361,48 +322,44 @@ fn run(options: Options) -> u8 {
   claim if succeeds { output.create never failed }
 
   folder = io.Folder.open_to_read(options.folder.path())
-  var pending = Pending(), exit_code: u8 = 0, has_logs = false, outcomes = List<Outcome>()
+  var pending = Pending(), outcomes = List<Outcome>()
   add_names(edit pending, folder, "")
   out = if options.copy_to is some(named) { output.create(named.path(), folder) } else { none }
 
   while pending.pop() is some(path) {
-    invariant exit_code
-      == if has_seen(:unreadable) { 2 } else if has_seen(:unsettled) { 1 } else { 0 }
     invariant every name: Text {
       not was_listed(name) or was_visited(name) or pending.has(name)
     }
 
-    invariant has_logs == (has_seen(:unreadable) or has_seen(:settled) or has_seen(:unsettled))
+    invariant outcomes.is_empty() == not has_seen_log()
+    invariant (any outcome in outcomes { outcome.omission is some(:not_read | :not_written) })
+        == has_lost_log()
+      and (every outcome in outcomes { outcome.omission is none })
+        == not (has_lost_log() or has_undated_log())
     invariant if out is not none {
-      (any outcome in outcomes { outcome.omission is some(:not_read | :not_written) })
-          == has_lost_copy()
-        and (every outcome in outcomes { outcome.omission is none })
-          == not (has_lost_copy() or has_undated_log())
-    }
-
-    invariant if out is not none {
-      every each: Section {
-        not was_found(each) or each.status is :hidden or was_dealt_with(each)
-      }
+      every each: Section { not was_found(each) or was_dealt_with(each) }
     }
 
     section = visit(folder, path, edit pending, options) else continue
     Console.print(section.text())
-    exit_code = max(exit_code, section.status.exit_code)
-    if section.status is not :hidden { has_logs = true }
-    if out is some(opened) and section.draft is some(draft) {
-      outcomes.push(Outcome { name: path, omission: save_copy(opened, path, draft) })
-      prove was_dealt_with(section)
+    if section.status is :hidden { continue }
+    prove if out is not none { section.status is not :settled(none) }
+    omission = if out is some(opened) and section.status is :settled(some(draft)) {
+      save_copy(opened, path, draft)
+    } else {
+      omission_for(section.status)
     }
+
+    prove if out is not none { was_dealt_with(section) }
+    outcomes.push(Outcome { name: path, omission })
   }
 
-  if not has_logs {
+  if outcomes.is_empty() {
     if options.copy_to is some(named) { output.discard(named.path()) }
     return io.report(2, "date-detective: there are no logs in {options.folder}")
   }
 
-  named = options.copy_to else return exit_code
-  Console.print(summary.text(named.setting(), outcomes))
+  if options.copy_to is some(named) { Console.print(summary.text(named.setting(), outcomes)) }
   summary.exit_code(outcomes)
 }
 

@@ -1,4 +1,4 @@
-// Says which logs were copied, and why the others weren't.
+// Sums up a run: its exit code, which logs were copied, and why the others weren't.
 import printf
 
 pub table Omission | label: Str       | exit_code: u8 {
@@ -10,7 +10,7 @@ pub table Omission | label: Str       | exit_code: u8 {
   not_written      | "not written"    | 2
 }
 
-// What became of one log. It was copied if there's no omission.
+// What became of one log. With no omission, it was settled, and copied if copies are wanted.
 pub data Outcome { name: Text, omission: Omission? }
 
 pub fn exit_code(outcomes: [Outcome]) -> u8 {
