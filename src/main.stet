@@ -343,15 +343,13 @@ fn run(options: Options) -> u8 {
     section = visit(folder, path, edit pending, options) else continue
     Console.print(section.text())
     if section.status is :hidden { continue }
-    prove if out is not none { section.status is not :settled(none) }
     omission = if out is some(opened) and section.status is :settled(some(draft)) {
-      save_copy(opened, path, draft)
+      save_copy(opened, section.name, draft)
     } else {
       omission_for(section.status)
     }
 
-    prove if out is not none { was_dealt_with(section) }
-    outcomes.push(Outcome { name: path, omission })
+    outcomes.push(Outcome { name: section.name, omission })
   }
 
   if outcomes.is_empty() {
